@@ -1,0 +1,18 @@
+# Notes
+
+SPEC.md's districts are called partitions in the package.
+
+## Open questions
+- **What is a link?** Here a record may carry any number of links to earlier records of its own partition, and can't be changed once it's appended. So there are no forward links and no cycles.
+- **May a record be larger than a page?** Here it's refused, so that every record can be read in place. The caller chooses the page size.
+- **What if a partition is larger than the region?** It can't be reloaded whole, so it's returned a page at a time. Its links come back as references, but can't be followed.
+- **May there be more partitions than pages?** Yes, but a spill always leaves a page behind, so only as many as there are pages can hold records at once. The first append to one more is refused.
+
+## Rules that must always hold
+1. Every record that I append comes back exactly once, unchanged, and in its partition's order.
+2. A link leads to the record that I linked to, however often their pages have moved.
+3. A partition that I've pinned never spills.
+4. The victim is the unpinned partition that releases the most pages, and the lowest number wins a tie. It keeps one page.
+5. Records never take more memory than the region, and no page is lost or given to two partitions.
+6. Spilling and reloading copy whole pages, and never look at a record.
+7. If I follow the suggested order, every partition is finished and none is refused for lack of memory.
