@@ -20,6 +20,10 @@ pub type Ref { pub readonly partition: Size, internal page: u32, internal offset
 
 Ref is Equal
 
+internal fn Ref.new(partition: Size, page: u32, offset: u32) -> Ref {
+  Ref { partition, page, offset }
+}
+
 // A record as it lies in its page. It borrows the page, and copies nothing.
 pub type Record { pub readonly ref: Ref, pub readonly payload: [u8], links: [u8] }
 

@@ -1,9 +1,145 @@
-// Shares a fixed region of pages among many growing partitions.
+// Shares a fixed region of pages among many growing partitions of linked records.
 
 pub module
 
 import ./page
+import ./pager { Pager }
 
 pub type PageSize = page.PageSize
+pub type PageCount = Size where it >= 1
 pub type Ref = page.Ref
 pub type Record = page.Record
+pub type NoRoom = pager.NoRoom
+
+// Why a call was refused, other than for lack of memory. A refused call changes nothing.
+pub type Refusal =
+  | no_such_partition(Int)
+  | finished(Int)
+  | too_large(TooLarge)
+  | link_to_other_partition(Int)
+
+// Both sizes are in bytes, and count the record's header and links.
+pub data TooLarge { record_size: Int, limit: Int }
+
+Refusal is Shown {
+  fn text(self) -> Text {
+    match self {
+      :no_such_partition(number) => "there is no partition {number}"
+      :finished(number) => "partition {number} is finished"
+      :too_large(sizes) =>
+        "a record needs {sizes.record_size} bytes, and a page holds {sizes.limit}"
+      :link_to_other_partition(number) => "a link leads out of its partition, to partition {number}"
+    }
+  }
+}
+
+// It's unique because a copy would double the memory, and return each record twice.
+pub unique type Pool { page_size: PageSize, pager: Pager, partitions: List<Partition> }
+
+type Partition {
+  // Where the next record goes. It's kept here so that an append needn't read the page table.
+  tail: Tail? = none,
+  // The first record that hasn't been returned, which is past the start if a visitor has failed.
+  unread: Position = Position { page: 0, offset: page.first_offset },
+  is_finished: Bool = false,
+}
+
+type Tail { frame: Size, page: u32, end: Int }
+type Position { page: Size, offset: Int }
+
+// Allocates the whole region. The partitions are numbered from 0, and start with no pages.
+pub fn Pool.new(page_size: PageSize, page_count: PageCount, partition_count: Size) -> Pool {
+  Pool {
+    page_size,
+    pager: Pager.new(page_size, page_count, partition_count),
+    partitions: List.filled(partition_count, Partition {}),
+  }
+}
+
+// The number of pages in the region that no partition is using.
+pub fn Pool.free_pages(self) -> Size { @pager.free_pages() }
+
+// Adds a record to the end of a partition. Its links have to be to records of that partition.
+pub fn Pool.append(edit self, partition: Int, payload: [u8], links: [Ref] = []) -> Ref
+    fails Refusal | NoRoom {
+  number = @unfinished(partition)
+  size = page.record_size(payload.size, links.size)
+  limit = @page_size - page.first_offset
+  if size > limit {
+    fail Refusal.too_large(TooLarge { record_size: size, limit })
+  }
+
+  for link in links {
+    if link.partition != number { fail Refusal.link_to_other_partition(link.partition) }
+  }
+
+  tail = match @partitions[number].tail {
+    some(current) if size <= @page_size - current.end => current
+    else => @start_page(number)
+  }
+
+  page.write_record(edit @pager.bytes(tail.frame), tail.end, payload, links)
+  @partitions[number].tail = Tail { ..tail, end: tail.end + size }
+  Ref(number, tail.page, u32(tail.end))
+}
+
+fn Pool.start_page(edit self, partition: Size) -> Tail fails NoRoom {
+  @seal_tail(partition)
+  number = u32(@pager.page_count(partition))
+  Tail { frame: @pager.add_page(partition), page: number, end: page.first_offset }
+}
+
+// Writes the last page's end into it, so that it can be read. It can still be appended to.
+fn Pool.seal_tail(edit self, partition: Size) {
+  tail = @partitions[partition].tail else return
+  page.write_end(edit @pager.bytes(tail.frame), tail.end)
+}
+
+// Reads a record in place.
+pub fn Pool.get(self, ref: Ref) -> Record fails Refusal {
+  partition = @unfinished(ref.partition)
+  page.read_record(@pager.bytes(@pager.frame_of(partition, ref.page)), ref)
+}
+
+// Gives each of a partition's records to `visit` in order, and then frees its pages for good.
+// `visit` also gets the pool, so that it can follow links with `get`.
+//
+// If `visit` fails, the partition stays unfinished, and the next try starts with that record.
+pub fn Pool.finish<E>(edit self, partition: Int, visit: fn(Record, Pool) fails E)
+    fails Refusal | E {
+  number = @unfinished(partition)
+  @seal_tail(number)
+
+  var unread = @partitions[number].unread
+  for _ in unread.page..@pager.page_count(number) {
+    bytes = @pager.bytes(@pager.frame_of(number, unread.page))
+    visit_page(bytes, number, edit unread, record => visit(record, self)) catch e {
+      @partitions[number].unread = unread
+      fail e
+    }
+  }
+
+  @pager.release(number)
+  @partitions[number] = Partition { is_finished: true }
+}
+
+// Visits the rest of a page, and moves `unread` past each record that `visit` accepts.
+fn visit_page<E>(bytes: [u8], partition: Size, edit unread: Position, visit: fn(Record) fails E)
+    fails E {
+  end = page.read_end(bytes)
+  while unread.offset < end {
+    ref = Ref(partition, u32(unread.page), u32(unread.offset))
+    record = page.read_record(bytes, ref)
+    visit(record)
+    unread.offset = record.next_offset()
+  }
+
+  unread = Position { page: unread.page + 1, offset: page.first_offset }
+}
+
+// Checks a caller's number for a partition.
+fn Pool.unfinished(self, partition: Int) -> Size fails Refusal {
+  if not 0 <= partition < @partitions.size { fail :no_such_partition(partition) }
+  if @partitions[partition].is_finished { fail :finished(partition) }
+  partition
+}
