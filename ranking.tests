@@ -1,0 +1,30 @@
+expect Ranking(0).heaviest() is none
+
+test "a tie goes to the lowest number, wherever the two are in the tree" {
+  for size in 2..=9 {
+    for high in 1..size {
+      for low in 0..high {
+        var ranking = Ranking(size)
+        ranking.set(high, 5)
+        ranking.set(low, 5)
+        expect ranking.heaviest() == Entry { number: low, weight: 5 }
+      }
+    }
+  }
+}
+
+type SmallSize = Int where 1 <= it <= 20
+type SmallWeight = Int where 0 <= it <= 3
+
+test "it agrees with a scan" (size: SmallSize, changes: List<(u8, SmallWeight)>) {
+  var ranking = Ranking(size), weights = List.filled(size, 0)
+  for (pick, weight) in changes {
+    number = Int(pick) % size
+    ranking.set(number, weight)
+    weights[number] = weight
+
+    most = try weights.max()
+    expect ranking.heaviest() == Entry { number: try weights.find(most), weight: most }
+    expect ranking.weight(number) == weight
+  }
+}
