@@ -1,0 +1,30 @@
+// A simulated disk. It stores whole pages in numbered slots, never fails, and grows as needed.
+
+pub data Traffic { pages_written: Int = 0, pages_read: Int = 0 }
+
+pub type Disk { slots: List<List<u8>>, vacant: List<Size>, pub readonly traffic: Traffic }
+
+pub fn Disk.new() -> Disk { Disk { slots: [], vacant: [], traffic: Traffic {} } }
+
+pub fn Disk.pages_stored(self) -> Int { @slots.size - @vacant.size }
+
+// Copies a page to a slot that isn't in use, and returns that slot. All of a disk's pages have to
+// be the same size.
+pub fn Disk.write(edit self, page: [u8]) -> Size {
+  @traffic.pages_written += 1
+  if @vacant.pop() is some(slot) {
+    @slots[slot].copy_from(page)
+    return slot
+  }
+
+  @slots.push(copy page)
+  @slots.size - 1
+}
+
+pub fn Disk.read(edit self, slot: Size, edit page: [u8]) {
+  @traffic.pages_read += 1
+  page.copy_from(@slots[slot])
+}
+
+// Lets a later write reuse a slot.
+pub fn Disk.discard(edit self, slot: Size) { @vacant.push(slot) }
