@@ -1,12 +1,33 @@
-// Shares the region's frames among the partitions. A frame is a place in the region that holds one
-// page. This module knows nothing of what a page holds.
+// Shares the region's frames among the partitions, and moves their pages to and from the disk. A
+// frame is a place in the region that holds one page.
+//
+// This module doesn't import the page format, so moving a page can't depend on its records.
 
-pub type Pager { page_size: Size, region: List<u8>, free_frames: List<Size>, arenas: List<Arena> }
+import ./disk { Disk, Traffic }
+import ./ranking { Ranking }
 
-// One partition's pages, in order.
-type Arena { frames: List<Size> = [] }
+pub type Pager {
+  page_size: Size,
+  region: List<u8>,
+  free_frames: List<Size>,
+  disk: Disk,
+  arenas: List<Arena>,
+  // Weighs each partition by the pages that spilling it would release.
+  ranking: Ranking,
+}
 
-// A call needed more pages than could be freed for it.
+// One partition's pages, in order. The first of them are in disk slots, and the rest in frames.
+type Arena { slots: List<Size> = [], frames: List<Size> = [], pins: Size = 0 }
+
+// A spill leaves one page behind.
+fn Arena.releasable(self) -> Size {
+  if @pins > 0 { 0 } else { max(@frames.size - 1, 0) }
+}
+
+// Where a partition's pages are, and whether they may move.
+pub data Usage { in_memory: Size, on_disk: Size, is_pinned: Bool = false }
+
+// A call needed more pages than spilling could free for it. Nothing was spilled.
 pub data NoRoom { needed: Int, available: Int }
 
 NoRoom is Shown {
@@ -20,28 +41,118 @@ pub fn Pager.new(page_size: Size, frame_count: Size, partition_count: Size) -> P
     page_size,
     region: List.filled(frame_count * page_size, u8(0)),
     free_frames: List.filled_by(frame_count, index => frame_count - 1 - index),
+    disk: Disk(),
     arenas: List.filled(partition_count, Arena {}),
+    ranking: Ranking(partition_count),
   }
 }
 
 pub fn Pager.free_pages(self) -> Size { @free_frames.size }
 
-pub fn Pager.page_count(self, partition: Size) -> Int { @arenas[partition].frames.size }
+pub fn Pager.traffic(self) -> Traffic { @disk.traffic }
 
-// Returns the frame that holds a page of a partition.
-pub fn Pager.frame_of(self, partition: Size, page: Size) -> Size { @arenas[partition].frames[page] }
+pub fn Pager.usage(self, partition: Size) -> Usage {
+  arena = @arenas[partition]
+  Usage { in_memory: arena.frames.size, on_disk: arena.slots.size, is_pinned: arena.pins > 0 }
+}
+
+pub fn Pager.page_count(self, partition: Size) -> Int {
+  @arenas[partition].slots.size + @arenas[partition].frames.size
+}
+
+// Returns the frame that holds a page of a partition, or none if the page is on disk.
+pub fn Pager.frame_of(self, partition: Size, page: Size) -> Size? {
+  arena = @arenas[partition]
+  if page < arena.slots.size { none } else { arena.frames[page - arena.slots.size] }
+}
 
 pub fn Pager.bytes(self, frame: Size) -> edit [u8] { @region.chunk(frame, @page_size) }
 
-// Adds a page to the end of a partition, and returns its frame. The page isn't cleared.
+// Returns the partition that would be spilled next, or none if no spill would release a page.
+pub fn Pager.victim(self) -> Size? {
+  heaviest = try @ranking.heaviest()
+  if heaviest.weight > 0 { heaviest.number } else { none }
+}
+
+// Adds a page to the end of a partition, and returns its frame. The page isn't cleared. The one
+// before it has to be complete, since it may go to disk. Apart from that, a partition's last page
+// stays in its frame.
 pub fn Pager.add_page(edit self, partition: Size) -> Size fails NoRoom {
-  frame = @free_frames.pop() else fail NoRoom { needed: 1, available: 0 }
+  if @free_frames.is_empty() {
+    // With no victim, a partition that's down to one page can still make room in that one.
+    victim = @victim() else partition
+    if @arenas[victim].pins > 0 or @arenas[victim].frames.is_empty() {
+      fail NoRoom { needed: 1, available: 0 }
+    }
+
+    // If the partition is its own victim, the page that it's left with is the new one.
+    @spill(victim, keep: if victim == partition { 0 } else { 1 })
+  }
+
+  frame = @free_frames.pop() else panic("a spill frees a frame")
   @arenas[partition].frames.push(frame)
+  @rerank(partition)
   frame
 }
 
-// Gives up all of a partition's pages.
+// Brings all of a partition into memory, spilling others if need be, and holds it there.
+pub fn Pager.pin(edit self, partition: Size) fails NoRoom {
+  needed = @arenas[partition].slots.size
+  available = @free_frames.size + @ranking.total - @ranking.weight(partition)
+  if needed > available { fail NoRoom { needed, available } }
+
+  // The pin comes first, so that the partition can't be its own victim.
+  @arenas[partition].pins += 1
+  @rerank(partition)
+  while @free_frames.size < needed {
+    @spill(@victim() else panic("the ranking's total can be released"), keep: 1)
+  }
+
+  @reload(partition)
+}
+
+pub fn Pager.unpin(edit self, partition: Size) {
+  @arenas[partition].pins -= 1
+  @rerank(partition)
+}
+
+// Gives up all of a partition's pages, and its pins.
 pub fn Pager.release(edit self, partition: Size) {
   arena = replace(edit @arenas[partition], Arena {})
   @free_frames.extend(arena.frames)
+  for slot in arena.slots { @disk.discard(slot) }
+  @rerank(partition)
+}
+
+// Moves all but the last few of a partition's pages to disk.
+fn Pager.spill(edit self, partition: Size, keep: Size) {
+  edit arena = @arenas[partition]
+  count = arena.frames.size - keep
+  for frame in arena.frames[..count] {
+    arena.slots.push(@disk.write(@region.chunk(frame, @page_size)))
+    @free_frames.push(frame)
+  }
+
+  arena.frames.remove_range(0, count)
+
+  // Or else every partition that was once large would go on holding a large table.
+  arena.frames.shrink_to_fit()
+  @rerank(partition)
+}
+
+// Moves a pinned partition's pages from disk to frames that are already free.
+fn Pager.reload(edit self, partition: Size) {
+  edit arena = @arenas[partition]
+  frames = @free_frames.split_off(@free_frames.size - arena.slots.size)
+  for index, slot in arena.slots {
+    @disk.read(slot, edit @region.chunk(frames[index], @page_size))
+    @disk.discard(slot)
+  }
+
+  arena.slots.clear()
+  arena.frames.replace_range(0, 0, frames)
+}
+
+fn Pager.rerank(edit self, partition: Size) {
+  @ranking.set(partition, @arenas[partition].releasable())
 }

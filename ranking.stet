@@ -6,14 +6,14 @@ pub data Entry { number: Size, weight: Size }
 
 // A tournament. The second half of `nodes` has the entries in order, and every node before that
 // has the winner of nodes 2i and 2i + 1. So node 1 has the overall winner, and node 0 isn't used.
-pub type Ranking { nodes: List<Entry> }
+pub type Ranking { nodes: List<Entry>, pub readonly total: Int }
 
 // Every weight starts at 0.
 pub fn Ranking.new(size: Size) -> Ranking {
   var nodes = List.filled(size, Entry { number: 0, weight: 0 })
   for number in 0..size { nodes.push(Entry { number, weight: 0 }) }
   for node in reverse 1..size { nodes[node] = winner(nodes[2 * node], nodes[2 * node + 1]) }
-  Ranking { nodes }
+  Ranking { nodes, total: 0 }
 }
 
 pub fn Ranking.size(self) -> Size { @nodes.size / 2 }
@@ -22,6 +22,7 @@ pub fn Ranking.weight(self, number: Size) -> Size { @nodes[@size() + number].wei
 
 pub fn Ranking.set(edit self, number: Size, weight: Size) {
   var node = @size() + number
+  @total += weight - @nodes[node].weight
   @nodes[node] = Entry { number, weight }
   while node > 1 {
     node /= 2

@@ -25,6 +25,6 @@ test "it agrees with a scan" (size: SmallSize, changes: List<(u8, SmallWeight)>)
 
     most = try weights.max()
     expect ranking.heaviest() == Entry { number: try weights.find(most), weight: most }
-    expect ranking.weight(number) == weight
+    expect ranking.weight(number) == weight and ranking.total == weights.sum()
   }
 }

@@ -2,6 +2,7 @@
 
 pub module
 
+import ./disk
 import ./page
 import ./pager { Pager }
 
@@ -10,6 +11,8 @@ pub type PageCount = Size where it >= 1
 pub type Ref = page.Ref
 pub type Record = page.Record
 pub type NoRoom = pager.NoRoom
+pub type Usage = pager.Usage
+pub type Traffic = disk.Traffic
 
 // Why a call was refused, other than for lack of memory. A refused call changes nothing.
 pub type Refusal =
@@ -17,6 +20,7 @@ pub type Refusal =
   | finished(Int)
   | too_large(TooLarge)
   | link_to_other_partition(Int)
+  | spilled(Int)
 
 // Both sizes are in bytes, and count the record's header and links.
 pub data TooLarge { record_size: Int, limit: Int }
@@ -29,6 +33,7 @@ Refusal is Shown {
       :too_large(sizes) =>
         "a record needs {sizes.record_size} bytes, and a page holds {sizes.limit}"
       :link_to_other_partition(number) => "a link leads out of its partition, to partition {number}"
+      :spilled(number) => "the record is on disk, so pin partition {number} to read it"
     }
   }
 }
@@ -59,7 +64,18 @@ pub fn Pool.new(page_size: PageSize, page_count: PageCount, partition_count: Siz
 // The number of pages in the region that no partition is using.
 pub fn Pool.free_pages(self) -> Size { @pager.free_pages() }
 
-// Adds a record to the end of a partition. Its links have to be to records of that partition.
+// How many pages have been copied to and from the disk.
+pub fn Pool.traffic(self) -> Traffic { @pager.traffic() }
+
+pub fn Pool.usage(self, partition: Int) -> Usage fails Refusal {
+  @pager.usage(@unfinished(partition))
+}
+
+// Returns the partition that would be spilled next, or none if no spill would release a page.
+pub fn Pool.victim(self) -> Size? { @pager.victim() }
+
+// Adds a record to the end of a partition. Its links have to be to records of that partition,
+// which may be on disk. If it needs a page and none is free, the victim is spilled.
 pub fn Pool.append(edit self, partition: Int, payload: [u8], links: [Ref] = []) -> Ref
     fails Refusal | NoRoom {
   number = @unfinished(partition)
@@ -95,26 +111,29 @@ fn Pool.seal_tail(edit self, partition: Size) {
   page.write_end(edit @pager.bytes(tail.frame), tail.end)
 }
 
-// Reads a record in place.
+// Reads a record in place. It's refused if the record's page is on disk.
 pub fn Pool.get(self, ref: Ref) -> Record fails Refusal {
   partition = @unfinished(ref.partition)
-  page.read_record(@pager.bytes(@pager.frame_of(partition, ref.page)), ref)
+  frame = @pager.frame_of(partition, ref.page) else fail :spilled(partition)
+  page.read_record(@pager.bytes(frame), ref)
 }
 
-// Gives each of a partition's records to `visit` in order, and then frees its pages for good.
-// `visit` also gets the pool, so that it can follow links with `get`.
+// Reloads a partition, gives each of its records to `visit` in order, and then frees its pages for
+// good. `visit` also gets the pool, so that it can follow links with `get`.
 //
 // If `visit` fails, the partition stays unfinished, and the next try starts with that record.
 pub fn Pool.finish<E>(edit self, partition: Int, visit: fn(Record, Pool) fails E)
-    fails Refusal | E {
+    fails Refusal | NoRoom | E {
   number = @unfinished(partition)
+  @pager.pin(number)
   @seal_tail(number)
 
   var unread = @partitions[number].unread
   for _ in unread.page..@pager.page_count(number) {
-    bytes = @pager.bytes(@pager.frame_of(number, unread.page))
-    visit_page(bytes, number, edit unread, record => visit(record, self)) catch e {
+    frame = @pager.frame_of(number, unread.page) else panic("a pinned partition is in memory")
+    visit_page(@pager.bytes(frame), number, edit unread, record => visit(record, self)) catch e {
       @partitions[number].unread = unread
+      @pager.unpin(number)
       fail e
     }
   }

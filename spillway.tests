@@ -77,3 +77,63 @@ test "after a visitor fails, the next try starts with the record that it failed 
   _ = pool.append(0, "Ford")
   expect pool.finish_as_text(0) == names[stop_at..].join(" ") + " Ford"
 }
+
+// Gives each partition, in turn, that many full pages.
+fn pool_with(page_count: PageCount, pages: [Int]) -> Pool {
+  var pool = Pool(small_page, page_count, pages.size)
+  for partition, count in pages {
+    for number in 0..2 * count { _ = pool.append(partition, number.zero_pad(4)) }
+  }
+
+  pool
+}
+
+test "the largest partition spills, and goes on appending to the page that it keeps" {
+  var pool = Pool(small_page, 4, 2)
+  first = pool.append(1, "Ames")
+  for name in ["Byrd", "Cole", "Dunn", "Eddy"] { _ = pool.append(1, name) }
+  for name in ["Ives", "Judd", "Kerr"] { _ = pool.append(0, name) }
+  expect pool.usage(1) == Usage { in_memory: 1, on_disk: 2 }
+  expect pool.get(first) fails Refusal.spilled(1)
+
+  _ = pool.append(1, "Ford")
+  expect pool.usage(1) == Usage { in_memory: 1, on_disk: 2 }
+  expect pool.finish_as_text(1) == "Ames Byrd Cole Dunn Eddy Ford"
+  expect pool.finish_as_text(0) == "Ives Judd Kerr"
+}
+
+test "a tie goes to the lowest number, even if another partition is asking" {
+  var pool = pool_with(7, [1, 3, 3])
+  expect pool.victim() == 1
+  _ = pool.append(2, "Ames")
+  expect pool.usage(1) == Usage { in_memory: 1, on_disk: 2 }
+  expect pool.usage(2) == Usage { in_memory: 4, on_disk: 0 }
+}
+
+test "a partition that's its own victim is left with just the new page" {
+  pool = pool_with(4, [1, 4])
+  expect pool.usage(1) == Usage { in_memory: 1, on_disk: 3 }
+}
+
+test "one page for each partition is enough to append without end" {
+  var pool = pool_with(2, [1, 1])
+  expect pool.victim() is none
+  for number in 0..100 { _ = pool.append(number % 2, "Ames") }
+  expect pool.usage(0) == Usage { in_memory: 1, on_disk: 25 }
+  expect pool.traffic() == Traffic { pages_written: 50, pages_read: 0 }
+}
+
+test "a partition can't start while every page is another's last" {
+  var pool = pool_with(2, [1, 1, 0])
+  expect pool.append(2, "Ames") fails NoRoom { needed: 1, available: 0 }
+  _ = pool.finish_as_text(0)
+  _ = pool.append(2, "Ames")
+  expect pool.finish_as_text(2) == "Ames"
+}
+
+test "a reload that can't fit spills nothing" {
+  var pool = pool_with(4, [4, 2])
+  before = pool.traffic()
+  expect pool.finish_as_text(0) fails NoRoom { needed: 3, available: 2 }
+  expect pool.traffic() == before and pool.usage(1) == Usage { in_memory: 2, on_disk: 0 }
+}
