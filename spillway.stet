@@ -21,6 +21,7 @@ pub type Refusal =
   | too_large(TooLarge)
   | link_to_other_partition(Int)
   | spilled(Int)
+  | not_pinned(Int)
 
 // Both sizes are in bytes, and count the record's header and links.
 pub data TooLarge { record_size: Int, limit: Int }
@@ -34,6 +35,7 @@ Refusal is Shown {
         "a record needs {sizes.record_size} bytes, and a page holds {sizes.limit}"
       :link_to_other_partition(number) => "a link leads out of its partition, to partition {number}"
       :spilled(number) => "the record is on disk, so pin partition {number} to read it"
+      :not_pinned(number) => "partition {number} isn't pinned"
     }
   }
 }
@@ -109,6 +111,18 @@ fn Pool.start_page(edit self, partition: Size) -> Tail fails NoRoom {
 fn Pool.seal_tail(edit self, partition: Size) {
   tail = @partitions[partition].tail else return
   page.write_end(edit @pager.bytes(tail.frame), tail.end)
+}
+
+// Brings all of a partition into memory, spilling others if need be. It stays there, with any
+// pages that it gains, until each `pin` has had its `unpin` or the partition is finished.
+pub fn Pool.pin(edit self, partition: Int) fails Refusal | NoRoom {
+  @pager.pin(@unfinished(partition))
+}
+
+pub fn Pool.unpin(edit self, partition: Int) fails Refusal {
+  number = @unfinished(partition)
+  if not @pager.usage(number).is_pinned { fail :not_pinned(number) }
+  @pager.unpin(number)
 }
 
 // Reads a record in place. It's refused if the record's page is on disk.

@@ -137,3 +137,51 @@ test "a reload that can't fit spills nothing" {
   expect pool.finish_as_text(0) fails NoRoom { needed: 3, available: 2 }
   expect pool.traffic() == before and pool.usage(1) == Usage { in_memory: 2, on_disk: 0 }
 }
+
+test "a pinned partition is passed over, however large it is" {
+  var pool = pool_with(6, [4, 2, 0])
+  pool.pin(0)
+  _ = pool.append(2, "Ames")
+  expect pool.usage(0) == Usage { in_memory: 4, on_disk: 0, is_pinned: true }
+  expect pool.usage(1) == Usage { in_memory: 1, on_disk: 1 }
+}
+
+test "a pinned partition is refused a page rather than spilled, and loses nothing" {
+  var pool = pool_with(each(1, 2), [1])
+  pool.pin(0)
+  while pool.free_pages() > 0 { _ = pool.append(0, "x".repeat(16)) }
+  expect pool.append(0, "Ames") fails NoRoom { needed: 1, available: 0 }
+  expect pool.traffic() == Traffic {}
+  expect pool.finish_as_text(0).starts_with("0000 0001")
+}
+
+test "a partition stays pinned until each pin is undone" {
+  var pool = pool_with(4, [3])
+  pool.pin(0)
+  pool.pin(0)
+  pool.unpin(0)
+  expect pool.victim() is none
+  pool.unpin(0)
+  expect pool.victim() == 0
+  expect pool.unpin(0) fails Refusal.not_pinned(0)
+}
+
+test "a link that was made to a record on disk works once the partition is pinned" {
+  var pool = Pool(small_page, 4, 2)
+  head = pool.append(0, "Ames")
+  for name in ["Byrd", "Cole"] { _ = pool.append(0, name) }
+  for _ in 0..5 { _ = pool.append(1, "Judd") }
+  expect pool.get(head) fails Refusal.spilled(0)
+
+  member = pool.append(0, "Dunn", [head])
+  pool.pin(0)
+  expect pool.get(try pool.get(member).link(0)).payload == "Ames"
+}
+
+test "a visitor's failure leaves the pins as they were" {
+  is_pinned = each(false, true)
+  var pool = pool_with(4, [2])
+  if is_pinned { pool.pin(0) }
+  expect pool.finish(0, (_, _) => fail Stop {}) fails Stop {}
+  expect pool.usage(0).is_pinned == is_pinned
+}
