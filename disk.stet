@@ -28,3 +28,9 @@ pub fn Disk.read(edit self, slot: Size, edit page: [u8]) {
 
 // Lets a later write reuse a slot.
 pub fn Disk.discard(edit self, slot: Size) { @vacant.push(slot) }
+
+// Reads a slot for the last time.
+pub fn Disk.move_to(edit self, slot: Size, edit page: [u8]) {
+  @read(slot, edit page)
+  @discard(slot)
+}

@@ -51,6 +51,8 @@ pub fn Pager.free_pages(self) -> Size { @free_frames.size }
 
 pub fn Pager.traffic(self) -> Traffic { @disk.traffic }
 
+pub fn Pager.pages_on_disk(self) -> Int { @disk.pages_stored() }
+
 pub fn Pager.usage(self, partition: Size) -> Usage {
   arena = @arenas[partition]
   Usage { in_memory: arena.frames.size, on_disk: arena.slots.size, is_pinned: arena.pins > 0 }
@@ -116,6 +118,33 @@ pub fn Pager.unpin(edit self, partition: Size) {
   @rerank(partition)
 }
 
+// Gives `visit` each of a partition's pages from `first` on. It needs no free frame, and leaves
+// every page where it was.
+pub fn Pager.scan<E>(edit self, partition: Size, first: Size, visit: fn([u8]) fails E) fails E {
+  arena = @arenas[partition]
+  if first < arena.slots.size {
+    edit window = @region.chunk(arena.frames[0], @page_size)
+    scan_disk(edit @disk, arena.slots[first..], edit window, visit)
+  }
+
+  for frame in arena.frames[max(first - arena.slots.size, 0)..] { visit(@bytes(frame)) }
+}
+
+// Reads slots one at a time through a frame that's in use. Its own page waits on the disk.
+fn scan_disk<E>(edit disk: Disk, slots: [Size], edit window: [u8], visit: fn([u8]) fails E)
+    fails E {
+  parked = disk.write(window)
+  for slot in slots {
+    disk.read(slot, edit window)
+    visit(window) catch e {
+      disk.move_to(parked, edit window)
+      fail e
+    }
+  }
+
+  disk.move_to(parked, edit window)
+}
+
 // Gives up all of a partition's pages, and its pins.
 pub fn Pager.release(edit self, partition: Size) {
   arena = replace(edit @arenas[partition], Arena {})
@@ -145,8 +174,7 @@ fn Pager.reload(edit self, partition: Size) {
   edit arena = @arenas[partition]
   frames = @free_frames.split_off(@free_frames.size - arena.slots.size)
   for index, slot in arena.slots {
-    @disk.read(slot, edit @region.chunk(frames[index], @page_size))
-    @disk.discard(slot)
+    @disk.move_to(slot, edit @region.chunk(frames[index], @page_size))
   }
 
   arena.slots.clear()

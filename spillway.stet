@@ -66,6 +66,8 @@ pub fn Pool.new(page_size: PageSize, page_count: PageCount, partition_count: Siz
 // The number of pages in the region that no partition is using.
 pub fn Pool.free_pages(self) -> Size { @pager.free_pages() }
 
+pub fn Pool.pages_on_disk(self) -> Int { @pager.pages_on_disk() }
+
 // How many pages have been copied to and from the disk.
 pub fn Pool.traffic(self) -> Traffic { @pager.traffic() }
 
@@ -152,8 +154,27 @@ pub fn Pool.finish<E>(edit self, partition: Int, visit: fn(Record, Pool) fails E
     }
   }
 
-  @pager.release(number)
-  @partitions[number] = Partition { is_finished: true }
+  @close(number)
+}
+
+// Finishes a partition a page at a time, so it works for one of any size and spills no other. But
+// `visit` can't follow a link. It can only compare it with the `ref` of an earlier record.
+pub fn Pool.drain<E>(edit self, partition: Int, visit: fn(Record) fails E) fails Refusal | E {
+  number = @unfinished(partition)
+  @seal_tail(number)
+
+  var unread = @partitions[number].unread
+  @pager.scan(number, unread.page, bytes => visit_page(bytes, number, edit unread, visit)) catch e {
+    @partitions[number].unread = unread
+    fail e
+  }
+
+  @close(number)
+}
+
+fn Pool.close(edit self, partition: Size) {
+  @pager.release(partition)
+  @partitions[partition] = Partition { is_finished: true }
 }
 
 // Visits the rest of a page, and moves `unread` past each record that `visit` accepts.

@@ -185,3 +185,35 @@ test "a visitor's failure leaves the pins as they were" {
   expect pool.finish(0, (_, _) => fail Stop {}) fails Stop {}
   expect pool.usage(0).is_pinned == is_pinned
 }
+
+test "a partition that's larger than the region is drained with its links intact" {
+  var pool = Pool(small_page, 1, 1), refs = [pool.append(0, "0")].list()
+  for number in 1..50 {
+    ref = pool.append(0, "{number}", [refs[number / 2]])
+    refs.push(ref)
+  }
+
+  var seen = 0
+  pool.drain(0, record => {
+    expect record.payload == "{seen}" and record.ref == refs[seen]
+    expect record.link(0) == if seen == 0 { none } else { some(refs[seen / 2]) }
+    seen += 1
+  })
+
+  expect seen == 50 and pool.free_pages() == 1 and pool.pages_on_disk() == 0
+}
+
+test "a drain that stops puts back the page that it read through" {
+  stop_at = each(0..8)
+  var pool = pool_with(2, [4]), payloads = List<Text>()
+  for attempt in 0..2 {
+    pool.drain(0, record => {
+      if attempt == 0 and payloads.size == stop_at { fail Stop {} }
+      payloads.push(record.payload.utf8_lossy())
+    }) catch Stop {} {
+      _ = pool.append(0, "Ames")
+    }
+  }
+
+  expect payloads.join(" ") == "0000 0001 0002 0003 0004 0005 0006 0007 Ames"
+}
