@@ -5,6 +5,7 @@ pub module
 import ./disk
 import ./page
 import ./pager { Pager }
+import ./plan
 
 pub type PageSize = page.PageSize
 pub type PageCount = Size where it >= 1
@@ -13,6 +14,7 @@ pub type Record = page.Record
 pub type NoRoom = pager.NoRoom
 pub type Usage = pager.Usage
 pub type Traffic = disk.Traffic
+pub type Step = plan.Step
 
 // Why a call was refused, other than for lack of memory. A refused call changes nothing.
 pub type Refusal =
@@ -41,7 +43,12 @@ Refusal is Shown {
 }
 
 // It's unique because a copy would double the memory, and return each record twice.
-pub unique type Pool { page_size: PageSize, pager: Pager, partitions: List<Partition> }
+pub unique type Pool {
+  page_size: PageSize,
+  page_count: PageCount,
+  pager: Pager,
+  partitions: List<Partition>,
+}
 
 type Partition {
   // Where the next record goes. It's kept here so that an append needn't read the page table.
@@ -58,6 +65,7 @@ type Position { page: Size, offset: Int }
 pub fn Pool.new(page_size: PageSize, page_count: PageCount, partition_count: Size) -> Pool {
   Pool {
     page_size,
+    page_count,
     pager: Pager.new(page_size, page_count, partition_count),
     partitions: List.filled(partition_count, Partition {}),
   }
@@ -132,6 +140,19 @@ pub fn Pool.get(self, ref: Ref) -> Record fails Refusal {
   partition = @unfinished(ref.partition)
   frame = @pager.frame_of(partition, ref.page) else fail :spilled(partition)
   page.read_record(@pager.bytes(frame), ref)
+}
+
+// Returns a step for each unfinished partition. If they're taken in order, with no appends or pins
+// in between, none fails for lack of memory, and as few as possible are drains.
+pub fn Pool.finishing_order(self) -> List<Step> {
+  var unfinished = List<plan.Unfinished>()
+  for partition, state in @partitions {
+    if not state.is_finished {
+      unfinished.push(plan.Unfinished { partition, usage: @pager.usage(partition) })
+    }
+  }
+
+  plan.finishing_order(unfinished, @page_count)
 }
 
 // Reloads a partition, gives each of its records to `visit` in order, and then frees its pages for

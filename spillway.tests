@@ -217,3 +217,12 @@ test "a drain that stops puts back the page that it read through" {
 
   expect payloads.join(" ") == "0000 0001 0002 0003 0004 0005 0006 0007 Ames"
 }
+
+test "the suggested order finishes partitions that don't fit in the order of their numbers" {
+  var pool = pool_with(4, [4, 3, 2])
+  expect pool.finish_as_text(0) fails NoRoom { .. }
+  expect pool.finishing_order() == [:finish(2), :finish(1), :finish(0)]
+
+  for partition in [2, 1, 0] { _ = pool.finish_as_text(partition) }
+  expect pool.finishing_order() == []
+}

@@ -1,0 +1,90 @@
+// Numbers some partitions, given each one's pages in memory and on disk.
+fn numbered(pages: [(Size, Size)]) -> List<Unfinished> {
+  List.filled_by(pages.size, partition => {
+    Unfinished {
+      partition,
+      usage: Usage { in_memory: pages[partition].0, on_disk: pages[partition].1 },
+    }
+  })
+}
+
+expect finishing_order([], 1) == []
+
+test "partitions that are all in memory go first" {
+  expect finishing_order(numbered([(1, 1), (3, 0), (0, 0)]), 4)
+    == [:finish(1), :finish(2), :finish(0)]
+}
+
+test "a large partition that's nearly all in memory goes before a small one that would spill it" {
+  expect finishing_order(numbered([(1, 20), (50, 5)]), 57) == [:finish(1), :finish(0)]
+}
+
+test "one as large as the region goes last, and one that's larger is drained" {
+  expect finishing_order(numbered([(1, 3), (1, 4), (1, 2)]), 4)
+    == [:drain(1), :finish(2), :finish(0)]
+}
+
+test "of two that each need the whole region, one is drained" {
+  expect finishing_order(numbered([(1, 3), (1, 3)]), 4) == [:drain(1), :finish(0)]
+}
+
+data Outcome { drains: Int, spills: Bool }
+
+// Works out what an order costs, or returns none if a reload wouldn't fit. Up to the first spill
+// it knows how many pages are free, and after that it has no need to.
+fn outcome(steps: [Step], pages: [(Size, Size)], page_count: Size) -> Outcome? {
+  var left = Set.of(List.filled_by(pages.size, partition => partition))
+  var result = Outcome { drains: 0, spills: false }
+  for step in steps {
+    match step {
+      :drain(partition) => {
+        result.drains += 1
+        expect left.swap_remove(partition)
+      }
+      :finish(partition) => {
+        expect left.swap_remove(partition)
+        others = left.map(other => pages[other].0)
+        size = pages[partition].0 + pages[partition].1
+        if size + others.count(held => held > 0) > page_count { return none }
+        if size + others.sum() > page_count { result.spills = true }
+      }
+    }
+  }
+
+  expect left.is_empty()
+  result
+}
+
+fn every_order(partitions: [Size]) -> List<List<Step>> {
+  if partitions.is_empty() { return [[]] }
+
+  var orders = List<List<Step>>()
+  for last in partitions {
+    for order in every_order(partitions.filter(other => other != last)) {
+      orders.push(order + [:finish(last)])
+      orders.push(order + [:drain(last)])
+    }
+  }
+
+  orders
+}
+
+type InMemory = Size where 1 <= it <= 3
+type OnDisk = Size where it <= 7
+type Free = Size where it <= 3
+
+test "no order drains fewer, or avoids spills where this one doesn't" (
+  drawn: [(InMemory, OnDisk); 4],
+  free: Free,
+) {
+  count = each(1..=4)
+  pages: List<(Size, Size)> = drawn[..count].map(((in_memory, on_disk)) => (in_memory, on_disk))
+  page_count = free + pages.sum(((in_memory, _)) => in_memory)
+  suggested = try outcome(finishing_order(numbered(pages), page_count), pages, page_count)
+
+  for order in every_order(List.filled_by(count, partition => partition)) {
+    other = outcome(order, pages, page_count) else continue
+    expect other.drains >= suggested.drains
+    if other.drains == 0 and not other.spills { expect not suggested.spills }
+  }
+}
