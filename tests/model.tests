@@ -1,0 +1,265 @@
+// Compares a Pool with a plain model, which keeps records in lists and only counts pages. The model
+// is written from SPEC.md and NOTES.md, and calls nothing of the package's.
+import random
+import spillway { NoRoom, Pool, Record, Ref, Refusal, Traffic, Usage }
+
+const page_size = 48
+
+data Entry { payload: List<u8>, links: List<Ref>, ref: Ref, page: Int }
+
+data District {
+  entries: List<Entry> = [],
+  returned: Int = 0,
+  in_memory: Int = 0,
+  on_disk: Int = 0,
+  bytes_left: Int = 0,
+  pins: Int = 0,
+  is_finished: Bool = false,
+}
+
+data Model { page_count: Int, districts: List<District>, traffic: Traffic = Traffic {} }
+
+fn Model.free(self) -> Int { @page_count - @districts.sum(district => district.in_memory) }
+
+fn Model.victim(self) -> Int? {
+  var victim: Int? = none, most = 0
+  for number, district in @districts {
+    if district.pins == 0 and district.in_memory - 1 > most {
+      victim = number
+      most = district.in_memory - 1
+    }
+  }
+
+  victim
+}
+
+fn Model.write_out(edit self, number: Int, pages: Int) {
+  @districts[number].in_memory -= pages
+  @districts[number].on_disk += pages
+  @traffic.pages_written += pages
+}
+
+fn Model.add_page(edit self, number: Int) -> Bool {
+  if @free() == 0 {
+    district = @districts[number]
+    match @victim() {
+      some(victim) if victim != number => @write_out(victim, @districts[victim].in_memory - 1)
+      else => {
+        if district.pins > 0 or district.in_memory == 0 { return false }
+        @write_out(number, district.in_memory)
+      }
+    }
+  }
+
+  @districts[number].in_memory += 1
+  @districts[number].bytes_left = page_size - 4
+  true
+}
+
+// Tries it on a copy, so that a pin that fails changes nothing.
+fn Model.pin(edit self, number: Int) -> Bool {
+  var next = copy self
+  needed = next.districts[number].on_disk
+  next.districts[number].pins += 1
+  while next.free() < needed {
+    victim = next.victim() else return false
+    next.write_out(victim, next.districts[victim].in_memory - 1)
+  }
+
+  next.districts[number].in_memory += needed
+  next.districts[number].on_disk = 0
+  next.traffic.pages_read += needed
+  self = next
+  true
+}
+
+type Number = Int where 0 <= it < 5
+type PayloadSize = Int where 0 <= it <= 20
+type LinkCount = Int where 0 <= it <= 2
+
+// A finish or a drain has a visitor that fails after that many records.
+type Action =
+  | append(Number, PayloadSize, LinkCount)
+  | pin(Number)
+  | unpin(Number)
+  | finish(Number, u8)
+  | drain(Number, u8)
+
+data Stop {}
+
+fn expect_entry(record: Record, entry: Entry) {
+  expect record.ref == entry.ref and record.payload == entry.payload
+  expect List.filled_by(record.link_count(), at => record.link(at))
+    == entry.links.map(link => some(link))
+}
+
+// Expects the district's next record, and counts it as returned.
+fn District.accept(edit self, record: Record, stop_at: Int) fails Stop {
+  if @returned == stop_at { fail Stop {} }
+  expect_entry(record, @entries[@returned])
+  @returned += 1
+}
+
+fn District.close(edit self) {
+  expect @returned == @entries.size
+  self = District { is_finished: true }
+}
+
+fn append(edit pool: Pool, edit model: Model, number: Int, payload: List<u8>, links: List<Ref>) {
+  size = 8 + 8 * links.size + payload.size
+  if size > model.districts[number].bytes_left and not model.add_page(number) {
+    expect pool.append(number, payload, links) fails NoRoom { .. }
+    return
+  }
+
+  edit district = model.districts[number]
+  district.bytes_left -= size
+  ref = pool.append(number, payload, links)
+  expect district.entries.all(entry => entry.ref != ref)
+  district.entries.push(Entry {
+    payload,
+    links,
+    ref,
+    page: district.on_disk + district.in_memory - 1,
+  })
+}
+
+fn finish(edit pool: Pool, edit model: Model, number: Int, limit: Int) {
+  if not model.pin(number) {
+    expect pool.finish(number, (_, _) => {}) fails NoRoom { .. }
+    return
+  }
+
+  edit district = model.districts[number]
+  stop_at = district.returned + limit
+  pool.finish(number, (record, loaded) => {
+    district.accept(record, stop_at)
+    for at in 0..record.link_count() {
+      link = record.link(at) else panic("it has that many links")
+      target = district.entries.first_where(entry => entry.ref == link) else panic("a lost link")
+      expect_entry(loaded.get(link), target)
+    }
+  }) catch Stop {} {
+    district.pins -= 1
+    return
+  }
+
+  district.close()
+}
+
+fn drain(edit pool: Pool, edit model: Model, number: Int, limit: Int) {
+  edit district = model.districts[number]
+  stop_at = district.returned + limit
+  pool.drain(number, record => district.accept(record, stop_at)) catch Stop {} { return }
+  district.close()
+}
+
+fn act(edit pool: Pool, edit model: Model, edit rng: random.Rng, action: Action) {
+  number = match action {
+    :append(n, _, _) | :pin(n) | :unpin(n) | :finish(n, _) | :drain(n, _) => n
+  }
+
+  if model.districts[number].is_finished {
+    expect pool.append(number, "late") fails Refusal.finished(number)
+    return
+  }
+
+  match action {
+    :append(_, size, link_count) => {
+      var links = List<Ref>()
+      for _ in 0..link_count {
+        if rng.choice(model.districts[number].entries) is some(entry) { links.push(entry.ref) }
+      }
+
+      append(edit pool, edit model, number, List.filled_by(size, _ => u8(rng.below(256))), links)
+    }
+    :pin(_) => if model.pin(number) {
+      pool.pin(number)
+    } else {
+      expect pool.pin(number) fails NoRoom { .. }
+    }
+    :unpin(_) => if model.districts[number].pins == 0 {
+      expect pool.unpin(number) fails Refusal.not_pinned(number)
+    } else {
+      pool.unpin(number)
+      model.districts[number].pins -= 1
+    }
+    :finish(_, limit) => finish(edit pool, edit model, number, limit)
+    :drain(_, limit) => {
+      drain(edit pool, edit model, number, limit)
+
+      // The model doesn't say what a drain copies, only that it leaves the others' pages alone.
+      model.traffic = pool.traffic()
+    }
+  }
+
+  expect_agreement(pool, model)
+}
+
+fn expect_agreement(pool: Pool, model: Model) {
+  expect pool.free_pages() == model.free() and pool.victim() == model.victim()
+  expect pool.pages_on_disk() == model.districts.sum(district => district.on_disk)
+  expect pool.traffic() == model.traffic
+
+  for number, district in model.districts {
+    if district.is_finished { continue }
+    District { in_memory, on_disk, pins, .. } = district
+    expect pool.usage(number) == Usage { in_memory, on_disk, is_pinned: pins > 0 }
+    if pins > 0 { expect on_disk == 0 }
+
+    for entry in district.entries {
+      if entry.page < on_disk {
+        expect pool.get(entry.ref) fails Refusal.spilled(number)
+      } else {
+        expect_entry(pool.get(entry.ref), entry)
+      }
+    }
+  }
+}
+
+// Takes the actions, and then finishes what's left in the suggested order.
+fn run(page_count: Int, actions: [Action], edit rng: random.Rng) {
+  var pool = Pool(page_size, page_count, 5)
+  var model = Model { page_count, districts: List.filled(5, District {}) }
+  for action in actions { act(edit pool, edit model, edit rng, action) }
+
+  for step in pool.finishing_order() {
+    match step {
+      :finish(number) => finish(edit pool, edit model, number, actions.size)
+      :drain(number) => {
+        drain(edit pool, edit model, number, actions.size)
+        model.traffic = pool.traffic()
+      }
+    }
+
+    expect_agreement(pool, model)
+  }
+
+  expect model.districts.all(district => district.is_finished)
+  expect pool.free_pages() == page_count and pool.pages_on_disk() == 0
+}
+
+type FewPages = Int where 1 <= it <= 8
+type MorePages = Int where 1 <= it <= 30
+
+test "a pool agrees with the model" (page_count: FewPages, actions: List<Action>, seed: u64) {
+  var rng = random.new(seed)
+  run(page_count, actions, edit rng)
+}
+
+// Generated lists are short, and finish their partitions before much has spilled.
+test "it still agrees after a long run that's mostly appends" (page_count: MorePages, seed: u64) {
+  var rng = random.new(seed)
+  actions = List.filled_by(150, _ => {
+    number = min(rng.below(5), rng.below(5))
+    match rng.below(40) {
+      0 => Action.pin(number)
+      1..=3 => Action.unpin(number)
+      4 => Action.finish(number, u8(rng.below(6)))
+      5 => Action.drain(number, u8(rng.below(6)))
+      else => Action.append(number, rng.below(21), rng.below(3))
+    }
+  })
+
+  run(page_count, actions, edit rng)
+}
