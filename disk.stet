@@ -2,15 +2,23 @@
 
 pub data Traffic { pages_written: Int = 0, pages_read: Int = 0 }
 
-pub type Disk { slots: List<List<u8>>, vacant: List<Size>, pub readonly traffic: Traffic }
+pub type Disk {
+  pub readonly page_size: Size,
+  slots: List<List<u8>>,
+  vacant: List<Size>,
+  pub readonly traffic: Traffic,
+}
 
-pub fn Disk.new() -> Disk { Disk { slots: [], vacant: [], traffic: Traffic {} } }
+pub fn Disk.new(page_size: Size) -> Disk {
+  Disk { page_size, slots: [], vacant: [], traffic: Traffic {} }
+}
 
 pub fn Disk.pages_stored(self) -> Int { @slots.size - @vacant.size }
 
-// Copies a page to a slot that isn't in use, and returns that slot. All of a disk's pages have to
-// be the same size.
+// Copies a page to a slot that isn't in use, and returns that slot.
 pub fn Disk.write(edit self, page: [u8]) -> Size {
+  require page.size == @page_size
+
   @traffic.pages_written += 1
   if @vacant.pop() is some(slot) {
     @slots[slot].copy_from(page)

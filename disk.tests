@@ -1,5 +1,5 @@
 test "a discarded slot is reused, and the others keep their pages" {
-  var disk = Disk(), page = [u8(0); 3]
+  var disk = Disk(3), page = [u8(0); 3]
   first = disk.write("one")
   second = disk.write("two")
   disk.discard(first)

@@ -47,8 +47,9 @@ pub fn record_size(payload_size: Size, link_count: Size) -> Int {
   record_header_size + link_count * link_size + payload_size
 }
 
-// Writes a record at an offset, which has to leave room for it.
 internal fn write_record(edit page: [u8], offset: Int, payload: [u8], links: [Ref]) {
+  require first_offset <= offset, record_size(payload.size, links.size) <= page.size - offset
+
   next = offset + record_size(payload.size, links.size)
   page.store_le32(offset, u32(next))
   page.store_le32(offset + 4, u32(links.size))
@@ -74,4 +75,8 @@ internal fn read_record(page: [u8], ref: Ref) -> Record {
 // Marks where a page's records end.
 internal fn write_end(edit page: [u8], end: Int) { page.store_le32(0, u32(end)) }
 
-internal fn read_end(page: [u8]) -> Int { page.load_le32(0) }
+internal fn read_end(page: [u8]) -> Int {
+  require page.size >= first_offset
+
+  page.load_le32(0)
+}

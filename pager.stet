@@ -41,7 +41,7 @@ pub fn Pager.new(page_size: Size, frame_count: Size, partition_count: Size) -> P
     page_size,
     region: List.filled(frame_count * page_size, u8(0)),
     free_frames: List.filled_by(frame_count, index => frame_count - 1 - index),
-    disk: Disk(),
+    disk: Disk(page_size),
     arenas: List.filled(partition_count, Arena {}),
     ranking: Ranking(partition_count),
   }
