@@ -226,3 +226,9 @@ test "the suggested order finishes partitions that don't fit in the order of the
   for partition in [2, 1, 0] { _ = pool.finish_as_text(partition) }
   expect pool.finishing_order() == []
 }
+
+test "a failure says what was wrong" {
+  expect "{NoRoom { needed: 3, available: 2 }}" == "needed 3 pages of memory, but could only free 2"
+  expect "{Refusal.too_large(TooLarge { record_size: 25, limit: 24 })}"
+    == "a record needs 25 bytes, and a page holds 24"
+}
