@@ -15,6 +15,19 @@ pub type Pager {
   // Weighs each partition by the pages that spilling it would release.
   ranking: Ranking,
 }
+  claim every pub method except [bytes] {
+    if (old self).is_valid() { @is_valid() }
+  }
+  // The pages of a partition that stays pinned don't move at all, even within memory.
+  claim every pub method except [bytes] {
+    if (old self).is_valid() { pinned_pages_stayed(old @arenas, @arenas) }
+  }
+  // A pin is only lost by a call that asks for that.
+  claim every pub method except [bytes, unpin, release] { pins_kept(old @arenas, @arenas) }
+  // No frame is lost, and none gains a second owner.
+  claim every pub method except [bytes] {
+    every frame: Size { @owners(frame) == (old self).owners(frame) }
+  }
 
 // One partition's pages, in order. The first of them are in disk slots, and the rest in frames.
 type Arena { slots: List<Size> = [], frames: List<Size> = [], pins: Size = 0 }
@@ -37,10 +50,22 @@ NoRoom is Shown {
 }
 
 pub fn Pager.new(page_size: Size, frame_count: Size, partition_count: Size) -> Pager {
+  claim result.is_valid()
+  claim every frame: Size { result.owners(frame) == Int(frame < frame_count) }
+
+  var free_frames = List<Size>()
+  for next in reverse 0..frame_count {
+    invariant every frame: Size {
+      free_frames.count(each => each == frame) == Int(next <= frame < frame_count)
+    }
+
+    free_frames.push(next)
+  }
+
   Pager {
     page_size,
     region: List.filled(frame_count * page_size, u8(0)),
-    free_frames: List.filled_by(frame_count, index => frame_count - 1 - index),
+    free_frames,
     disk: Disk(page_size),
     arenas: List.filled(partition_count, Arena {}),
     ranking: Ranking(partition_count),
@@ -72,6 +97,13 @@ pub fn Pager.bytes(self, frame: Size) -> edit [u8] { @region.chunk(frame, @page_
 
 // Returns the partition that would be spilled next, or none if no spill would release a page.
 pub fn Pager.victim(self) -> Size? {
+  claim if @is_ranked() {
+    match result {
+      some(chosen) => is_best_victim(@arenas, chosen)
+      none => every arena in @arenas { arena.pins > 0 or arena.frames.size <= 1 }
+    }
+  }
+
   heaviest = try @ranking.heaviest()
   if heaviest.weight > 0 { heaviest.number } else { none }
 }
@@ -80,6 +112,18 @@ pub fn Pager.victim(self) -> Size? {
 // before it has to be complete, since it may go to disk. Apart from that, a partition's last page
 // stays in its frame.
 pub fn Pager.add_page(edit self, partition: Size) -> Size fails NoRoom {
+  claim if fails { identical(self, old self) }
+
+  // Only the victim spills, only under pressure, and it's left with one page.
+  claim if (old self).is_valid() and succeeds and old @free_frames.size == 0 {
+    @arenas[(old self).victim() else partition].frames.size == 1
+  }
+
+  claim every other in 0..@arenas.size {
+    (old @free_frames.size == 0 and other == ((old self).victim() else partition))
+      or @arenas[other].slots == (old @arenas)[other].slots
+  }
+
   if @free_frames.is_empty() {
     // With no victim, a partition that's down to one page can still make room in that one.
     victim = @victim() else partition
@@ -99,6 +143,8 @@ pub fn Pager.add_page(edit self, partition: Size) -> Size fails NoRoom {
 
 // Brings all of a partition into memory, spilling others if need be, and holds it there.
 pub fn Pager.pin(edit self, partition: Size) fails NoRoom {
+  claim if fails { identical(self, old self) } else { @arenas[partition].pins > 0 }
+
   needed = @arenas[partition].slots.size
   available = @free_frames.size + @ranking.total - @ranking.weight(partition)
   if needed > available { fail NoRoom { needed, available } }
@@ -107,6 +153,20 @@ pub fn Pager.pin(edit self, partition: Size) fails NoRoom {
   @arenas[partition].pins += 1
   @rerank(partition)
   while @free_frames.size < needed {
+    invariant pins_kept(old @arenas, @arenas) and @arenas[partition].pins > 0
+    invariant if (old self).is_valid() {
+      @arenas[partition].slots == (old @arenas)[partition].slots
+        and @arenas[partition].frames == (old @arenas)[partition].frames
+    }
+
+    invariant if (old self).is_valid() {
+      @is_ranked() and pinned_pages_stayed(old @arenas, @arenas) and every other, arena in @arenas {
+        other == partition or arena.pins == 0 or arena.slots.is_empty()
+      }
+    }
+
+    invariant every frame: Size { @owners(frame) == (old self).owners(frame) }
+
     @spill(@victim() else panic("the ranking's total can be released"), keep: 1)
   }
 
@@ -114,6 +174,9 @@ pub fn Pager.pin(edit self, partition: Size) fails NoRoom {
 }
 
 pub fn Pager.unpin(edit self, partition: Size) {
+  claim @arenas[partition].pins == (old @arenas)[partition].pins - 1
+  claim others_unchanged(old @arenas, @arenas, partition)
+
   @arenas[partition].pins -= 1
   @rerank(partition)
 }
@@ -147,6 +210,8 @@ fn scan_disk<E>(edit disk: Disk, slots: [Size], edit window: [u8], visit: fn([u8
 
 // Gives up all of a partition's pages, and its pins.
 pub fn Pager.release(edit self, partition: Size) {
+  claim others_unchanged(old @arenas, @arenas, partition)
+
   arena = replace(edit @arenas[partition], Arena {})
   @free_frames.extend(arena.frames)
   for slot in arena.slots { @disk.discard(slot) }
@@ -155,6 +220,12 @@ pub fn Pager.release(edit self, partition: Size) {
 
 // Moves all but the last few of a partition's pages to disk.
 fn Pager.spill(edit self, partition: Size, keep: Size) {
+  claim others_unchanged(old @arenas, @arenas, partition)
+  claim @arenas[partition].frames.size == keep
+    and @arenas[partition].pins == (old @arenas)[partition].pins
+  claim if (old self).is_ranked() { @is_ranked() }
+  claim every frame: Size { @owners(frame) == (old self).owners(frame) }
+
   edit arena = @arenas[partition]
   count = arena.frames.size - keep
   for frame in arena.frames[..count] {
@@ -171,6 +242,16 @@ fn Pager.spill(edit self, partition: Size, keep: Size) {
 
 // Moves a pinned partition's pages from disk to frames that are already free.
 fn Pager.reload(edit self, partition: Size) {
+  claim identical(@ranking, old @ranking)
+  claim others_unchanged(old @arenas, @arenas, partition)
+  claim @arenas[partition].slots.is_empty()
+    and @arenas[partition].pins == (old @arenas)[partition].pins
+  claim if (old @arenas)[partition].slots.is_empty() {
+    @arenas[partition].frames == (old @arenas)[partition].frames
+  }
+
+  claim every frame: Size { @owners(frame) == (old self).owners(frame) }
+
   edit arena = @arenas[partition]
   frames = @free_frames.split_off(@free_frames.size - arena.slots.size)
   for index, slot in arena.slots {
@@ -183,4 +264,51 @@ fn Pager.reload(edit self, partition: Size) {
 
 fn Pager.rerank(edit self, partition: Size) {
   @ranking.set(partition, @arenas[partition].releasable())
+}
+
+// The rest is only for the proofs.
+
+pub spec fn Pager.is_valid(self) -> Bool {
+  @is_ranked() and every arena in @arenas { arena.pins == 0 or arena.slots.is_empty() }
+}
+
+spec fn Pager.is_ranked(self) -> Bool {
+  @ranking.size() == @arenas.size and every partition, arena in @arenas {
+    @ranking.weight(partition) == if arena.pins > 0 { 0 } else { max(arena.frames.size - 1, 0) }
+  }
+}
+
+spec fn is_best_victim(arenas: [Arena], chosen: Size) -> Bool {
+  chosen < arenas.size
+    and arenas[chosen].pins == 0
+    and arenas[chosen].frames.size > 1
+    and every other, arena in arenas {
+      arena.pins > 0
+        or arena.frames.size < arenas[chosen].frames.size
+        or (arena.frames.size == arenas[chosen].frames.size and chosen <= other)
+    }
+}
+
+spec fn pinned_pages_stayed(before: [Arena], after: [Arena]) -> Bool {
+  before.size == after.size and every partition, arena in before {
+    arena.pins == 0
+      or after[partition].pins == 0
+      or after[partition].frames.starts_with(arena.frames)
+  }
+}
+
+spec fn pins_kept(before: [Arena], after: [Arena]) -> Bool {
+  before.size == after.size
+    and every partition, arena in before { after[partition].pins >= arena.pins }
+}
+
+spec fn others_unchanged(before: [Arena], after: [Arena], partition: Size) -> Bool {
+  before.size == after.size
+    and every other, arena in before { other == partition or after[other] == arena }
+}
+
+// How often a frame appears in the free list and in the page tables.
+spec fn Pager.owners(self, frame: Size) -> Int {
+  @free_frames.count(each => each == frame)
+    + @arenas.sum(arena => arena.frames.count(each => each == frame))
 }
