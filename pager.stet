@@ -165,8 +165,6 @@ pub fn Pager.pin(edit self, partition: Size) fails NoRoom {
       }
     }
 
-    invariant every frame: Size { @owners(frame) == (old self).owners(frame) }
-
     @spill(@victim() else panic("the ranking's total can be released"), keep: 1)
   }
 

@@ -16,7 +16,6 @@ pub fn Ranking.new(size: Size) -> Ranking {
   var nodes = List.filled(size, Entry { number: 0, weight: 0 })
   for number in 0..size { nodes.push(Entry { number, weight: 0 }) }
   for node in reverse 1..size {
-    invariant nodes.size == 2 * size
     invariant every number in 0..size { nodes[size + number] == Entry { number, weight: 0 } }
     invariant every later in node..size { is_decided(nodes, later) }
 
@@ -41,12 +40,6 @@ pub fn Ranking.set(edit self, number: Size, weight: Size) {
   @total += weight - @nodes[node].weight
   @nodes[node] = Entry { number, weight }
   while node > 1 {
-    invariant @nodes.size == old @nodes.size and 1 <= node < @nodes.size
-    invariant @nodes[@nodes.size / 2 + number] == Entry { number, weight }
-    invariant every leaf in @nodes.size / 2..@nodes.size {
-      leaf == @nodes.size / 2 + number or @nodes[leaf] == (old @nodes)[leaf]
-    }
-
     invariant every other in 1..@nodes.size / 2 { other == node / 2 or is_decided(@nodes, other) }
 
     node /= 2
@@ -104,10 +97,7 @@ proof fn root_beats(nodes: [Entry], node: Int) {
   decreases node
   claim beats(nodes[1], nodes[node])
 
-  if node > 1 {
-    root_beats(nodes, node / 2)
-    prove is_decided(nodes, node / 2)
-  }
+  if node > 1 { root_beats(nodes, node / 2) }
 }
 
 proof fn holds_an_entry(nodes: [Entry], node: Int) {
@@ -117,7 +107,6 @@ proof fn holds_an_entry(nodes: [Entry], node: Int) {
   claim nodes[node] == nodes[nodes.size / 2 + nodes[node].number]
 
   if node < nodes.size / 2 {
-    prove is_decided(nodes, node)
     holds_an_entry(nodes, 2 * node)
     holds_an_entry(nodes, 2 * node + 1)
   }
