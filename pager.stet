@@ -112,7 +112,13 @@ pub fn Pager.victim(self) -> Size? {
 // before it has to be complete, since it may go to disk. Apart from that, a partition's last page
 // stays in its frame.
 pub fn Pager.add_page(edit self, partition: Size) -> Size fails NoRoom {
+  spec has_own_page =
+    (old @arenas)[partition].pins == 0 and (old @arenas)[partition].frames.size > 0
+
   claim if fails { identical(self, old self) }
+  claim if (old self).is_valid() {
+    succeeds == (old @free_frames.size > 0 or (old self).victim() is not none or has_own_page)
+  }
 
   // Only the victim spills, only under pressure, and it's left with one page.
   claim if (old self).is_valid() and succeeds and old @free_frames.size == 0 {
@@ -208,7 +214,7 @@ fn scan_disk<E>(edit disk: Disk, slots: [Size], edit window: [u8], visit: fn([u8
 
 // Gives up all of a partition's pages, and its pins.
 pub fn Pager.release(edit self, partition: Size) {
-  claim others_unchanged(old @arenas, @arenas, partition)
+  claim @arenas[partition] == Arena {} and others_unchanged(old @arenas, @arenas, partition)
 
   arena = replace(edit @arenas[partition], Arena {})
   @free_frames.extend(arena.frames)
