@@ -16,3 +16,13 @@ SPEC.md's districts are called partitions in the package.
 5. Records never take more memory than the region, and no page is lost or given to two partitions.
 6. Spilling and reloading copy whole pages, and never look at a record.
 7. If I follow the suggested order, every partition is finished and none is refused for lack of memory.
+
+## Other rules
+- A spill leaves a partition its last, partly filled page. If its own append caused the spill, that page goes to disk too, and it's left with the new one.
+- A partition with one page releases nothing, so it's never the victim. If there's no victim, an unpinned partition that needs a page writes out its own and reuses it.
+- A partition takes no page until its first append.
+- A pinned partition can be appended to, but is refused a page if no other can spill.
+- A pinned partition can be finished or drained, which ends all of its pins.
+- A finished partition can't be reused. Calls that name it, or one of its records, are refused.
+- A drain spills no other partition. It borrows one of its own pages to read through, which costs one more write and read.
+- The suggested order starts with the partitions that are all in memory, then those to drain, then those that fit in the free pages, and ends with the rest from smallest to largest.

@@ -1,3 +1,66 @@
 # spillway
-An allocator that shares a fixed region of pages among many growing partitions, and spills some of
-them to a simulated disk when it runs out.
+An allocator for grouping more records than memory can hold. A `Pool` shares one fixed region of pages among numbered partitions, such as a census's districts. When it runs out, it spills the largest unpinned partition to a simulated disk, and leaves it one page to append to. Records link to each other by page number and offset, so pages are copied out and back whole, with nothing to fix up.
+
+Add it to your project with `stet add PATH/TO/spillway census/spillway`.
+
+```stet
+import census/spillway { Pool }
+
+fn main() {
+  var pool = Pool(page_size: 4096, page_count: 8, partition_count: 3)
+  for household in 0..900 {
+    district = household % 3
+    head = pool.append(district, "head {household}")
+    _ = pool.append(district, "child {household}", [head])
+  }
+
+  for step in pool.finishing_order() {
+    match step {
+      :finish(district) => pool.finish(district, (record, loaded) => {
+        if record.link(0) is some(link) {
+          head = loaded.get(link)
+          Console.print("{record.payload.utf8_lossy()} lives with {head.payload.utf8_lossy()}")
+        }
+      })
+      :drain(district) => pool.drain(district, record => Console.print(record.payload.utf8_lossy()))
+    }
+  }
+}
+```
+
+demo/main.stet is a longer program, with a district that's too large to reload.
+
+## Calls
+| Call | What it does |
+|-|-|
+| `append(partition, payload, links)` | Adds a record, and returns its `Ref`. Its links are `Ref`s of earlier records in that partition, even ones on disk. |
+| `get(ref)` | Reads a record in place, if its page is in memory. A `Record` has `payload`, `ref`, `link_count()` and `link(index)`. |
+| `pin(partition)`, `unpin(partition)` | Reloads all of a partition and keeps it in memory, or lets it spill again. Pins nest. |
+| `finish(partition, visit)` | Reloads a partition, visits its records in order, and frees it. `visit` can follow links. |
+| `drain(partition, visit)` | The same, a page at a time. It works at any size, but links can only be compared and not followed. |
+| `finishing_order()` | Suggests a `:finish` or a `:drain` for each unfinished partition. They all fit if you take them in order, with no appends or pins in between. |
+| `victim()`, `usage(partition)`, `free_pages()`, `pages_on_disk()`, `traffic()` | Say who would spill next, where the pages are, and how many have been copied. |
+
+- A call fails with `NoRoom` if spilling can't free enough pages, and with a `Refusal` for anything else that it won't do. Neither changes anything.
+- If `visit` fails, the partition stays unfinished, and the next `finish` or `drain` starts with the record that it failed on.
+- With at least as many pages as partitions, and nothing pinned, an append always has room.
+- A record has to fit in a page. It takes 8 bytes, 8 more for each link, and its payload, and a page keeps 4 for itself.
+- Use a `Ref` only with the pool that it came from. Another pool can't tell, and may panic or read the wrong bytes.
+- The page tables are outside the region. So is the simulated disk, which is kept in the program's memory and never fails.
+
+## Speed
+An append that fits in its page takes constant time and doesn't allocate. A new page takes time that's logarithmic in the number of partitions, plus any pages that it spills. test/scale.stet checks and times three loads. With 100 million records of 32 bytes, in 3,000 districts and a 64 MiB region, it took 6 s to append them and 1 s to finish, on one core. With 100,000 districts that had a page each, it took 12 s and 3 s.
+
+## What's proved
+These are proved of the page allocator, pager.stet, for calls that don't panic. That `Pool` makes the right calls to it is only tested.
+- The victim is the unpinned partition that releases the most pages, and the lowest number wins a tie. There's none only if no spill would release a page.
+- A new page spills nothing while a page is free. Otherwise only the victim spills, or with no victim the partition that asked, and it's left with one page. The page is refused only if neither can spill.
+- A pinned partition has no pages on disk, and its pages keep their places in memory. It loses a pin only by being unpinned or finished.
+- Each page of the region is always either free or held by exactly one partition.
+
+## What's only tested
+- Every record comes back once, in order and with its links, through spills, reloads, drains and failed visits. tests/model.tests compares a pool with a plain model after every call. That also covers whom a reload spills, when it's refused, and how many pages it copies.
+- Pages are moved byte for byte, even ones that hold no valid records.
+- The suggested order fits. For up to four partitions it's compared with every other order: none has fewer drains, and if one needs no drains or spills, then neither does the suggestion.
+
+Indexes and arithmetic that the compiler couldn't prove safe are checked at run time.
