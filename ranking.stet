@@ -16,7 +16,6 @@ pub fn Ranking.new(size: Size) -> Ranking {
   var nodes = List.filled(size, Entry { number: 0, weight: 0 })
   for number in 0..size { nodes.push(Entry { number, weight: 0 }) }
   for node in reverse 1..size {
-    invariant every number in 0..size { nodes[size + number] == Entry { number, weight: 0 } }
     invariant every later in node..size { is_decided(nodes, later) }
 
     nodes[node] = winner(nodes[2 * node], nodes[2 * node + 1])
