@@ -49,7 +49,7 @@ demo/main.stet is a longer program, with a district that's too large to reload.
 - The page tables are outside the region. So is the simulated disk, which is kept in the program's memory and never fails.
 
 ## Speed
-An append that fits in its page takes constant time and doesn't allocate. A new page takes time that's logarithmic in the number of partitions, plus any pages that it spills. test/scale.stet checks and times three loads. With 100 million records of 32 bytes, in 3,000 districts and a 64 MiB region, it took 6 s to append them and 1 s to finish, on one core. With 100,000 districts that had a page each, it took 12 s and 3 s.
+An append that fits in its page takes constant time and doesn't allocate. A new page takes time that's logarithmic in the number of partitions, plus any pages that it spills. test/scale.stet checks and times three loads. With 100 million records of 32 bytes, in 3,000 districts and a 64 MiB region, it took about 7 s to append them and 1 s to finish, on one core. With 100,000 districts that had a page each, it took 12 to 15 s, and 3 s.
 
 ## What's proved
 These are proved of the page allocator, pager.stet, for calls that don't panic. That `Pool` makes the right calls to it is only tested.
