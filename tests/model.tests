@@ -3,8 +3,6 @@
 import random
 import spillway { NoRoom, Pool, Record, Ref, Refusal, Traffic, Usage }
 
-const page_size = 48
-
 data Entry { payload: List<u8>, links: List<Ref>, ref: Ref, page: Int }
 
 data District {
@@ -17,7 +15,12 @@ data District {
   is_finished: Bool = false,
 }
 
-data Model { page_count: Int, districts: List<District>, traffic: Traffic = Traffic {} }
+data Model {
+  page_size: Int,
+  page_count: Int,
+  districts: List<District>,
+  traffic: Traffic = Traffic {},
+}
 
 fn Model.free(self) -> Int { @page_count - @districts.sum(district => district.in_memory) }
 
@@ -52,7 +55,7 @@ fn Model.add_page(edit self, number: Int) -> Bool {
   }
 
   @districts[number].in_memory += 1
-  @districts[number].bytes_left = page_size - 4
+  @districts[number].bytes_left = @page_size - 4
   true
 }
 
@@ -71,6 +74,16 @@ fn Model.pin(edit self, number: Int) -> Bool {
   next.traffic.pages_read += needed
   self = next
   true
+}
+
+// What a pin is told when it doesn't fit.
+fn Model.shortage(self, number: Int) -> NoRoom {
+  var available = @free()
+  for other, district in @districts {
+    if other != number and district.pins == 0 { available += max(district.in_memory - 1, 0) }
+  }
+
+  NoRoom { needed: @districts[number].on_disk, available }
 }
 
 type Number = Int where 0 <= it < 5
@@ -108,7 +121,7 @@ fn District.close(edit self) {
 fn append(edit pool: Pool, edit model: Model, number: Int, payload: List<u8>, links: List<Ref>) {
   size = 8 + 8 * links.size + payload.size
   if size > model.districts[number].bytes_left and not model.add_page(number) {
-    expect pool.append(number, payload, links) fails NoRoom { .. }
+    expect pool.append(number, payload, links) fails NoRoom { needed: 1, available: 0 }
     return
   }
 
@@ -126,7 +139,7 @@ fn append(edit pool: Pool, edit model: Model, number: Int, payload: List<u8>, li
 
 fn finish(edit pool: Pool, edit model: Model, number: Int, limit: Int) {
   if not model.pin(number) {
-    expect pool.finish(number, (_, _) => {}) fails NoRoom { .. }
+    expect pool.finish(number, (_, _) => {}) fails NoRoom(told) and told == model.shortage(number)
     return
   }
 
@@ -150,8 +163,20 @@ fn finish(edit pool: Pool, edit model: Model, number: Int, limit: Int) {
 fn drain(edit pool: Pool, edit model: Model, number: Int, limit: Int) {
   edit district = model.districts[number]
   stop_at = district.returned + limit
+
+  // It reads each page that it visits, and writes out and reads back the one that it reads through.
+  if district.entries.get(district.returned) is some(first) and first.page < district.on_disk {
+    last_page = district.entries.get(stop_at)?.page else district.on_disk
+    model.traffic.pages_written += 1
+    model.traffic.pages_read += min(last_page + 1, district.on_disk) - first.page + 1
+  }
+
   pool.drain(number, record => district.accept(record, stop_at)) catch Stop {} { return }
   district.close()
+}
+
+fn any_bytes(edit rng: random.Rng, size: Int) -> List<u8> {
+  List.filled_by(size, _ => u8(rng.below(256)))
 }
 
 fn act(edit pool: Pool, edit model: Model, edit rng: random.Rng, action: Action) {
@@ -171,12 +196,12 @@ fn act(edit pool: Pool, edit model: Model, edit rng: random.Rng, action: Action)
         if rng.choice(model.districts[number].entries) is some(entry) { links.push(entry.ref) }
       }
 
-      append(edit pool, edit model, number, List.filled_by(size, _ => u8(rng.below(256))), links)
+      append(edit pool, edit model, number, any_bytes(edit rng, size), links)
     }
     :pin(_) => if model.pin(number) {
       pool.pin(number)
     } else {
-      expect pool.pin(number) fails NoRoom { .. }
+      expect pool.pin(number) fails NoRoom(told) and told == model.shortage(number)
     }
     :unpin(_) => if model.districts[number].pins == 0 {
       expect pool.unpin(number) fails Refusal.not_pinned(number)
@@ -185,12 +210,7 @@ fn act(edit pool: Pool, edit model: Model, edit rng: random.Rng, action: Action)
       model.districts[number].pins -= 1
     }
     :finish(_, limit) => finish(edit pool, edit model, number, limit)
-    :drain(_, limit) => {
-      drain(edit pool, edit model, number, limit)
-
-      // The model doesn't say what a drain copies, only that it leaves the others' pages alone.
-      model.traffic = pool.traffic()
-    }
+    :drain(_, limit) => drain(edit pool, edit model, number, limit)
   }
 
   expect_agreement(pool, model)
@@ -217,26 +237,30 @@ fn expect_agreement(pool: Pool, model: Model) {
   }
 }
 
-// Takes the actions, and then finishes what's left in the suggested order.
-fn run(page_count: Int, actions: [Action], edit rng: random.Rng) {
-  var pool = Pool(page_size, page_count, 5)
-  var model = Model { page_count, districts: List.filled(5, District {}) }
-  for action in actions { act(edit pool, edit model, edit rng, action) }
+fn start(page_size: Int, page_count: Int, districts: Int) -> (Pool, Model) {
+  model = Model { page_size, page_count, districts: List.filled(districts, District {}) }
+  (Pool(page_size, page_count, districts), model)
+}
 
+// Finishes what's left in the suggested order.
+fn finish_all(edit pool: Pool, edit model: Model) {
   for step in pool.finishing_order() {
     match step {
-      :finish(number) => finish(edit pool, edit model, number, actions.size)
-      :drain(number) => {
-        drain(edit pool, edit model, number, actions.size)
-        model.traffic = pool.traffic()
-      }
+      :finish(number) => finish(edit pool, edit model, number, model.districts[number].entries.size)
+      :drain(number) => drain(edit pool, edit model, number, model.districts[number].entries.size)
     }
 
     expect_agreement(pool, model)
   }
 
   expect model.districts.all(district => district.is_finished)
-  expect pool.free_pages() == page_count and pool.pages_on_disk() == 0
+  expect pool.free_pages() == model.page_count and pool.pages_on_disk() == 0
+}
+
+fn run(page_count: Int, actions: [Action], edit rng: random.Rng) {
+  var (pool, model) = start(48, page_count, 5)
+  for action in actions { act(edit pool, edit model, edit rng, action) }
+  finish_all(edit pool, edit model)
 }
 
 type FewPages = Int where 1 <= it <= 8
@@ -262,4 +286,38 @@ test "it still agrees after a long run that's mostly appends" (page_count: MoreP
   })
 
   run(page_count, actions, edit rng)
+}
+
+test "it agrees on a small census" {
+  (districts, page_size, page_count) = each((20, 4096, 24), (150, 128, 240), (3, 512, 30))
+  var (pool, model) = start(page_size, page_count, districts)
+  var rng = random.new(1)
+  for _ in 0..600 {
+    number = min(rng.below(districts), rng.below(districts))
+    append(edit pool, edit model, number, any_bytes(edit rng, 64), [])
+    head = (try model.districts[number].entries.last()).ref
+    for _ in 0..rng.below(6) {
+      size = 20 + rng.below(21)
+      append(edit pool, edit model, number, any_bytes(edit rng, size), [head])
+    }
+
+    expect pool.victim() == model.victim() and pool.traffic() == model.traffic
+  }
+
+  expect pool.pages_on_disk() > 0
+  finish_all(edit pool, edit model)
+}
+
+type AnyPageSize = Int where 12 <= it <= 400
+
+test "it agrees on pages and records of any size" (page_size: AnyPageSize, seed: u64) {
+  var (pool, model) = start(page_size, 6, 3)
+  var rng = random.new(seed)
+  for _ in 0..40 {
+    (number, size) = (rng.below(3), rng.below(page_size - 11))
+    append(edit pool, edit model, number, any_bytes(edit rng, size), [])
+  }
+
+  expect_agreement(pool, model)
+  finish_all(edit pool, edit model)
 }
