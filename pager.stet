@@ -3,7 +3,7 @@
 //
 // This module doesn't import the page format, so moving a page can't depend on its records.
 
-import ./disk { Disk, Traffic }
+import ./disk { Disk, File, Traffic }
 import ./ranking { Ranking }
 
 pub type Pager {
@@ -29,8 +29,8 @@ pub type Pager {
     every frame: Size { @owners(frame) == (old self).owners(frame) }
   }
 
-// One partition's pages, in order. The first of them are in disk slots, and the rest in frames.
-type Arena { slots: List<Size> = [], frames: List<Size> = [], pins: Size = 0 }
+// One partition's pages, in order. The first of them are in a file on disk, and the rest in frames.
+type Arena { file: File = File.empty(), frames: List<Size> = [], pins: Size = 0 }
 
 // A spill leaves one page behind.
 fn Arena.releasable(self) -> Size {
@@ -50,8 +50,8 @@ NoRoom is Shown {
 }
 
 pub fn Pager.new(page_size: Size, frame_count: Size, partition_count: Size) -> Pager {
-  claim result.is_valid()
-  claim every frame: Size { result.owners(frame) == Int(frame < frame_count) }
+  tested claim result.is_valid()
+  tested claim every frame: Size { result.owners(frame) == Int(frame < frame_count) }
 
   var free_frames = List<Size>()
   for next in reverse 0..frame_count {
@@ -76,28 +76,28 @@ pub fn Pager.free_pages(self) -> Size { @free_frames.size }
 
 pub fn Pager.traffic(self) -> Traffic { @disk.traffic }
 
-pub fn Pager.pages_on_disk(self) -> Int { @disk.pages_stored() }
+pub fn Pager.pages_on_disk(self) -> Int { @disk.pages_stored }
 
 pub fn Pager.usage(self, partition: Size) -> Usage {
   arena = @arenas[partition]
-  Usage { in_memory: arena.frames.size, on_disk: arena.slots.size, is_pinned: arena.pins > 0 }
+  Usage { in_memory: arena.frames.size, on_disk: arena.file.pages, is_pinned: arena.pins > 0 }
 }
 
 pub fn Pager.page_count(self, partition: Size) -> Int {
-  @arenas[partition].slots.size + @arenas[partition].frames.size
+  @arenas[partition].file.pages + @arenas[partition].frames.size
 }
 
 // Returns the frame that holds a page of a partition, or none if the page is on disk.
 pub fn Pager.frame_of(self, partition: Size, page: Size) -> Size? {
   arena = @arenas[partition]
-  if page < arena.slots.size { none } else { arena.frames[page - arena.slots.size] }
+  if page < arena.file.pages { none } else { arena.frames[page - arena.file.pages] }
 }
 
 pub fn Pager.bytes(self, frame: Size) -> edit [u8] { @region.chunk(frame, @page_size) }
 
 // Returns the partition that would be spilled next, or none if no spill would release a page.
 pub fn Pager.victim(self) -> Size? {
-  claim if @is_ranked() {
+  tested claim if @is_ranked() {
     match result {
       some(chosen) => is_best_victim(@arenas, chosen)
       none => every arena in @arenas { arena.pins > 0 or arena.frames.size <= 1 }
@@ -115,19 +115,19 @@ pub fn Pager.add_page(edit self, partition: Size) -> Size fails NoRoom {
   spec has_own_page =
     (old @arenas)[partition].pins == 0 and (old @arenas)[partition].frames.size > 0
 
-  claim if fails { identical(self, old self) }
-  claim if (old self).is_valid() {
+  tested claim if fails { identical(self, old self) }
+  tested claim if (old self).is_valid() {
     succeeds == (old @free_frames.size > 0 or (old self).victim() is not none or has_own_page)
   }
 
   // Only the victim spills, only under pressure, and it's left with one page.
-  claim if (old self).is_valid() and succeeds and old @free_frames.size == 0 {
+  tested claim if (old self).is_valid() and succeeds and old @free_frames.size == 0 {
     @arenas[(old self).victim() else partition].frames.size == 1
   }
 
-  claim every other in 0..@arenas.size {
+  tested claim every other in 0..@arenas.size {
     (old @free_frames.size == 0 and other == ((old self).victim() else partition))
-      or @arenas[other].slots == (old @arenas)[other].slots
+      or @arenas[other].file == (old @arenas)[other].file
   }
 
   if @free_frames.is_empty() {
@@ -149,9 +149,9 @@ pub fn Pager.add_page(edit self, partition: Size) -> Size fails NoRoom {
 
 // Brings all of a partition into memory, spilling others if need be, and holds it there.
 pub fn Pager.pin(edit self, partition: Size) fails NoRoom {
-  claim if fails { identical(self, old self) } else { @arenas[partition].pins > 0 }
+  tested claim if fails { identical(self, old self) } else { @arenas[partition].pins > 0 }
 
-  needed = @arenas[partition].slots.size
+  needed = @arenas[partition].file.pages
   available = @free_frames.size + @ranking.total - @ranking.weight(partition)
   if needed > available { fail NoRoom { needed, available } }
 
@@ -161,13 +161,13 @@ pub fn Pager.pin(edit self, partition: Size) fails NoRoom {
   while @free_frames.size < needed {
     invariant pins_kept(old @arenas, @arenas) and @arenas[partition].pins > 0
     invariant if (old self).is_valid() {
-      @arenas[partition].slots == (old @arenas)[partition].slots
+      @arenas[partition].file == (old @arenas)[partition].file
         and @arenas[partition].frames == (old @arenas)[partition].frames
     }
 
     invariant if (old self).is_valid() {
       @is_ranked() and pinned_pages_stayed(old @arenas, @arenas) and every other, arena in @arenas {
-        other == partition or arena.pins == 0 or arena.slots.is_empty()
+        other == partition or arena.pins == 0 or arena.file.pages == 0
       }
     }
 
@@ -178,8 +178,8 @@ pub fn Pager.pin(edit self, partition: Size) fails NoRoom {
 }
 
 pub fn Pager.unpin(edit self, partition: Size) {
-  claim @arenas[partition].pins == (old @arenas)[partition].pins - 1
-  claim others_unchanged(old @arenas, @arenas, partition)
+  tested claim @arenas[partition].pins == (old @arenas)[partition].pins - 1
+  tested claim others_unchanged(old @arenas, @arenas, partition)
 
   @arenas[partition].pins -= 1
   @rerank(partition)
@@ -189,54 +189,54 @@ pub fn Pager.unpin(edit self, partition: Size) {
 // every page where it was.
 pub fn Pager.scan<E>(edit self, partition: Size, first: Size, visit: fn([u8]) fails E) fails E {
   arena = @arenas[partition]
-  if first < arena.slots.size {
+  if first < arena.file.pages {
     edit window = @region.chunk(arena.frames[0], @page_size)
-    scan_disk(edit @disk, arena.slots[first..], edit window, visit)
+    scan_file(edit @disk, arena.file, first, edit window, visit)
   }
 
-  for frame in arena.frames[max(first - arena.slots.size, 0)..] { visit(@bytes(frame)) }
+  for frame in arena.frames[max(first - arena.file.pages, 0)..] { visit(@bytes(frame)) }
 }
 
-// Reads slots one at a time through a frame that's in use. Its own page waits on the disk.
-fn scan_disk<E>(edit disk: Disk, slots: [Size], edit window: [u8], visit: fn([u8]) fails E)
-    fails E {
-  parked = disk.write(window)
-  for slot in slots {
-    disk.read(slot, edit window)
-    visit(window) catch e {
-      disk.move_to(parked, edit window)
-      fail e
-    }
+// Reads a file a page at a time through a frame that's in use. Its own page waits on the disk.
+fn scan_file<E>(
+  edit disk: Disk,
+  file: File,
+  first: Size,
+  edit window: [u8],
+  visit: fn([u8]) fails E,
+) fails E {
+  var parked = File.empty()
+  disk.append(edit parked, window, [0])
+  disk.scan(file, first, edit window, visit) catch e {
+    disk.move_to(parked, edit window, [0])
+    fail e
   }
 
-  disk.move_to(parked, edit window)
+  disk.move_to(parked, edit window, [0])
 }
 
 // Gives up all of a partition's pages, and its pins.
 pub fn Pager.release(edit self, partition: Size) {
-  claim @arenas[partition] == Arena {} and others_unchanged(old @arenas, @arenas, partition)
+  tested claim @arenas[partition] == Arena {} and others_unchanged(old @arenas, @arenas, partition)
 
   arena = replace(edit @arenas[partition], Arena {})
   @free_frames.extend(arena.frames)
-  for slot in arena.slots { @disk.discard(slot) }
+  @disk.delete(take arena.file)
   @rerank(partition)
 }
 
 // Moves all but the last few of a partition's pages to disk.
 fn Pager.spill(edit self, partition: Size, keep: Size) {
-  claim others_unchanged(old @arenas, @arenas, partition)
-  claim @arenas[partition].frames.size == keep
+  tested claim others_unchanged(old @arenas, @arenas, partition)
+  tested claim @arenas[partition].frames.size == keep
     and @arenas[partition].pins == (old @arenas)[partition].pins
-  claim if (old self).is_ranked() { @is_ranked() }
-  claim every frame: Size { @owners(frame) == (old self).owners(frame) }
+  tested claim if (old self).is_ranked() { @is_ranked() }
+  tested claim every frame: Size { @owners(frame) == (old self).owners(frame) }
 
   edit arena = @arenas[partition]
   count = arena.frames.size - keep
-  for frame in arena.frames[..count] {
-    arena.slots.push(@disk.write(@region.chunk(frame, @page_size)))
-    @free_frames.push(frame)
-  }
-
+  @disk.append(edit arena.file, @region, arena.frames[..count])
+  @free_frames.extend(arena.frames[..count])
   arena.frames.remove_range(0, count)
 
   // Or else every partition that was once large would go on holding a large table.
@@ -246,23 +246,19 @@ fn Pager.spill(edit self, partition: Size, keep: Size) {
 
 // Moves a pinned partition's pages from disk to frames that are already free.
 fn Pager.reload(edit self, partition: Size) {
-  claim identical(@ranking, old @ranking)
-  claim others_unchanged(old @arenas, @arenas, partition)
-  claim @arenas[partition].slots.is_empty()
+  tested claim identical(@ranking, old @ranking)
+  tested claim others_unchanged(old @arenas, @arenas, partition)
+  tested claim @arenas[partition].file.pages == 0
     and @arenas[partition].pins == (old @arenas)[partition].pins
-  claim if (old @arenas)[partition].slots.is_empty() {
+  tested claim if (old @arenas)[partition].file.pages == 0 {
     @arenas[partition].frames == (old @arenas)[partition].frames
   }
 
-  claim every frame: Size { @owners(frame) == (old self).owners(frame) }
+  tested claim every frame: Size { @owners(frame) == (old self).owners(frame) }
 
   edit arena = @arenas[partition]
-  frames = @free_frames.split_off(@free_frames.size - arena.slots.size)
-  for index, slot in arena.slots {
-    @disk.move_to(slot, edit @region.chunk(frames[index], @page_size))
-  }
-
-  arena.slots.clear()
+  frames = @free_frames.split_off(@free_frames.size - arena.file.pages)
+  @disk.move_to(replace(edit arena.file, File.empty()), edit @region, frames)
   arena.frames.replace_range(0, 0, frames)
 }
 
@@ -273,7 +269,7 @@ fn Pager.rerank(edit self, partition: Size) {
 // The rest is only for the proofs.
 
 pub spec fn Pager.is_valid(self) -> Bool {
-  @is_ranked() and every arena in @arenas { arena.pins == 0 or arena.slots.is_empty() }
+  @is_ranked() and every arena in @arenas { arena.pins == 0 or arena.file.pages == 0 }
 }
 
 spec fn Pager.is_ranked(self) -> Bool {
