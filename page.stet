@@ -1,18 +1,19 @@
 // How records are laid out in a page. Every number is a little-endian u32.
 //
-//     page:   | end | record | record | ... | unused |
+//     page:   | record | record | ... | 0 | unused |
 //     record: | next | link count | link | link | ... | payload |
 //     link:   | page number | offset |
 //
-// `end`, `next` and `offset` count from the start of a page, and a page number counts from the
+// `next` and `offset` count from the start of a page, and a page number counts from the
 // start of the partition. Nothing says where a page is in memory, so it can move as it is.
 
-pub const first_offset = 4
+// The 0 after a page's last record, where another record's `next` would be.
+pub const end_mark_size = 4
 const record_header_size = 8
 const link_size = 8
 
 // A page has room for at least an empty record, and its offsets fit in a u32.
-pub type PageSize = Int where first_offset + record_header_size <= it <= 0xffff_ffff
+pub type PageSize = Int where record_header_size + end_mark_size <= it <= 0xffff_ffff
 
 // Names a record for as long as its partition is unfinished, wherever its page is. Nothing ties it
 // to one pool, so use it only with the pool that it came from.
@@ -47,21 +48,34 @@ pub fn record_size(payload_size: Size, link_count: Size) -> Int {
   record_header_size + link_count * link_size + payload_size
 }
 
-internal fn write_record(edit page: [u8], offset: Int, payload: [u8], links: [Ref]) {
-  require first_offset <= offset, record_size(payload.size, links.size) <= page.size - offset
+// Writes a page's new last record. `place` is the bytes from `offset` on that it and the end mark
+// take.
+internal inline fn write_record(edit place: [u8], offset: u32, payload: [u8], links: [Ref]) {
+  require place.size == record_size(payload.size, links.size) + end_mark_size
 
-  next = offset + record_size(payload.size, links.size)
-  page.store_le32(offset, u32(next))
-  page.store_le32(offset + 4, u32(links.size))
-
-  var at = offset + record_header_size
-  for link in links {
-    page.store_le32(at, link.page)
-    page.store_le32(at + 4, link.offset)
-    at += link_size
+  size = place.size - end_mark_size
+  place.store_le64(0, pair(u32(offset + size), u32(links.size)))
+  for index, link in links {
+    place.store_le64(record_header_size + index * link_size, pair(link.page, link.offset))
   }
 
-  page[at..next].copy_from(payload)
+  copy_payload(edit place[size - payload.size..size], payload)
+  place.store_le32(size, 0)
+}
+
+fn pair(first: u32, second: u32) -> u64 { u64(first) | (u64(second) << 32) }
+
+// Copies a short payload as four blocks that may overlap, so that no branch depends on its size.
+inline fn copy_payload(edit to: [u8], from: [u8]) {
+  require to.size == from.size
+
+  if not 16 <= from.size <= 64 {
+    to.copy_from(from)
+    return
+  }
+
+  last = from.size - 16
+  for at in [0, min(16, last), min(32, last), last] { to[at..at + 16].copy_from(from[at..at + 16]) }
 }
 
 internal fn read_record(page: [u8], ref: Ref) -> Record {
@@ -72,11 +86,4 @@ internal fn read_record(page: [u8], ref: Ref) -> Record {
   Record { ref, payload: page[payload_start..next], links: page[links_start..payload_start] }
 }
 
-// Marks where a page's records end.
-internal fn write_end(edit page: [u8], end: Int) { page.store_le32(0, u32(end)) }
-
-internal fn read_end(page: [u8]) -> Int {
-  require page.size >= first_offset
-
-  page.load_le32(0)
-}
+internal fn is_end(page: [u8], offset: Int) -> Bool { page.load_le32(offset) == 0 }

@@ -6,6 +6,10 @@
 import ./disk { Disk, File, Traffic }
 import ./ranking { Ranking }
 
+// The size of a cache line, and how many of a page's are fetched ahead.
+const line_size = 64
+const lines_ahead = 5
+
 pub type Pager {
   page_size: Size,
   region: List<u8>,
@@ -15,17 +19,17 @@ pub type Pager {
   // Weighs each partition by the pages that spilling it would release.
   ranking: Ranking,
 }
-  claim every pub method except [bytes] {
+  claim every pub method except [bytes, span] {
     if (old self).is_valid() { @is_valid() }
   }
   // The pages of a partition that stays pinned don't move at all, even within memory.
-  claim every pub method except [bytes] {
+  claim every pub method except [bytes, span] {
     if (old self).is_valid() { pinned_pages_stayed(old @arenas, @arenas) }
   }
   // A pin is only lost by a call that asks for that.
-  claim every pub method except [bytes, unpin, release] { pins_kept(old @arenas, @arenas) }
+  claim every pub method except [bytes, span, unpin, release] { pins_kept(old @arenas, @arenas) }
   // No frame is lost, and none gains a second owner.
-  claim every pub method except [bytes] {
+  claim every pub method except [bytes, span] {
     every frame: Size { @owners(frame) == (old self).owners(frame) }
   }
 
@@ -94,6 +98,17 @@ pub fn Pager.frame_of(self, partition: Size, page: Size) -> Size? {
 }
 
 pub fn Pager.bytes(self, frame: Size) -> edit [u8] { @region.chunk(frame, @page_size) }
+
+// Some bytes of the region, in which a frame starts at its number times the page size.
+pub fn Pager.span(self, start: Size, size: Size) -> edit [u8] { @region[start..start + size] }
+
+// Starts fetching what a few appends to a partition will need: the `room` bytes at `start` that
+// are left in its page, and what `add_page` reads if those are few. It has no branches, since they
+// would often be mispredicted.
+pub fn Pager.prefetch(self, partition: Size, start: Size, room: u32) {
+  for line in 0..lines_ahead { @region.prefetch(start + min(line * line_size, room)) }
+  @arenas.prefetch(if room < lines_ahead * line_size { partition } else { 0 })
+}
 
 // Returns the partition that would be spilled next, or none if no spill would release a page.
 pub fn Pager.victim(self) -> Size? {

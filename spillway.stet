@@ -2,6 +2,7 @@
 
 pub module
 
+import hint
 import ./disk
 import ./page
 import ./pager { Pager }
@@ -48,17 +49,23 @@ pub unique type Pool {
   page_count: PageCount,
   pager: Pager,
   partitions: List<Partition>,
+  // These are all that most appends read, so they're kept small and together.
+  tails: List<Tail>,
+  latest_partition: Int,
 }
 
 type Partition {
-  // Where the next record goes. It's kept here so that an append needn't read the page table.
-  tail: Tail? = none,
   // The first record that hasn't been returned, which is past the start if a visitor has failed.
-  unread: Position = Position { page: 0, offset: page.first_offset },
+  unread: Position = Position { page: 0, offset: 0 },
   is_finished: Bool = false,
 }
 
-type Tail { frame: Size, page: u32, end: Int }
+// Where a partition's next record goes: its place in the region, its page, and the bytes left
+// there. A partition that's new or finished has no page, and so no room.
+type Tail { start: Size = 0, page: u32 = 0, room: u32 = 0 }
+
+fn Tail.has_page(self) -> Bool { @start > 0 or @room > 0 }
+
 type Position { page: Size, offset: Int }
 
 // Allocates the whole region. The partitions are numbered from 0, and start with no pages.
@@ -68,6 +75,8 @@ pub fn Pool.new(page_size: PageSize, page_count: PageCount, partition_count: Siz
     page_count,
     pager: Pager.new(page_size, page_count, partition_count),
     partitions: List.filled(partition_count, Partition {}),
+    tails: List.filled(partition_count, Tail {}),
+    latest_partition: 0,
   }
 }
 
@@ -90,37 +99,49 @@ pub fn Pool.victim(self) -> Size? { @pager.victim() }
 // which may be on disk. If it needs a page and none is free, the victim is spilled.
 pub fn Pool.append(edit self, partition: Int, payload: [u8], links: [Ref] = []) -> Ref
     fails Refusal | NoRoom {
-  number = @unfinished(partition)
   size = page.record_size(payload.size, links.size)
-  limit = @page_size - page.first_offset
+  fits = 0 <= partition < @tails.size and size <= @tails[partition].room
+  if not (fits and links.all(link => link.partition == partition)) {
+    @start_page(partition, size, links)
+  }
+
+  Tail { start, page: number, room } = @tails[partition]
+
+  // Records tend to come a few at a time, and the page has probably left the cache since the last.
+  if partition != @latest_partition {
+    @latest_partition = partition
+    @pager.prefetch(partition, start, room)
+  }
+
+  offset = u32(@max_record_size() - room)
+  page.write_record(edit @pager.span(start, size + page.end_mark_size), offset, payload, links)
+  @tails[partition].start = start + size
+  @tails[partition].room = u32(room - size)
+  Ref(partition, number, offset)
+}
+
+fn Pool.max_record_size(self) -> Int { @page_size - page.end_mark_size }
+
+// For a record that can't just go in its partition's last page, either refuses it or adds a page.
+fn Pool.start_page(edit self, partition: Int, size: Int, links: [Ref]) fails Refusal | NoRoom {
+  hint.no_inline()
+
+  // A partition with a page is unfinished, which saves a cache miss.
+  has_page = @tails.get(partition) is some(tail) and tail.has_page()
+  if not has_page { _ = @unfinished(partition) }
+
+  limit = @max_record_size()
   if size > limit {
     fail Refusal.too_large(TooLarge { record_size: size, limit })
   }
 
   for link in links {
-    if link.partition != number { fail Refusal.link_to_other_partition(link.partition) }
+    if link.partition != partition { fail Refusal.link_to_other_partition(link.partition) }
   }
 
-  tail = match @partitions[number].tail {
-    some(current) if size <= @page_size - current.end => current
-    else => @start_page(number)
-  }
-
-  page.write_record(edit @pager.bytes(tail.frame), tail.end, payload, links)
-  @partitions[number].tail = Tail { ..tail, end: tail.end + size }
-  Ref(number, tail.page, u32(tail.end))
-}
-
-fn Pool.start_page(edit self, partition: Size) -> Tail fails NoRoom {
-  @seal_tail(partition)
-  number = u32(@pager.page_count(partition))
-  Tail { frame: @pager.add_page(partition), page: number, end: page.first_offset }
-}
-
-// Writes the last page's end into it, so that it can be read. It can still be appended to.
-fn Pool.seal_tail(edit self, partition: Size) {
-  tail = @partitions[partition].tail else return
-  page.write_end(edit @pager.bytes(tail.frame), tail.end)
+  number = if has_page { @tails[partition].page + 1 } else { 0 }
+  frame = @pager.add_page(partition)
+  @tails[partition] = Tail { start: frame * @page_size, page: number, room: u32(limit) }
 }
 
 // Brings all of a partition into memory, spilling others if need be. It stays there, with any
@@ -163,7 +184,6 @@ pub fn Pool.finish<E>(edit self, partition: Int, visit: fn(Record, Pool) fails E
     fails Refusal | NoRoom | E {
   number = @unfinished(partition)
   @pager.pin(number)
-  @seal_tail(number)
 
   var unread = @partitions[number].unread
   for _ in unread.page..@pager.page_count(number) {
@@ -182,7 +202,6 @@ pub fn Pool.finish<E>(edit self, partition: Int, visit: fn(Record, Pool) fails E
 // `visit` can't follow a link. It can only compare it with the `ref` of an earlier record.
 pub fn Pool.drain<E>(edit self, partition: Int, visit: fn(Record) fails E) fails Refusal | E {
   number = @unfinished(partition)
-  @seal_tail(number)
 
   var unread = @partitions[number].unread
   @pager.scan(number, unread.page, bytes => visit_page(bytes, number, edit unread, visit)) catch e {
@@ -195,21 +214,21 @@ pub fn Pool.drain<E>(edit self, partition: Int, visit: fn(Record) fails E) fails
 
 fn Pool.close(edit self, partition: Size) {
   @pager.release(partition)
+  @tails[partition] = Tail {}
   @partitions[partition] = Partition { is_finished: true }
 }
 
 // Visits the rest of a page, and moves `unread` past each record that `visit` accepts.
 fn visit_page<E>(bytes: [u8], partition: Size, edit unread: Position, visit: fn(Record) fails E)
     fails E {
-  end = page.read_end(bytes)
-  while unread.offset < end {
+  while not page.is_end(bytes, unread.offset) {
     ref = Ref(partition, u32(unread.page), u32(unread.offset))
     record = page.read_record(bytes, ref)
     visit(record)
     unread.offset = record.next_offset()
   }
 
-  unread = Position { page: unread.page + 1, offset: page.first_offset }
+  unread = Position { page: unread.page + 1, offset: 0 }
 }
 
 // Checks a caller's number for a partition.
