@@ -107,7 +107,9 @@ pub fn Pager.span(self, start: Size, size: Size) -> edit [u8] { @region[start..s
 // would often be mispredicted.
 pub fn Pager.prefetch(self, partition: Size, start: Size, room: u32) {
   for line in 0..lines_ahead { @region.prefetch(start + min(line * line_size, room)) }
-  @arenas.prefetch(if room < lines_ahead * line_size { partition } else { 0 })
+  growing = if room < lines_ahead * line_size { partition } else { 0 }
+  @arenas.prefetch(growing)
+  @ranking.prefetch(growing)
 }
 
 // Returns the partition that would be spilled next, or none if no spill would release a page.
@@ -158,7 +160,7 @@ pub fn Pager.add_page(edit self, partition: Size) -> Size fails NoRoom {
 
   frame = @free_frames.pop() else panic("a spill frees a frame")
   @arenas[partition].frames.push(frame)
-  @rerank(partition)
+  if @arenas[partition].releasable() > 0 { @ranking.increment(partition) }
   frame
 }
 
@@ -288,7 +290,7 @@ pub spec fn Pager.is_valid(self) -> Bool {
 }
 
 spec fn Pager.is_ranked(self) -> Bool {
-  @ranking.size() == @arenas.size and every partition, arena in @arenas {
+  @ranking.size == @arenas.size and every partition, arena in @arenas {
     @ranking.weight(partition) == if arena.pins > 0 { 0 } else { max(arena.frames.size - 1, 0) }
   }
 }

@@ -1,7 +1,7 @@
 expect Ranking(0).heaviest() is none
 
 test "a tie goes to the lowest number, wherever the two are in the tree" {
-  for size in 2..=9 {
+  for size in 2..=20 {
     for high in 1..size {
       for low in 0..high {
         var ranking = Ranking(size)
@@ -13,14 +13,15 @@ test "a tie goes to the lowest number, wherever the two are in the tree" {
   }
 }
 
-type SmallSize = Int where 1 <= it <= 20
+type SmallSize = Int where 1 <= it <= 100
 type SmallWeight = Int where 0 <= it <= 3
 
-test "it agrees with a scan" (size: SmallSize, changes: List<(u8, SmallWeight)>) {
+test "it agrees with a scan" (size: SmallSize, changes: List<(u8, SmallWeight?)>) {
   var ranking = Ranking(size), weights = List.filled(size, 0)
-  for (pick, weight) in changes {
+  for (pick, change) in changes {
     number = Int(pick) % size
-    ranking.set(number, weight)
+    weight = change else (weights[number] + 1)
+    if change is none { ranking.increment(number) } else { ranking.set(number, weight) }
     weights[number] = weight
 
     most = try weights.max()
