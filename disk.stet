@@ -21,6 +21,9 @@ pub type File { runs: List<Run> = [], pub readonly pages: Size = 0 }
 
 pub fn File.empty() -> File { File {} }
 
+// Starts fetching what the next append to a file will change.
+pub fn File.prefetch_end(self) { @runs.prefetch(@runs.size) }
+
 pub type Disk {
   page_size: Size,
   slabs: List<List<u8>>,

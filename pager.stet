@@ -4,6 +4,7 @@
 // This module doesn't import the page format, so moving a page can't depend on its records.
 
 import ./disk { Disk, File, Traffic }
+import ./frames { Frames }
 import ./ranking { Ranking }
 
 // The size of a cache line, and how many of a page's are fetched ahead.
@@ -34,11 +35,11 @@ pub type Pager {
   }
 
 // One partition's pages, in order. The first of them are in a file on disk, and the rest in frames.
-type Arena { file: File = File.empty(), frames: List<Size> = [], pins: Size = 0 }
+type Arena { file: File = File.empty(), frames: Frames = Frames.empty(), pins: Size = 0 }
 
 // A spill leaves one page behind.
 fn Arena.releasable(self) -> Size {
-  if @pins > 0 { 0 } else { max(@frames.size - 1, 0) }
+  if @pins > 0 { 0 } else { max(@frames.size() - 1, 0) }
 }
 
 // Where a partition's pages are, and whether they may move.
@@ -84,17 +85,17 @@ pub fn Pager.pages_on_disk(self) -> Int { @disk.pages_stored }
 
 pub fn Pager.usage(self, partition: Size) -> Usage {
   arena = @arenas[partition]
-  Usage { in_memory: arena.frames.size, on_disk: arena.file.pages, is_pinned: arena.pins > 0 }
+  Usage { in_memory: arena.frames.size(), on_disk: arena.file.pages, is_pinned: arena.pins > 0 }
 }
 
 pub fn Pager.page_count(self, partition: Size) -> Int {
-  @arenas[partition].file.pages + @arenas[partition].frames.size
+  @arenas[partition].file.pages + @arenas[partition].frames.size()
 }
 
 // Returns the frame that holds a page of a partition, or none if the page is on disk.
 pub fn Pager.frame_of(self, partition: Size, page: Size) -> Size? {
   arena = @arenas[partition]
-  if page < arena.file.pages { none } else { arena.frames[page - arena.file.pages] }
+  if page < arena.file.pages { none } else { arena.frames.items()[page - arena.file.pages] }
 }
 
 pub fn Pager.bytes(self, frame: Size) -> edit [u8] { @region.chunk(frame, @page_size) }
@@ -102,14 +103,15 @@ pub fn Pager.bytes(self, frame: Size) -> edit [u8] { @region.chunk(frame, @page_
 // Some bytes of the region, in which a frame starts at its number times the page size.
 pub fn Pager.span(self, start: Size, size: Size) -> edit [u8] { @region[start..start + size] }
 
-// Starts fetching what a few appends to a partition will need: the `room` bytes at `start` that
-// are left in its page, and what `add_page` reads if those are few. It has no branches, since they
-// would often be mispredicted.
-pub fn Pager.prefetch(self, partition: Size, start: Size, room: u32) {
+// Starts fetching what `add_page` will read.
+pub fn Pager.prefetch_tables(self, partition: Size) {
+  @arenas.prefetch(partition)
+  @ranking.prefetch(partition)
+}
+
+// Starts fetching where the next few records will go, of the `room` bytes at `start`.
+pub fn Pager.prefetch_span(self, start: Size, room: u32) {
   for line in 0..lines_ahead { @region.prefetch(start + min(line * line_size, room)) }
-  growing = if room < lines_ahead * line_size { partition } else { 0 }
-  @arenas.prefetch(growing)
-  @ranking.prefetch(growing)
 }
 
 // Returns the partition that would be spilled next, or none if no spill would release a page.
@@ -117,7 +119,7 @@ pub fn Pager.victim(self) -> Size? {
   tested claim if @is_ranked() {
     match result {
       some(chosen) => is_best_victim(@arenas, chosen)
-      none => every arena in @arenas { arena.pins > 0 or arena.frames.size <= 1 }
+      none => every arena in @arenas { arena.pins > 0 or arena.frames.size() <= 1 }
     }
   }
 
@@ -130,7 +132,7 @@ pub fn Pager.victim(self) -> Size? {
 // stays in its frame.
 pub fn Pager.add_page(edit self, partition: Size) -> Size fails NoRoom {
   spec has_own_page =
-    (old @arenas)[partition].pins == 0 and (old @arenas)[partition].frames.size > 0
+    (old @arenas)[partition].pins == 0 and (old @arenas)[partition].frames.size() > 0
 
   tested claim if fails { identical(self, old self) }
   tested claim if (old self).is_valid() {
@@ -139,7 +141,7 @@ pub fn Pager.add_page(edit self, partition: Size) -> Size fails NoRoom {
 
   // Only the victim spills, only under pressure, and it's left with one page.
   tested claim if (old self).is_valid() and succeeds and old @free_frames.size == 0 {
-    @arenas[(old self).victim() else partition].frames.size == 1
+    @arenas[(old self).victim() else partition].frames.size() == 1
   }
 
   tested claim every other in 0..@arenas.size {
@@ -150,7 +152,7 @@ pub fn Pager.add_page(edit self, partition: Size) -> Size fails NoRoom {
   if @free_frames.is_empty() {
     // With no victim, a partition that's down to one page can still make room in that one.
     victim = @victim() else partition
-    if @arenas[victim].pins > 0 or @arenas[victim].frames.is_empty() {
+    if @arenas[victim].pins > 0 or @arenas[victim].frames.size() == 0 {
       fail NoRoom { needed: 1, available: 0 }
     }
 
@@ -161,7 +163,17 @@ pub fn Pager.add_page(edit self, partition: Size) -> Size fails NoRoom {
   frame = @free_frames.pop() else panic("a spill frees a frame")
   @arenas[partition].frames.push(frame)
   if @arenas[partition].releasable() > 0 { @ranking.increment(partition) }
+  if @free_frames.is_empty() { @prefetch_victim() }
   frame
+}
+
+// The next new page will need a spill, so start fetching the pages that it'll probably copy.
+fn Pager.prefetch_victim(self) {
+  arena = @arenas[@victim() else return]
+  arena.file.prefetch_end()
+  for frame in arena.frames.items()[..min(arena.frames.size() - 1, 3)] {
+    for line in 0..8 { @region.prefetch(frame * @page_size + line * line_size) }
+  }
 }
 
 // Brings all of a partition into memory, spilling others if need be, and holds it there.
@@ -179,7 +191,7 @@ pub fn Pager.pin(edit self, partition: Size) fails NoRoom {
     invariant pins_kept(old @arenas, @arenas) and @arenas[partition].pins > 0
     invariant if (old self).is_valid() {
       @arenas[partition].file == (old @arenas)[partition].file
-        and @arenas[partition].frames == (old @arenas)[partition].frames
+        and @arenas[partition].frames.items() == (old @arenas)[partition].frames.items()
     }
 
     invariant if (old self).is_valid() {
@@ -207,11 +219,11 @@ pub fn Pager.unpin(edit self, partition: Size) {
 pub fn Pager.scan<E>(edit self, partition: Size, first: Size, visit: fn([u8]) fails E) fails E {
   arena = @arenas[partition]
   if first < arena.file.pages {
-    edit window = @region.chunk(arena.frames[0], @page_size)
+    edit window = @region.chunk(arena.frames.items()[0], @page_size)
     scan_file(edit @disk, arena.file, first, edit window, visit)
   }
 
-  for frame in arena.frames[max(first - arena.file.pages, 0)..] { visit(@bytes(frame)) }
+  for frame in arena.frames.items()[max(first - arena.file.pages, 0)..] { visit(@bytes(frame)) }
 }
 
 // Reads a file a page at a time through a frame that's in use. Its own page waits on the disk.
@@ -237,28 +249,27 @@ pub fn Pager.release(edit self, partition: Size) {
   tested claim @arenas[partition] == Arena {} and others_unchanged(old @arenas, @arenas, partition)
 
   arena = replace(edit @arenas[partition], Arena {})
-  @free_frames.extend(arena.frames)
+  @free_frames.extend(arena.frames.items())
   @disk.delete(take arena.file)
   @rerank(partition)
 }
 
-// Moves all but the last few of a partition's pages to disk.
+// Moves a partition's pages to disk, apart from the last if `keep` is 1.
 fn Pager.spill(edit self, partition: Size, keep: Size) {
+  require keep <= 1
   tested claim others_unchanged(old @arenas, @arenas, partition)
-  tested claim @arenas[partition].frames.size == keep
+  tested claim @arenas[partition].frames.size() == keep
     and @arenas[partition].pins == (old @arenas)[partition].pins
   tested claim if (old self).is_ranked() { @is_ranked() }
   tested claim every frame: Size { @owners(frame) == (old self).owners(frame) }
 
+  @ranking.set(partition, 0)
   edit arena = @arenas[partition]
-  count = arena.frames.size - keep
-  @disk.append(edit arena.file, @region, arena.frames[..count])
-  @free_frames.extend(arena.frames[..count])
-  arena.frames.remove_range(0, count)
-
-  // Or else every partition that was once large would go on holding a large table.
-  arena.frames.shrink_to_fit()
-  @rerank(partition)
+  held = replace(edit arena.frames, Frames.empty())
+  count = held.size() - keep
+  @disk.append(edit arena.file, @region, held.items()[..count])
+  for frame in held.items()[..count] { @free_frames.push(frame) }
+  for frame in held.items()[count..] { arena.frames.push(frame) }
 }
 
 // Moves a pinned partition's pages from disk to frames that are already free.
@@ -268,15 +279,16 @@ fn Pager.reload(edit self, partition: Size) {
   tested claim @arenas[partition].file.pages == 0
     and @arenas[partition].pins == (old @arenas)[partition].pins
   tested claim if (old @arenas)[partition].file.pages == 0 {
-    @arenas[partition].frames == (old @arenas)[partition].frames
+    @arenas[partition].frames.items() == (old @arenas)[partition].frames.items()
   }
 
   tested claim every frame: Size { @owners(frame) == (old self).owners(frame) }
 
   edit arena = @arenas[partition]
-  frames = @free_frames.split_off(@free_frames.size - arena.file.pages)
+  var frames = @free_frames.split_off(@free_frames.size - arena.file.pages)
   @disk.move_to(replace(edit arena.file, File.empty()), edit @region, frames)
-  arena.frames.replace_range(0, 0, frames)
+  frames.extend(arena.frames.items())
+  arena.frames = Frames.of(frames)
 }
 
 fn Pager.rerank(edit self, partition: Size) {
@@ -291,18 +303,18 @@ pub spec fn Pager.is_valid(self) -> Bool {
 
 spec fn Pager.is_ranked(self) -> Bool {
   @ranking.size == @arenas.size and every partition, arena in @arenas {
-    @ranking.weight(partition) == if arena.pins > 0 { 0 } else { max(arena.frames.size - 1, 0) }
+    @ranking.weight(partition) == if arena.pins > 0 { 0 } else { max(arena.frames.size() - 1, 0) }
   }
 }
 
 spec fn is_best_victim(arenas: [Arena], chosen: Size) -> Bool {
   chosen < arenas.size
     and arenas[chosen].pins == 0
-    and arenas[chosen].frames.size > 1
+    and arenas[chosen].frames.size() > 1
     and every other, arena in arenas {
       arena.pins > 0
-        or arena.frames.size < arenas[chosen].frames.size
-        or (arena.frames.size == arenas[chosen].frames.size and chosen <= other)
+        or arena.frames.size() < arenas[chosen].frames.size()
+        or (arena.frames.size() == arenas[chosen].frames.size() and chosen <= other)
     }
 }
 
@@ -310,7 +322,7 @@ spec fn pinned_pages_stayed(before: [Arena], after: [Arena]) -> Bool {
   before.size == after.size and every partition, arena in before {
     arena.pins == 0
       or after[partition].pins == 0
-      or after[partition].frames.starts_with(arena.frames)
+      or after[partition].frames.items().starts_with(arena.frames.items())
   }
 }
 
@@ -327,5 +339,5 @@ spec fn others_unchanged(before: [Arena], after: [Arena], partition: Size) -> Bo
 // How often a frame appears in the free list and in the page tables.
 spec fn Pager.owners(self, frame: Size) -> Int {
   @free_frames.count(each => each == frame)
-    + @arenas.sum(arena => arena.frames.count(each => each == frame))
+    + @arenas.sum(arena => arena.frames.items().count(each => each == frame))
 }

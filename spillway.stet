@@ -99,6 +99,14 @@ pub fn Pool.victim(self) -> Size? { @pager.victim() }
 // which may be on disk. If it needs a page and none is free, the victim is spilled.
 pub fn Pool.append(edit self, partition: Int, payload: [u8], links: [Ref] = []) -> Ref
     fails Refusal | NoRoom {
+  // Records tend to come a few at a time, and what they need has probably left the cache since the
+  // partition's last few.
+  if partition != @latest_partition and 0 <= partition < @tails.size {
+    @latest_partition = partition
+    @pager.prefetch_tables(partition)
+    @pager.prefetch_span(@tails[partition].start, @tails[partition].room)
+  }
+
   size = page.record_size(payload.size, links.size)
   fits = 0 <= partition < @tails.size and size <= @tails[partition].room
   if not (fits and links.all(link => link.partition == partition)) {
@@ -106,13 +114,6 @@ pub fn Pool.append(edit self, partition: Int, payload: [u8], links: [Ref] = []) 
   }
 
   Tail { start, page: number, room } = @tails[partition]
-
-  // Records tend to come a few at a time, and the page has probably left the cache since the last.
-  if partition != @latest_partition {
-    @latest_partition = partition
-    @pager.prefetch(partition, start, room)
-  }
-
   offset = u32(@max_record_size() - room)
   page.write_record(edit @pager.span(start, size + page.end_mark_size), offset, payload, links)
   @tails[partition].start = start + size
