@@ -80,15 +80,22 @@ pub fn Disk.move_to(edit self, take file: File, edit region: [u8], frames: [Size
   @delete(file)
 }
 
-// Copies each of a file's pages from `first` on to `window`, and gives it to `visit`.
-pub fn Disk.scan<E>(edit self, file: File, first: Size, edit window: [u8], visit: fn([u8]) fails E)
-    fails E {
+// Copies each of a file's pages from `first` on to `window`, and gives it to `visit`. That also
+// gets the bytes that will probably be copied next, only so that it can prefetch them.
+pub fn Disk.scan<E>(
+  edit self,
+  file: File,
+  first: Size,
+  edit window: [u8],
+  visit: fn([u8], [u8]) fails E,
+) fails E {
   var done = 0
   for run in file.runs {
     for index in max(first - done, 0)..run.count {
-      window.copy_from(@slabs[run.slab].chunk(run.first + index, @page_size))
+      (slab, start) = (@slabs[run.slab][..], (run.first + index) * @page_size)
+      window.copy_from(slab[start..start + @page_size])
       @traffic.pages_read += 1
-      visit(window)
+      visit(window, slab[start + @page_size..])
     }
 
     done += run.count

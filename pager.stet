@@ -100,6 +100,15 @@ pub fn Pager.frame_of(self, partition: Size, page: Size) -> Size? {
 
 pub fn Pager.bytes(self, frame: Size) -> edit [u8] { @region.chunk(frame, @page_size) }
 
+// The bytes of a page if it exists and is in memory, or else no bytes.
+pub fn Pager.page_bytes(self, partition: Size, page: Size) -> [u8] {
+  if page < @page_count(partition) and @frame_of(partition, page) is some(frame) {
+    @bytes(frame)
+  } else {
+    []
+  }
+}
+
 // Some bytes of the region, in which a frame starts at its number times the page size.
 pub fn Pager.span(self, start: Size, size: Size) -> edit [u8] { @region[start..start + size] }
 
@@ -215,15 +224,18 @@ pub fn Pager.unpin(edit self, partition: Size) {
 }
 
 // Gives `visit` each of a partition's pages from `first` on. It needs no free frame, and leaves
-// every page where it was.
-pub fn Pager.scan<E>(edit self, partition: Size, first: Size, visit: fn([u8]) fails E) fails E {
+// every page where it was. `visit` also gets the bytes that are worth prefetching.
+pub fn Pager.scan<E>(edit self, partition: Size, first: Size, visit: fn([u8], [u8]) fails E)
+    fails E {
   arena = @arenas[partition]
   if first < arena.file.pages {
     edit window = @region.chunk(arena.frames.items()[0], @page_size)
     scan_file(edit @disk, arena.file, first, edit window, visit)
   }
 
-  for frame in arena.frames.items()[max(first - arena.file.pages, 0)..] { visit(@bytes(frame)) }
+  for page in max(first, arena.file.pages)..@page_count(partition) {
+    visit(@page_bytes(partition, page), @page_bytes(partition, page + 1))
+  }
 }
 
 // Reads a file a page at a time through a frame that's in use. Its own page waits on the disk.
@@ -232,7 +244,7 @@ fn scan_file<E>(
   file: File,
   first: Size,
   edit window: [u8],
-  visit: fn([u8]) fails E,
+  visit: fn([u8], [u8]) fails E,
 ) fails E {
   var parked = File.empty()
   disk.append(edit parked, window, [0])

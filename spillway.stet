@@ -188,8 +188,9 @@ pub fn Pool.finish<E>(edit self, partition: Int, visit: fn(Record, Pool) fails E
 
   var unread = @partitions[number].unread
   for _ in unread.page..@pager.page_count(number) {
-    frame = @pager.frame_of(number, unread.page) else panic("a pinned partition is in memory")
-    visit_page(@pager.bytes(frame), number, edit unread, record => visit(record, self)) catch e {
+    (bytes, upcoming) =
+      (@pager.page_bytes(number, unread.page), @pager.page_bytes(number, unread.page + 1))
+    visit_page(bytes, upcoming, number, edit unread, record => visit(record, self)) catch e {
       @partitions[number].unread = unread
       @pager.unpin(number)
       fail e
@@ -205,7 +206,11 @@ pub fn Pool.drain<E>(edit self, partition: Int, visit: fn(Record) fails E) fails
   number = @unfinished(partition)
 
   var unread = @partitions[number].unread
-  @pager.scan(number, unread.page, bytes => visit_page(bytes, number, edit unread, visit)) catch e {
+  @pager.scan(
+    number,
+    unread.page,
+    (bytes, upcoming) => visit_page(bytes, upcoming, number, edit unread, visit),
+  ) catch e {
     @partitions[number].unread = unread
     fail e
   }
@@ -220,9 +225,17 @@ fn Pool.close(edit self, partition: Size) {
 }
 
 // Visits the rest of a page, and moves `unread` past each record that `visit` accepts.
-fn visit_page<E>(bytes: [u8], partition: Size, edit unread: Position, visit: fn(Record) fails E)
-    fails E {
+// Meanwhile it fetches the upcoming page at the same pace.
+fn visit_page<E>(
+  bytes: [u8],
+  upcoming: [u8],
+  partition: Size,
+  edit unread: Position,
+  visit: fn(Record) fails E,
+) fails E {
   while not page.is_end(bytes, unread.offset) {
+    upcoming.prefetch(unread.offset)
+    upcoming.prefetch(unread.offset + 64)
     ref = Ref(partition, u32(unread.page), u32(unread.offset))
     record = page.read_record(bytes, ref)
     visit(record)
