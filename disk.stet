@@ -3,6 +3,8 @@
 // Pages are copied to and from a caller's `region`, where page `frame` starts at `frame *
 // page_size`.
 
+import ./cache
+
 pub data Traffic { pages_written: Int = 0, pages_read: Int = 0 }
 
 // The disk grows a slab at a time. The slabs double up to this size, so a small disk stays small.
@@ -10,8 +12,9 @@ const max_slab_size = 32 << 20
 const os_page_size = 4096
 const huge_page_size = 2 << 20
 
-// How many runs before it's copied a run is fetched, and how much of it.
-const runs_ahead = 4
+// A reload fetches this many runs ahead. Only the start of a run is fetched, since the processor
+// carries on from there.
+const runs_ahead = 6
 const bytes_ahead = 1024
 
 // Pages that are next to each other in a slab.
@@ -50,6 +53,11 @@ pub fn Disk.append(edit self, edit file: File, region: [u8], frames: [Size]) {
     file.runs.push(run)
     edit slab = @slabs[run.slab]
     for index, frame in frames[done..done + run.count] {
+      // The pager has already fetched small pages.
+      if @page_size > bytes_ahead and frames.get(done + index + 1) is some(next) {
+        cache.prefetch(region, next * @page_size, min(@page_size, os_page_size))
+      }
+
       slab.chunk(run.first + index, @page_size).copy_from(region.chunk(frame, @page_size))
     }
 
@@ -143,7 +151,5 @@ fn Disk.add_slab(edit self) -> Run {
 }
 
 fn Disk.prefetch(self, run: Run) {
-  slab = @slabs[run.slab]
-  start = run.first * @page_size
-  for at in 0..min(run.count * @page_size, bytes_ahead) by 64 { slab.prefetch(start + at) }
+  cache.prefetch(@slabs[run.slab], run.first * @page_size, min(run.count * @page_size, bytes_ahead))
 }

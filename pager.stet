@@ -3,13 +3,14 @@
 //
 // This module doesn't import the page format, so moving a page can't depend on its records.
 
+import ./cache
 import ./disk { Disk, File, Traffic }
 import ./frames { Frames }
 import ./ranking { Ranking }
 
-// The size of a cache line, and how many of a page's are fetched ahead.
-const line_size = 64
-const lines_ahead = 5
+// How much of a page is fetched ahead, and how many of a victim's pages.
+const bytes_ahead = 512
+const pages_ahead = 3
 
 pub type Pager {
   page_size: Size,
@@ -120,7 +121,8 @@ pub fn Pager.prefetch_tables(self, partition: Size) {
 
 // Starts fetching where the next few records will go, of the `room` bytes at `start`.
 pub fn Pager.prefetch_span(self, start: Size, room: u32) {
-  for line in 0..lines_ahead { @region.prefetch(start + min(line * line_size, room)) }
+  // The count is fixed, since a loop that stopped at the page's end would be mispredicted.
+  for at in 0..bytes_ahead by cache.line_size { @region.prefetch(start + min(at, room)) }
 }
 
 // Returns the partition that would be spilled next, or none if no spill would release a page.
@@ -180,8 +182,8 @@ pub fn Pager.add_page(edit self, partition: Size) -> Size fails NoRoom {
 fn Pager.prefetch_victim(self) {
   arena = @arenas[@victim() else return]
   arena.file.prefetch_end()
-  for frame in arena.frames.items()[..min(arena.frames.size() - 1, 3)] {
-    for line in 0..8 { @region.prefetch(frame * @page_size + line * line_size) }
+  for frame in arena.frames.items()[..min(arena.frames.size() - 1, pages_ahead)] {
+    cache.prefetch(@region, frame * @page_size, min(@page_size, bytes_ahead))
   }
 }
 

@@ -3,6 +3,7 @@
 pub module
 
 import hint
+import ./cache
 import ./disk
 import ./page
 import ./pager { Pager }
@@ -66,7 +67,7 @@ type Tail { start: Size = 0, page: u32 = 0, room: u32 = 0 }
 
 fn Tail.has_page(self) -> Bool { @start > 0 or @room > 0 }
 
-type Position { page: Size, offset: Int }
+type Position { page: Size, offset: Size }
 
 // Allocates the whole region. The partitions are numbered from 0, and start with no pages.
 pub fn Pool.new(page_size: PageSize, page_count: PageCount, partition_count: Size) -> Pool {
@@ -234,8 +235,7 @@ fn visit_page<E>(
   visit: fn(Record) fails E,
 ) fails E {
   while not page.is_end(bytes, unread.offset) {
-    upcoming.prefetch(unread.offset)
-    upcoming.prefetch(unread.offset + 64)
+    cache.prefetch(upcoming, unread.offset, 2 * cache.line_size)
     ref = Ref(partition, u32(unread.page), u32(unread.offset))
     record = page.read_record(bytes, ref)
     visit(record)
