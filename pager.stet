@@ -56,8 +56,8 @@ NoRoom is Shown {
 }
 
 pub fn Pager.new(page_size: Size, frame_count: Size, partition_count: Size) -> Pager {
-  tested claim result.is_valid()
-  tested claim every frame: Size { result.owners(frame) == Int(frame < frame_count) }
+  claim result.is_valid()
+  claim every frame: Size { result.owners(frame) == Int(frame < frame_count) }
 
   var free_frames = List<Size>()
   for next in reverse 0..frame_count {
@@ -127,7 +127,7 @@ pub fn Pager.prefetch_span(self, start: Size, room: u32) {
 
 // Returns the partition that would be spilled next, or none if no spill would release a page.
 pub fn Pager.victim(self) -> Size? {
-  tested claim if @is_ranked() {
+  claim if @is_ranked() {
     match result {
       some(chosen) => is_best_victim(@arenas, chosen)
       none => every arena in @arenas { arena.pins > 0 or arena.frames.size() <= 1 }
@@ -145,17 +145,17 @@ pub fn Pager.add_page(edit self, partition: Size) -> Size fails NoRoom {
   spec has_own_page =
     (old @arenas)[partition].pins == 0 and (old @arenas)[partition].frames.size() > 0
 
-  tested claim if fails { identical(self, old self) }
-  tested claim if (old self).is_valid() {
+  claim if fails { identical(self, old self) }
+  claim if (old self).is_valid() {
     succeeds == (old @free_frames.size > 0 or (old self).victim() is not none or has_own_page)
   }
 
   // Only the victim spills, only under pressure, and it's left with one page.
-  tested claim if (old self).is_valid() and succeeds and old @free_frames.size == 0 {
+  claim if (old self).is_valid() and succeeds and old @free_frames.size == 0 {
     @arenas[(old self).victim() else partition].frames.size() == 1
   }
 
-  tested claim every other in 0..@arenas.size {
+  claim every other in 0..@arenas.size {
     (old @free_frames.size == 0 and other == ((old self).victim() else partition))
       or @arenas[other].file == (old @arenas)[other].file
   }
@@ -189,7 +189,7 @@ fn Pager.prefetch_victim(self) {
 
 // Brings all of a partition into memory, spilling others if need be, and holds it there.
 pub fn Pager.pin(edit self, partition: Size) fails NoRoom {
-  tested claim if fails { identical(self, old self) } else { @arenas[partition].pins > 0 }
+  claim if fails { identical(self, old self) } else { @arenas[partition].pins > 0 }
 
   needed = @arenas[partition].file.pages
   available = @free_frames.size + @ranking.total - @ranking.weight(partition)
@@ -218,8 +218,8 @@ pub fn Pager.pin(edit self, partition: Size) fails NoRoom {
 }
 
 pub fn Pager.unpin(edit self, partition: Size) {
-  tested claim @arenas[partition].pins == (old @arenas)[partition].pins - 1
-  tested claim others_unchanged(old @arenas, @arenas, partition)
+  claim @arenas[partition].pins == (old @arenas)[partition].pins - 1
+  claim others_unchanged(old @arenas, @arenas, partition)
 
   @arenas[partition].pins -= 1
   @rerank(partition)
@@ -260,7 +260,7 @@ fn scan_file<E>(
 
 // Gives up all of a partition's pages, and its pins.
 pub fn Pager.release(edit self, partition: Size) {
-  tested claim @arenas[partition] == Arena {} and others_unchanged(old @arenas, @arenas, partition)
+  claim @arenas[partition] == Arena {} and others_unchanged(old @arenas, @arenas, partition)
 
   arena = replace(edit @arenas[partition], Arena {})
   @free_frames.extend(arena.frames.items())
@@ -271,32 +271,32 @@ pub fn Pager.release(edit self, partition: Size) {
 // Moves a partition's pages to disk, apart from the last if `keep` is 1.
 fn Pager.spill(edit self, partition: Size, keep: Size) {
   require keep <= 1
-  tested claim others_unchanged(old @arenas, @arenas, partition)
-  tested claim @arenas[partition].frames.size() == keep
+  claim others_unchanged(old @arenas, @arenas, partition)
+  claim @arenas[partition].frames.size() == keep
     and @arenas[partition].pins == (old @arenas)[partition].pins
-  tested claim if (old self).is_ranked() { @is_ranked() }
-  tested claim every frame: Size { @owners(frame) == (old self).owners(frame) }
+  claim if (old self).is_ranked() { @is_ranked() }
+  claim every frame: Size { @owners(frame) == (old self).owners(frame) }
 
   @ranking.set(partition, 0)
   edit arena = @arenas[partition]
   held = replace(edit arena.frames, Frames.empty())
   count = held.size() - keep
   @disk.append(edit arena.file, @region, held.items()[..count])
-  for frame in held.items()[..count] { @free_frames.push(frame) }
-  for frame in held.items()[count..] { arena.frames.push(frame) }
+  @free_frames.extend(held.items()[..count])
+  if keep == 1 { arena.frames.push(held.items()[count]) }
 }
 
 // Moves a pinned partition's pages from disk to frames that are already free.
 fn Pager.reload(edit self, partition: Size) {
-  tested claim identical(@ranking, old @ranking)
-  tested claim others_unchanged(old @arenas, @arenas, partition)
-  tested claim @arenas[partition].file.pages == 0
+  claim identical(@ranking, old @ranking)
+  claim others_unchanged(old @arenas, @arenas, partition)
+  claim @arenas[partition].file.pages == 0
     and @arenas[partition].pins == (old @arenas)[partition].pins
-  tested claim if (old @arenas)[partition].file.pages == 0 {
+  claim if (old @arenas)[partition].file.pages == 0 {
     @arenas[partition].frames.items() == (old @arenas)[partition].frames.items()
   }
 
-  tested claim every frame: Size { @owners(frame) == (old self).owners(frame) }
+  claim every frame: Size { @owners(frame) == (old self).owners(frame) }
 
   edit arena = @arenas[partition]
   var frames = @free_frames.split_off(@free_frames.size - arena.file.pages)

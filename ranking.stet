@@ -24,7 +24,7 @@ fn score(number: Size, weight: Size, size: Size) -> Int { weight * size + (size 
 
 // Every weight starts at 0.
 pub fn Ranking.new(size: Size) -> Ranking {
-  tested claim result.size == size and every number in 0..size { result.weight(number) == 0 }
+  claim result.size == size and every number in 0..size { result.weight(number) == 0 }
 
   matches = (size + 5) / 7
   first_leaf = root + matches
@@ -38,8 +38,8 @@ pub fn Ranking.weight(self, number: Size) -> Size { @scores[@first_leaf + number
 
 pub fn Ranking.set(edit self, number: Size, weight: Size) {
   require number < @size
-  tested claim @size == old @size and @weight(number) == weight
-  tested claim every other in 0..@size {
+  claim @size == old @size and @weight(number) == weight
+  claim every other in 0..@size {
     other == number or @weight(other) == (old self).weight(other)
   }
 
@@ -47,6 +47,10 @@ pub fn Ranking.set(edit self, number: Size, weight: Size) {
   var node = @first_leaf + number
   @scores[node] = score(number, weight, @size)
   while node > root {
+    invariant every other in root..@first_leaf {
+      other == parent(node) or is_decided(@scores, other)
+    }
+
     node = parent(node)
     @scores[node] = best_child(@scores, node)
   }
@@ -55,8 +59,8 @@ pub fn Ranking.set(edit self, number: Size, weight: Size) {
 // Adds 1 to a weight. That's quicker than `set`, since no other score has to be read.
 pub fn Ranking.increment(edit self, number: Size) {
   require number < @size
-  tested claim @size == old @size and @weight(number) == (old self).weight(number) + 1
-  tested claim every other in 0..@size {
+  claim @size == old @size and @weight(number) == (old self).weight(number) + 1
+  claim every other in 0..@size {
     other == number or @weight(other) == (old self).weight(other)
   }
 
@@ -65,6 +69,14 @@ pub fn Ranking.increment(edit self, number: Size) {
   raised = @scores[node] + @size
   @scores[node] = raised
   while node > root {
+    invariant every other in root..@first_leaf {
+      if node > root and other == parent(node) {
+        best_child(@scores, other) == max(@scores[other], raised)
+      } else {
+        is_decided(@scores, other)
+      }
+    }
+
     node = parent(node)
     @scores[node] = max(@scores[node], raised)
   }
@@ -74,14 +86,21 @@ pub fn Ranking.prefetch(self, number: Size) { @scores.prefetch(@first_leaf + num
 
 // Returns the entry with the greatest weight, and of those the one with the lowest number.
 pub fn Ranking.heaviest(self) -> Entry? {
-  tested claim (result is none) == (@size == 0)
-  tested claim if result is some(best) {
+  claim (result is none) == (@size == 0)
+  claim if result is some(best) {
     best.number < @size and best.weight == @weight(best.number) and every other in 0..@size {
       @weight(other) < best.weight or (@weight(other) == best.weight and best.number <= other)
     }
   }
 
   if @size == 0 { return none }
+
+  prove every other in 0..@size { @scores[@first_leaf + other] <= @scores[root] } by {
+    root_beats(@scores, @first_leaf, @size, @first_leaf + other)
+  }
+
+  proof holds_a_leaf(@scores, @first_leaf, @size, root)
+  prove @scores[root] == @scores[@first_leaf + (@size - 1 - @scores[root] % @size)]
 
   Entry { number: @size - 1 - @scores[root] % @size, weight: @scores[root] / @size }
 }
@@ -105,4 +124,35 @@ spec fn is_tournament(scores: [Int], first_leaf: Size, size: Size) -> Bool {
     })
     and (every spare in first_leaf + size..scores.size { scores[spare] == 0 })
     and (every node in root..first_leaf { is_decided(scores, node) })
+}
+
+// A node holds the score of the entry that it names, or else that of a spare leaf.
+spec fn is_from_leaf(scores: [Int], first_leaf: Size, size: Size, node: Int) -> Bool {
+  size > 0
+    and 0 <= node < scores.size
+    and first_leaf + size <= scores.size
+    and scores[node] >= 0
+    and (scores[node] == 0 or scores[node] == scores[first_leaf + size - 1 - scores[node] % size])
+}
+
+proof fn root_beats(scores: [Int], first_leaf: Size, size: Size, node: Size) {
+  require is_tournament(scores, first_leaf, size), root <= node < scores.size
+  decreases node
+  claim scores[node] <= scores[root]
+
+  if node > root { root_beats(scores, first_leaf, size, parent(node)) }
+}
+
+proof fn holds_a_leaf(scores: [Int], first_leaf: Size, size: Size, node: Size) {
+  require is_tournament(scores, first_leaf, size), root <= node < scores.size, size > 0
+  decreases scores.size - node
+  claim is_from_leaf(scores, first_leaf, size, node)
+
+  if node < first_leaf {
+    prove every child in 8 * (node - 6)..8 * (node - 5) {
+      is_from_leaf(scores, first_leaf, size, child)
+    } by {
+      holds_a_leaf(scores, first_leaf, size, child)
+    }
+  }
 }
