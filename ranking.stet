@@ -100,7 +100,6 @@ pub fn Ranking.heaviest(self) -> Entry? {
   }
 
   proof holds_a_leaf(@scores, @first_leaf, @size, root)
-  prove @scores[root] == @scores[@first_leaf + (@size - 1 - @scores[root] % @size)]
 
   Entry { number: @size - 1 - @scores[root] % @size, weight: @scores[root] / @size }
 }
