@@ -1,7 +1,6 @@
 // A simulated disk. It stores files of whole pages, never fails, and grows as needed.
 //
-// Pages are copied to and from a caller's `region`, where page `frame` starts at `frame *
-// page_size`.
+// Pages are copied to and from a caller's `region`, which is a row of frames that each hold one.
 
 import ./cache
 
@@ -139,7 +138,7 @@ fn Disk.add_slab(edit self) -> Run {
   var slab = List.filled(count * @page_size, u8(0))
 
   // The system only finds memory for a page when it's first written to. That can take longer than
-  // all the rest of an append, so have every core do some of it now.
+  // appending the records did, so have every core do some of it now.
   if slab.size > 2 * huge_page_size {
     slab.parallel_chunks(huge_page_size, (_, edit part) => {
       for at in 0..part.size by os_page_size { part[at] = 0 }

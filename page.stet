@@ -4,8 +4,8 @@
 //     record: | next | link count | link | link | ... | payload |
 //     link:   | page number | offset |
 //
-// `next` and `offset` count from the start of a page, and a page number counts from the
-// start of the partition. Nothing says where a page is in memory, so it can move as it is.
+// `next` and `offset` count from the start of a page, and a page number counts from the start of
+// the partition. Nothing says where a page is in memory, so it can move as it is.
 
 // The 0 after a page's last record, where another record's `next` would be.
 pub const end_mark_size = 4

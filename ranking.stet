@@ -4,13 +4,14 @@
 
 pub data Entry { number: Size, weight: Size }
 
-// A match has eight players, whose scores fill one cache line.
+// A match has eight players, whose scores fill one cache line. The root comes last in the first
+// line, so that every node's children start a line.
 const root = 7
 
 fn parent(node: Size) -> Size { node / 8 + 6 }
 
 // A tournament. Entry 0's score is at `first_leaf`, and the others follow. Every node from the root
-// up to there has the best score of its eight children.
+// up to there has the best score of its eight children. Spare leaves at the end score 0.
 pub type Ranking {
   pub readonly size: Size,
   first_leaf: Size,
@@ -19,7 +20,8 @@ pub type Ranking {
 }
   claim is_tournament(@scores, @first_leaf, @size)
 
-// A greater weight has a greater score, and so does a lower number with the same weight.
+// A greater weight has a greater score, and so does a lower number with the same weight. It
+// only overflows if there are billions of both entries and pages.
 fn score(number: Size, weight: Size, size: Size) -> Int { weight * size + (size - 1 - number) }
 
 // Every weight starts at 0.

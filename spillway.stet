@@ -52,6 +52,7 @@ pub unique type Pool {
   partitions: List<Partition>,
   // These are all that most appends read, so they're kept small and together.
   tails: List<Tail>,
+  // Only decides when to prefetch.
   latest_partition: Int,
 }
 
