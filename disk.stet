@@ -46,6 +46,8 @@ pub fn Disk.new(page_size: Size) -> Disk {
 
 // Copies pages to the end of a file.
 pub fn Disk.append(edit self, edit file: File, region: [u8], frames: [Size]) {
+  require frames.all(frame => (frame + 1) * @page_size <= region.size)
+
   var done = 0
   while done < frames.size {
     run = @allocate(frames.size - done)

@@ -86,4 +86,8 @@ internal fn read_record(page: [u8], ref: Ref) -> Record {
   Record { ref, payload: page[payload_start..next], links: page[links_start..payload_start] }
 }
 
-internal fn is_end(page: [u8], offset: Int) -> Bool { page.load_le32(offset) == 0 }
+internal fn is_end(page: [u8], offset: Int) -> Bool {
+  require 0 <= offset <= page.size - end_mark_size
+
+  page.load_le32(offset) == 0
+}
