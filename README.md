@@ -49,7 +49,17 @@ demo/main.stet is a longer program, with a district that's too large to reload.
 - The page tables are outside the region. So is the simulated disk, which is kept in the program's memory and never fails.
 
 ## Speed
-An append that fits in its page takes constant time and doesn't allocate. A new page takes time that's logarithmic in the number of partitions, plus any pages that it spills. test/scale.stet checks and times three loads. With 100 million records of 32 bytes, in 3,000 districts and a 64 MiB region, it took about 7 s to append them and 1 s to finish, on one core. With 100,000 districts that had a page each, it took 12 to 15 s, and 3 s.
+An append that fits in its page takes constant time and doesn't allocate. A new page takes time that's logarithmic in the number of partitions, plus any pages that it spills.
+
+test/census.stet checks and times a census of 50 million records in a 64 MiB region. They arrive a household at a time, and the largest districts have about ten times the mean. These times include making and checking the records. They're from a shared machine with four cores, where they vary by a third or more.
+
+| Districts | Page size | Appending | Finishing | Peak memory |
+|-|-|-|-|-|
+| 3,000 | 4 KiB | 0.9 s | 0.4 s | 2,601 MiB |
+| 80,000 | 512 bytes | 2.8 s | 0.6 s | 2,819 MiB |
+| 50 | 4 KiB | 0.7 s | 0.3 s | 2,600 MiB |
+
+Over 90% of that memory is the pages on the simulated disk. The disk grows by up to 32 MiB at a time, and a call that grows it by more than 4 MiB briefly uses every core to touch the new memory. `STET_CORES=1` keeps it to one. test/scale.stet times three other loads, whose records arrive one at a time.
 
 ## What's proved
 These are proved of the page allocator, pager.stet, for calls that don't panic. That `Pool` makes the right calls to it is only tested.
@@ -59,7 +69,7 @@ These are proved of the page allocator, pager.stet, for calls that don't panic. 
 - Each page of the region is always either free or held by exactly one partition.
 
 ## What's only tested
-- Every record comes back once, in order and with its links, through spills, reloads, drains and failed visits. tests/model.tests compares a pool with a plain model after every call. That also covers whom a reload spills, when it's refused, and how many pages it copies.
+- Every record comes back once, in order and with its links, through spills, reloads, drains and failed visits. tests/model.tests compares a pool with a plain model after every call. That also covers whom a reload spills, when it's refused, and how many pages a reload or a drain copies. It also compares the two on a small census, and on pages of many sizes.
 - Pages are moved byte for byte, even ones that hold no valid records.
 - The suggested order fits. For up to four partitions it's compared with every other order: none has fewer drains, and if one needs no drains or spills, then neither does the suggestion.
 
