@@ -2,7 +2,6 @@
 
 pub module
 
-import hint
 import ./cache
 import ./disk
 import ./page
@@ -99,7 +98,9 @@ pub fn Pool.victim(self) -> Size? { @pager.victim() }
 
 // Adds a record to the end of a partition. Its links have to be to records of that partition,
 // which may be on disk. If it needs a page and none is free, the victim is spilled.
-pub fn Pool.append(edit self, partition: Int, payload: [u8], links: [Ref] = []) -> Ref
+//
+// It's inline so that a caller's fixed payload size and number of links are folded in.
+pub inline fn Pool.append(edit self, partition: Int, payload: [u8], links: [Ref] = []) -> Ref
     fails Refusal | NoRoom {
   // Records tend to come a few at a time, and what they need has probably left the cache since the
   // partition's last few.
@@ -127,8 +128,6 @@ fn Pool.max_record_size(self) -> Int { @page_size - page.end_mark_size }
 
 // For a record that can't just go in its partition's last page, either refuses it or adds a page.
 fn Pool.start_page(edit self, partition: Int, size: Int, links: [Ref]) fails Refusal | NoRoom {
-  hint.no_inline()
-
   // A partition with a page is unfinished, which saves a cache miss.
   has_page = @tails.get(partition) is some(tail) and tail.has_page()
   if not has_page { _ = @unfinished(partition) }
