@@ -48,12 +48,10 @@ pub fn record_size(payload_size: Size, link_count: Size) -> Int {
   record_header_size + link_count * link_size + payload_size
 }
 
-// Writes a page's new last record. `place` is the bytes from `offset` on that it and the end mark
-// take.
-internal inline fn write_record(edit place: [u8], offset: u32, payload: [u8], links: [Ref]) {
-  require place.size == record_size(payload.size, links.size) + end_mark_size
-
-  size = place.size - end_mark_size
+// Writes a page's new last record, and the end mark after it.
+internal inline fn write_record(edit page: [u8], offset: u32, payload: [u8], links: [Ref]) {
+  size = record_size(payload.size, links.size)
+  edit place = page[offset..offset + size + end_mark_size]
   place.store_le64(0, pair(u32(offset + size), u32(links.size)))
   for index, link in links {
     place.store_le64(record_header_size + index * link_size, pair(link.page, link.offset))

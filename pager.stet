@@ -21,17 +21,17 @@ pub type Pager {
   // Weighs each partition by the pages that spilling it would release.
   ranking: Ranking,
 }
-  claim every pub method except [bytes, span] {
+  claim every pub method {
     if (old self).is_valid() { @is_valid() }
   }
   // The pages of a partition that stays pinned don't move at all, even within memory.
-  claim every pub method except [bytes, span] {
+  claim every pub method {
     if (old self).is_valid() { pinned_pages_stayed(old @arenas, @arenas) }
   }
   // A pin is only lost by a call that asks for that.
-  claim every pub method except [bytes, span, unpin, release] { pins_kept(old @arenas, @arenas) }
+  claim every pub method except [unpin, release] { pins_kept(old @arenas, @arenas) }
   // No frame is lost, and none gains a second owner.
-  claim every pub method except [bytes, span] {
+  claim every pub method {
     every frame: Size { @owners(frame) == (old self).owners(frame) }
   }
 
@@ -99,7 +99,7 @@ pub fn Pager.frame_of(self, partition: Size, page: Size) -> Size? {
   if page < arena.file.pages { none } else { arena.frames.items()[page - arena.file.pages] }
 }
 
-pub fn Pager.bytes(self, frame: Size) -> edit [u8] { @region.chunk(frame, @page_size) }
+pub fn Pager.bytes(self, frame: Size) -> [u8] { @region.chunk(frame, @page_size) }
 
 // The bytes of a page if it exists and is in memory, or else no bytes.
 pub fn Pager.page_bytes(self, partition: Size, page: Size) -> [u8] {
@@ -110,8 +110,10 @@ pub fn Pager.page_bytes(self, partition: Size, page: Size) -> [u8] {
   }
 }
 
-// Some bytes of the region, in which a frame starts at its number times the page size.
-pub fn Pager.span(self, start: Size, size: Size) -> edit [u8] { @region[start..start + size] }
+// Lends `write` one frame, so that it can't reach another.
+pub inline fn Pager.edit_frame(edit self, frame: Size, write: fn(edit [u8])) {
+  write(edit @region.chunk(frame, @page_size))
+}
 
 // Starts fetching what `add_page` will read.
 pub fn Pager.prefetch_tables(self, partition: Size) {
@@ -119,10 +121,12 @@ pub fn Pager.prefetch_tables(self, partition: Size) {
   @ranking.prefetch(partition)
 }
 
-// Starts fetching where the next few records will go, of the `room` bytes at `start`.
-pub fn Pager.prefetch_span(self, start: Size, room: u32) {
+// Starts fetching where the next few records will go, of the last `room` bytes of a frame.
+pub fn Pager.prefetch_room(self, frame: Size, room: Size) {
+  start = (frame + 1) * @page_size - room
+
   // The count is fixed, since a loop that stopped at the page's end would be mispredicted.
-  for at in 0..bytes_ahead by cache.line_size { @region.prefetch(start + min(at, room)) }
+  for at in 0..bytes_ahead by cache.line_size { @region.prefetch(start + min(at, room - 1)) }
 }
 
 // Returns the partition that would be spilled next, or none if no spill would release a page.

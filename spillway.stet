@@ -61,11 +61,12 @@ type Partition {
   is_finished: Bool = false,
 }
 
-// Where a partition's next record goes: its place in the region, its page, and the bytes left
-// there. A partition that's new or finished has no page, and so no room.
-type Tail { start: Size = 0, page: u32 = 0, room: u32 = 0 }
+// Where a partition's next record goes: its last page's frame and number, and the bytes left
+// there, which include the end mark. A partition that's new or finished has no page, and so no
+// room.
+type Tail { frame: Size = 0, page: u32 = 0, room: u32 = 0 }
 
-fn Tail.has_page(self) -> Bool { @start > 0 or @room > 0 }
+fn Tail.has_page(self) -> Bool { @room > 0 }
 
 type Position { page: Size, offset: Size }
 
@@ -107,24 +108,21 @@ pub inline fn Pool.append(edit self, partition: Int, payload: [u8], links: [Ref]
   if partition != @latest_partition and 0 <= partition < @tails.size {
     @latest_partition = partition
     @pager.prefetch_tables(partition)
-    @pager.prefetch_span(@tails[partition].start, @tails[partition].room)
+    @pager.prefetch_room(@tails[partition].frame, @tails[partition].room)
   }
 
   size = page.record_size(payload.size, links.size)
-  fits = 0 <= partition < @tails.size and size <= @tails[partition].room
+  fits = 0 <= partition < @tails.size and size + page.end_mark_size <= @tails[partition].room
   if not (fits and links.all(link => link.partition == partition)) {
     @start_page(partition, size, links)
   }
 
-  Tail { start, page: number, room } = @tails[partition]
-  offset = u32(@max_record_size() - room)
-  page.write_record(edit @pager.span(start, size + page.end_mark_size), offset, payload, links)
-  @tails[partition].start = start + size
+  Tail { frame, page: number, room } = @tails[partition]
+  offset = u32(@page_size - room)
+  @pager.edit_frame(frame, (edit bytes) => page.write_record(edit bytes, offset, payload, links))
   @tails[partition].room = u32(room - size)
   Ref(partition, number, offset)
 }
-
-fn Pool.max_record_size(self) -> Int { @page_size - page.end_mark_size }
 
 // For a record that can't just go in its partition's last page, either refuses it or adds a page.
 fn Pool.start_page(edit self, partition: Int, size: Int, links: [Ref]) fails Refusal | NoRoom {
@@ -132,7 +130,7 @@ fn Pool.start_page(edit self, partition: Int, size: Int, links: [Ref]) fails Ref
   has_page = @tails.get(partition) is some(tail) and tail.has_page()
   if not has_page { _ = @unfinished(partition) }
 
-  limit = @max_record_size()
+  limit = @page_size - page.end_mark_size
   if size > limit {
     fail Refusal.too_large(TooLarge { record_size: size, limit })
   }
@@ -143,7 +141,7 @@ fn Pool.start_page(edit self, partition: Int, size: Int, links: [Ref]) fails Ref
 
   number = if has_page { @tails[partition].page + 1 } else { 0 }
   frame = @pager.add_page(partition)
-  @tails[partition] = Tail { start: frame * @page_size, page: number, room: u32(limit) }
+  @tails[partition] = Tail { frame, page: number, room: u32(@page_size) }
 }
 
 // Brings all of a partition into memory, spilling others if need be. It stays there, with any

@@ -1,3 +1,6 @@
+import sim
+import tasks
+
 // A page of this size holds two records that each have four bytes and no links.
 const small_page = 28
 
@@ -231,4 +234,14 @@ test "a failure says what was wrong" {
   expect "{NoRoom { needed: 3, available: 2 }}" == "needed 3 pages of memory, but could only free 2"
   expect "{Refusal.too_large(TooLarge { record_size: 25, limit: 24 })}"
     == "a record needs 25 bytes, and a page holds 24"
+}
+
+test "a write that would run a byte past its page panics, though another page follows" {
+  sim.allow_panics(1)
+  expect tasks.isolated(() => {
+    var pool = pool_with(2, [1, 1])
+    pool.pager.edit_frame(pool.tails[0].frame, (edit bytes) => {
+      page.write_record(edit bytes, small_page - 15, "Ames", [])
+    })
+  }) fails tasks.StopReport { .. }
 }
