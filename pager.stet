@@ -21,6 +21,7 @@ pub type Pager {
   // Weighs each partition by the pages that spilling it would release.
   ranking: Ranking,
 }
+  claim is_ranked(@ranking, @arenas)
   claim every pub method {
     if (old self).is_valid() { @is_valid() }
   }
@@ -131,11 +132,9 @@ pub fn Pager.prefetch_room(self, frame: Size, room: Size) {
 
 // Returns the partition that would be spilled next, or none if no spill would release a page.
 pub fn Pager.victim(self) -> Size? {
-  claim if @is_ranked() {
-    match result {
-      some(chosen) => is_best_victim(@arenas, chosen)
-      none => every arena in @arenas { arena.pins > 0 or arena.frames.size() <= 1 }
-    }
+  claim match result {
+    some(chosen) => is_best_victim(@arenas, chosen)
+    none => every arena in @arenas { arena.pins > 0 or arena.frames.size() <= 1 }
   }
 
   heaviest = try @ranking.heaviest()
@@ -193,7 +192,19 @@ fn Pager.prefetch_victim(self) {
 
 // Brings all of a partition into memory, spilling others if need be, and holds it there.
 pub fn Pager.pin(edit self, partition: Size) fails NoRoom {
+  spec before = old @arenas
+  spec on_disk = before[partition].file.pages
+  spec obtainable = old @free_frames.size + before.sum(spare_pages) - spare_pages(before[partition])
+
   claim if fails { identical(self, old self) } else { @arenas[partition].pins > 0 }
+
+  // It's refused only if spilling every other unpinned partition wouldn't free enough.
+  claim fails == (on_disk > obtainable)
+  claim if fails told { told.needed == on_disk and told.available == obtainable }
+
+  // It spills the best victims, and none that it could have done without.
+  claim best_were_spilled(before, @arenas, partition)
+  claim spills_were_needed(before, @arenas, partition, @free_frames.size)
 
   needed = @arenas[partition].file.pages
   available = @free_frames.size + @ranking.total - @ranking.weight(partition)
@@ -201,8 +212,12 @@ pub fn Pager.pin(edit self, partition: Size) fails NoRoom {
 
   // The pin comes first, so that the partition can't be its own victim.
   @arenas[partition].pins += 1
-  @rerank(partition)
+  @ranking.set(partition, @arenas[partition].releasable())
   while @free_frames.size < needed {
+    invariant @free_frames.size + @ranking.total == available
+    invariant best_were_spilled(old @arenas, @arenas, partition)
+    invariant spills_were_needed(old @arenas, @arenas, partition, @free_frames.size - needed)
+    invariant @arenas[partition].file.pages == needed
     invariant pins_kept(old @arenas, @arenas) and @arenas[partition].pins > 0
     invariant if (old self).is_valid() {
       @arenas[partition].file == (old @arenas)[partition].file
@@ -210,15 +225,21 @@ pub fn Pager.pin(edit self, partition: Size) fails NoRoom {
     }
 
     invariant if (old self).is_valid() {
-      @is_ranked() and pinned_pages_stayed(old @arenas, @arenas) and every other, arena in @arenas {
+      pinned_pages_stayed(old @arenas, @arenas) and every other, arena in @arenas {
         other == partition or arena.pins == 0 or arena.file.pages == 0
       }
     }
 
-    @spill(@victim() else panic("the ranking's total can be released"), keep: 1)
+    @spill(@sure_victim(), keep: 1)
   }
 
   @reload(partition)
+}
+
+fn Pager.sure_victim(self) -> Size {
+  proved require @victim() is not none
+
+  @victim() else panic("the ranking's total can be released")
 }
 
 pub fn Pager.unpin(edit self, partition: Size) {
@@ -226,7 +247,7 @@ pub fn Pager.unpin(edit self, partition: Size) {
   claim others_unchanged(old @arenas, @arenas, partition)
 
   @arenas[partition].pins -= 1
-  @rerank(partition)
+  @ranking.set(partition, @arenas[partition].releasable())
 }
 
 // Gives `visit` each of a partition's pages from `first` on. It needs no free frame, and leaves
@@ -269,16 +290,16 @@ pub fn Pager.release(edit self, partition: Size) {
   arena = replace(edit @arenas[partition], Arena {})
   @free_frames.extend(arena.frames.items())
   @disk.delete(take arena.file)
-  @rerank(partition)
+  @ranking.set(partition, @arenas[partition].releasable())
 }
 
 // Moves a partition's pages to disk, apart from the last if `keep` is 1.
 fn Pager.spill(edit self, partition: Size, keep: Size) {
   require keep <= 1
+  claim @free_frames.size == old @free_frames.size + (old @arenas)[partition].frames.size() - keep
   claim others_unchanged(old @arenas, @arenas, partition)
   claim @arenas[partition].frames.size() == keep
     and @arenas[partition].pins == (old @arenas)[partition].pins
-  claim if (old self).is_ranked() { @is_ranked() }
   claim every frame: Size { @owners(frame) == (old self).owners(frame) }
 
   @ranking.set(partition, 0)
@@ -292,7 +313,9 @@ fn Pager.spill(edit self, partition: Size, keep: Size) {
 
 // Moves a pinned partition's pages from disk to frames that are already free.
 fn Pager.reload(edit self, partition: Size) {
+  proved require partition < @arenas.size and @arenas[partition].pins > 0
   claim identical(@ranking, old @ranking)
+  claim @free_frames.size == old @free_frames.size - (old @arenas)[partition].file.pages
   claim others_unchanged(old @arenas, @arenas, partition)
   claim @arenas[partition].file.pages == 0
     and @arenas[partition].pins == (old @arenas)[partition].pins
@@ -309,19 +332,42 @@ fn Pager.reload(edit self, partition: Size) {
   arena.frames = Frames.of(frames)
 }
 
-fn Pager.rerank(edit self, partition: Size) {
-  @ranking.set(partition, @arenas[partition].releasable())
-}
-
 // The rest is only for the proofs.
 
 pub spec fn Pager.is_valid(self) -> Bool {
-  @is_ranked() and every arena in @arenas { arena.pins == 0 or arena.file.pages == 0 }
+  every arena in @arenas { arena.pins == 0 or arena.file.pages == 0 }
 }
 
-spec fn Pager.is_ranked(self) -> Bool {
-  @ranking.size == @arenas.size and every partition, arena in @arenas {
-    @ranking.weight(partition) == if arena.pins > 0 { 0 } else { max(arena.frames.size() - 1, 0) }
+// The pages that spilling a partition would release.
+spec fn spare_pages(arena: Arena) -> Int {
+  if arena.pins == 0 and arena.frames.size() > 1 { arena.frames.size() - 1 } else { 0 }
+}
+
+spec fn is_ranked(ranking: Ranking, arenas: [Arena]) -> Bool {
+  ranking.size == arenas.size
+    and ranking.total == arenas.sum(spare_pages)
+    and every partition, arena in arenas { ranking.weight(partition) == spare_pages(arena) }
+}
+
+// Apart from `loaded`, each partition is as it was, or has spilled all but one of its pages and
+// was a better victim than any that hasn't.
+spec fn best_were_spilled(before: [Arena], after: [Arena], loaded: Size) -> Bool {
+  before.size == after.size and every spilled, arena in before {
+    if spilled != loaded and after[spilled] != arena {
+      spare_pages(arena) > 0 and after[spilled].frames.size() == 1 and every kept, other in before {
+        if kept != loaded and after[kept] == other {
+          spare_pages(arena) > spare_pages(other)
+            or (spare_pages(arena) == spare_pages(other) and spilled < kept)
+        }
+      }
+    }
+  }
+}
+
+// Each spill released more pages than are left over.
+spec fn spills_were_needed(before: [Arena], after: [Arena], loaded: Size, left_over: Int) -> Bool {
+  before.size == after.size and every spilled, arena in before {
+    spilled == loaded or after[spilled] == arena or spare_pages(arena) > left_over
   }
 }
 

@@ -27,6 +27,7 @@ fn score(number: Size, weight: Size, size: Size) -> Int { weight * size + (size 
 // Every weight starts at 0.
 pub fn Ranking.new(size: Size) -> Ranking {
   claim result.size == size and every number in 0..size { result.weight(number) == 0 }
+  claim result.total == 0
 
   matches = (size + 5) / 7
   first_leaf = root + matches
@@ -36,11 +37,16 @@ pub fn Ranking.new(size: Size) -> Ranking {
   Ranking { size, first_leaf, scores, total: 0 }
 }
 
-pub fn Ranking.weight(self, number: Size) -> Size { @scores[@first_leaf + number] / @size }
+pub fn Ranking.weight(self, number: Size) -> Int {
+  require number < @size
+
+  @scores[@first_leaf + number] / @size
+}
 
 pub fn Ranking.set(edit self, number: Size, weight: Size) {
   require number < @size
   claim @size == old @size and @weight(number) == weight
+  claim @total == old @total + weight - (old self).weight(number)
   claim every other in 0..@size {
     other == number or @weight(other) == (old self).weight(other)
   }
@@ -62,6 +68,7 @@ pub fn Ranking.set(edit self, number: Size, weight: Size) {
 pub fn Ranking.increment(edit self, number: Size) {
   require number < @size
   claim @size == old @size and @weight(number) == (old self).weight(number) + 1
+  claim @total == old @total + 1
   claim every other in 0..@size {
     other == number or @weight(other) == (old self).weight(other)
   }
