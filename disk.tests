@@ -43,7 +43,7 @@ test "files hold what was appended, however their space is reused" (changes: Lis
   for name, file in files {
     for first in 0..=min(file.pages, 8) {
       var window = [u8(0); 2], scanned = List<u8>()
-      disk.scan(file, first, edit window, (page, _) => scanned.extend(page))
+      disk.scan(file, first, edit window, (_, page, _) => scanned.extend(page))
       expect scanned == plain[name][first * 2..]
     }
 

@@ -4,7 +4,7 @@
 // This module doesn't import the page format, so moving a page can't depend on its records.
 
 import ./cache
-import ./disk { Disk, File, Traffic }
+import ./disk { Disk, File, Place, Traffic, files_kept }
 import ./frames { Frames }
 import ./ranking { Ranking }
 
@@ -22,6 +22,13 @@ pub type Pager {
   ranking: Ranking,
 }
   claim is_ranked(@ranking, @arenas)
+  claim every frame: Size { @owners(frame) <= 1 }
+  // Each place on the disk is either vacant, or in exactly one run of one partition's file.
+  claim every place: Place {
+    @arenas.sum(arena => arena.file.uses(place)) == @disk.owners(place)
+  }
+  claim @disk.pages_stored == @arenas.sum(arena => arena.file.pages)
+  claim @disk.page_size == @page_size
   claim every pub method {
     if (old self).is_valid() { @is_valid() }
   }
@@ -237,8 +244,11 @@ pub fn Pager.pin(edit self, partition: Size) fails NoRoom {
 }
 
 fn Pager.sure_victim(self) -> Size {
-  proved require @victim() is not none
+  proved require @ranking.total > 0
+  claim is_best_victim(@arenas, result)
 
+  // So a reload that wasn't refused never runs out of victims.
+  prove @victim() is not none
   @victim() else panic("the ranking's total can be released")
 }
 
@@ -252,7 +262,7 @@ pub fn Pager.unpin(edit self, partition: Size) {
 
 // Gives `visit` each of a partition's pages from `first` on. It needs no free frame, and leaves
 // every page where it was. `visit` also gets the bytes that are worth prefetching.
-pub fn Pager.scan<E>(edit self, partition: Size, first: Size, visit: fn([u8], [u8]) fails E)
+pub fn Pager.scan<E>(edit self, partition: Size, first: Size, visit: fn(Int, [u8], [u8]) fails E)
     fails E {
   arena = @arenas[partition]
   if first < arena.file.pages {
@@ -261,7 +271,7 @@ pub fn Pager.scan<E>(edit self, partition: Size, first: Size, visit: fn([u8], [u
   }
 
   for page in max(first, arena.file.pages)..@page_count(partition) {
-    visit(@page_bytes(partition, page), @page_bytes(partition, page + 1))
+    visit(page, @page_bytes(partition, page), @page_bytes(partition, page + 1))
   }
 }
 
@@ -271,8 +281,10 @@ fn scan_file<E>(
   file: File,
   first: Size,
   edit window: [u8],
-  visit: fn([u8], [u8]) fails E,
+  visit: fn(Int, [u8], [u8]) fails E,
 ) fails E {
+  claim files_kept(old disk, disk)
+
   var parked = File.empty()
   disk.append(edit parked, window, [0])
   disk.scan(file, first, edit window, visit) catch e {

@@ -208,7 +208,7 @@ pub fn Pool.drain<E>(edit self, partition: Int, visit: fn(Record) fails E) fails
   @pager.scan(
     number,
     unread.page,
-    (bytes, upcoming) => visit_page(bytes, upcoming, number, edit unread, visit),
+    (_, bytes, upcoming) => visit_page(bytes, upcoming, number, edit unread, visit),
   ) catch e {
     @partitions[number].unread = unread
     fail e
