@@ -24,6 +24,8 @@ pub fn Frames.items(self) -> [Size] {
 pub fn Frames.size(self) -> Size { @items().size }
 
 pub fn Frames.push(edit self, frame: Size) {
+  claim @items() == (old self).items() + [frame]
+
   match edit @storage {
     :few(few) if few.size < max_few => {
       few.items[few.size] = frame

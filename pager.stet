@@ -3,17 +3,20 @@
 //
 // This module doesn't import the page format, so moving a page can't depend on its records.
 
+part proofs/pager
+
 import ./cache
-import ./disk { Disk, File, Place, Traffic, files_kept }
+import ./disk { Disk, File, Place, Traffic, files_kept, pages_kept }
 import ./frames { Frames }
 import ./ranking { Ranking }
+import ./row { page_at }
 
 // How much of a page is fetched ahead, and how many of a victim's pages.
 const bytes_ahead = 512
 const pages_ahead = 3
 
 pub type Pager {
-  page_size: Size,
+  pub readonly page_size: Size,
   region: List<u8>,
   free_frames: List<Size>,
   disk: Disk,
@@ -42,6 +45,13 @@ pub type Pager {
   claim every pub method {
     every frame: Size { @owners(frame) == (old self).owners(frame) }
   }
+  claim every pub method { has_same_shape(old self, self) }
+  // Wherever a page moves, its bytes stay the same. The exceptions each say what they change.
+  claim every pub method except [add_page, edit_last_page, release] {
+    if (old self).is_valid() {
+      every partition in 0..@arenas.size { is_intact(old self, self, partition) }
+    }
+  }
 
 // One partition's pages, in order. The first of them are in a file on disk, and the rest in frames.
 type Arena { file: File = File.empty(), frames: Frames = Frames.empty(), pins: Size = 0 }
@@ -65,10 +75,14 @@ NoRoom is Shown {
 
 pub fn Pager.new(page_size: Size, frame_count: Size, partition_count: Size) -> Pager {
   claim result.is_valid()
+  claim result.page_size == page_size and result.frame_count() == frame_count
+  claim result.partition_count() == partition_count
+  claim every partition in 0..partition_count { result.pages(partition).size == 0 }
   claim every frame: Size { result.owners(frame) == Int(frame < frame_count) }
 
   var free_frames = List<Size>()
   for next in reverse 0..frame_count {
+    invariant free_frames.size == frame_count - next
     invariant every frame: Size {
       free_frames.count(each => each == frame) == Int(next <= frame < frame_count)
     }
@@ -103,6 +117,8 @@ pub fn Pager.page_count(self, partition: Size) -> Int {
 
 // Returns the frame that holds a page of a partition, or none if the page is on disk.
 pub fn Pager.frame_of(self, partition: Size, page: Size) -> Size? {
+  claim if result is some(frame) { @bytes(frame) == @pages(partition)[page] }
+
   arena = @arenas[partition]
   if page < arena.file.pages { none } else { arena.frames.items()[page - arena.file.pages] }
 }
@@ -111,6 +127,10 @@ pub fn Pager.bytes(self, frame: Size) -> [u8] { @region.chunk(frame, @page_size)
 
 // The bytes of a page if it exists and is in memory, or else no bytes.
 pub fn Pager.page_bytes(self, partition: Size, page: Size) -> [u8] {
+  claim if @usage(partition).on_disk <= page < @pages(partition).size {
+    result == @pages(partition)[page]
+  }
+
   if page < @page_count(partition) and @frame_of(partition, page) is some(frame) {
     @bytes(frame)
   } else {
@@ -118,9 +138,21 @@ pub fn Pager.page_bytes(self, partition: Size, page: Size) -> [u8] {
   }
 }
 
-// Lends `write` one frame, so that it can't reach another.
-pub inline fn Pager.edit_frame(edit self, frame: Size, write: fn(edit [u8])) {
+// Lends `write` a partition's last page, so that it can't reach another. The caller remembers its
+// frame, since looking that up would slow every append.
+pub inline fn Pager.edit_last_page(edit self, partition: Size, frame: Size, write: fn(edit [u8])) {
+  proved require @last_frame(partition) == frame
+  claim identical(@arenas, old @arenas) and others_are_intact(old self, self, partition)
+  claim every number in 0..@pages(partition).size - 1 {
+    @pages(partition)[number] == (old self).pages(partition)[number]
+  }
+
   write(edit @region.chunk(frame, @page_size))
+  proof {
+    row.pages_are_apart(old @region, @region, frame, @page_size)
+    owns_its_pages(old self, partition)
+    others_stay_intact(old self, self, partition)
+  }
 }
 
 // Starts fetching what `add_page` will read.
@@ -170,6 +202,9 @@ pub fn Pager.add_page(edit self, partition: Size) -> Size fails NoRoom {
       or @arenas[other].file == (old @arenas)[other].file
   }
 
+  claim if succeeds { gained_page(old self, self, partition, result) }
+  claim others_are_intact(old self, self, partition)
+
   if @free_frames.is_empty() {
     // With no victim, a partition that's down to one page can still make room in that one.
     victim = @victim() else partition
@@ -181,10 +216,27 @@ pub fn Pager.add_page(edit self, partition: Size) -> Size fails NoRoom {
     @spill(victim, keep: if victim == partition { 0 } else { 1 })
   }
 
+  frame = @take_frame(partition)
+  if @free_frames.is_empty() { @prefetch_victim() }
+  frame
+}
+
+// Makes a free frame a partition's last page.
+inline fn Pager.take_frame(edit self, partition: Size) -> Size {
+  spec before = (old @arenas)[partition]
+
+  claim others_unchanged(old @arenas, @arenas, partition)
+  claim @arenas[partition].frames.items() == before.frames.items() + [result]
+    and @arenas[partition].file == before.file
+    and @arenas[partition].pins == before.pins
+  claim every frame: Size { @owners(frame) == (old self).owners(frame) }
+  claim has_same_shape(old self, self) and others_are_intact(old self, self, partition)
+  claim gained_page(old self, self, partition, result)
+
   frame = @free_frames.pop() else panic("a spill frees a frame")
   @arenas[partition].frames.push(frame)
   if @arenas[partition].releasable() > 0 { @ranking.increment(partition) }
-  if @free_frames.is_empty() { @prefetch_victim() }
+  proof others_stay_intact(old self, self, partition)
   frame
 }
 
@@ -225,6 +277,8 @@ pub fn Pager.pin(edit self, partition: Size) fails NoRoom {
     invariant best_were_spilled(old @arenas, @arenas, partition)
     invariant spills_were_needed(old @arenas, @arenas, partition, @free_frames.size - needed)
     invariant @arenas[partition].file.pages == needed
+    invariant has_same_shape(old self, self)
+    invariant every other in 0..@arenas.size { is_intact(old self, self, other) }
     invariant pins_kept(old @arenas, @arenas) and @arenas[partition].pins > 0
     invariant if (old self).is_valid() {
       @arenas[partition].file == (old @arenas)[partition].file
@@ -283,7 +337,8 @@ fn scan_file<E>(
   edit window: [u8],
   visit: fn(Int, [u8], [u8]) fails E,
 ) fails E {
-  claim files_kept(old disk, disk)
+  proved require window.size == disk.page_size
+  claim files_kept(old disk, disk) and window == old window
 
   var parked = File.empty()
   disk.append(edit parked, window, [0])
@@ -298,6 +353,7 @@ fn scan_file<E>(
 // Gives up all of a partition's pages, and its pins.
 pub fn Pager.release(edit self, partition: Size) {
   claim @arenas[partition] == Arena {} and others_unchanged(old @arenas, @arenas, partition)
+  claim others_are_intact(old self, self, partition)
 
   arena = replace(edit @arenas[partition], Arena {})
   @free_frames.extend(arena.frames.items())
@@ -313,6 +369,9 @@ fn Pager.spill(edit self, partition: Size, keep: Size) {
   claim @arenas[partition].frames.size() == keep
     and @arenas[partition].pins == (old @arenas)[partition].pins
   claim every frame: Size { @owners(frame) == (old self).owners(frame) }
+  claim has_same_shape(old self, self) and others_are_intact(old self, self, partition)
+  claim @pages(partition) == (old self).pages(partition)
+  claim keep == 0 or @last_frame(partition) == (old self).last_frame(partition)
 
   @ranking.set(partition, 0)
   edit arena = @arenas[partition]
@@ -321,6 +380,11 @@ fn Pager.spill(edit self, partition: Size, keep: Size) {
   @disk.append(edit arena.file, @region, held.items()[..count])
   @free_frames.extend(held.items()[..count])
   if keep == 1 { arena.frames.push(held.items()[count]) }
+  proof {
+    owns_its_pages(old self, partition)
+    pages_agree(old self, self, partition)
+    others_stay_intact(old self, self, partition)
+  }
 }
 
 // Moves a pinned partition's pages from disk to frames that are already free.
@@ -336,18 +400,81 @@ fn Pager.reload(edit self, partition: Size) {
   }
 
   claim every frame: Size { @owners(frame) == (old self).owners(frame) }
+  claim has_same_shape(old self, self) and others_are_intact(old self, self, partition)
+  claim @pages(partition) == (old self).pages(partition)
+  claim if (old self).last_frame(partition) is some(frame) { @last_frame(partition) == frame }
 
   edit arena = @arenas[partition]
   var frames = @free_frames.split_off(@free_frames.size - arena.file.pages)
   @disk.move_to(replace(edit arena.file, File.empty()), edit @region, frames)
   frames.extend(arena.frames.items())
   arena.frames = Frames.of(frames)
+  proof {
+    owns_its_pages(old self, partition)
+    pages_agree(old self, self, partition)
+    others_stay_intact(old self, self, partition)
+  }
 }
 
 // The rest is only for the proofs.
 
 pub spec fn Pager.is_valid(self) -> Bool {
-  every arena in @arenas { arena.pins == 0 or arena.file.pages == 0 }
+  every arena in @arenas {
+    arena.file.pages == 0 or (arena.pins == 0 and arena.frames.size() > 0)
+  }
+}
+
+pub spec fn Pager.partition_count(self) -> Int { @arenas.size }
+
+pub spec fn Pager.frame_count(self) -> Int {
+  @free_frames.size + @arenas.sum(arena => arena.frames.size())
+}
+
+pub spec fn Pager.last_frame(self, partition: Int) -> Size? {
+  (try @arenas.get(partition)).frames.items().last()
+}
+
+// The bytes of each of a partition's pages, whether it's in memory or on disk.
+pub spec fn Pager.pages(self, partition: Int) -> [List<u8>] {
+  opaque
+
+  claim if @arenas.get(partition) is some(arena) {
+    result.size == arena.file.pages + arena.frames.size()
+      and every number, bytes in result { bytes == @page(arena, number) }
+  }
+
+  arena = @arenas.get(partition) else return []
+  range_list(0, arena.file.pages + arena.frames.size()).map(number => @page(arena, number))
+}
+
+spec fn Pager.page(self, arena: Arena, number: Int) -> List<u8> {
+  match arena.frames.items().get(number - arena.file.pages) {
+    some(frame) => page_at(@region, frame, @page_size)
+    none => @disk.page(arena.file, number)
+  }
+}
+
+// A partition's pages have the same bytes, and its last is in the same frame.
+pub spec fn is_intact(before: Pager, after: Pager, partition: Int) -> Bool {
+  after.pages(partition) == before.pages(partition)
+    and after.last_frame(partition) == before.last_frame(partition)
+}
+
+pub spec fn others_are_intact(before: Pager, after: Pager, partition: Int) -> Bool {
+  every other in 0..before.arenas.size { other == partition or is_intact(before, after, other) }
+}
+
+pub spec fn gained_page(before: Pager, after: Pager, partition: Int, frame: Size) -> Bool {
+  after.last_frame(partition) == frame
+    and after.pages(partition).size == before.pages(partition).size + 1
+    and every number, bytes in before.pages(partition) { after.pages(partition)[number] == bytes }
+}
+
+spec fn has_same_shape(before: Pager, after: Pager) -> Bool {
+  after.page_size == before.page_size
+    and after.region.size == before.region.size
+    and after.frame_count() == before.frame_count()
+    and after.partition_count() == before.partition_count()
 }
 
 // The pages that spilling a partition would release.

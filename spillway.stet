@@ -54,6 +54,12 @@ pub unique type Pool {
   // Only decides when to prefetch.
   latest_partition: Int,
 }
+  claim @pager.is_valid() and @pager.page_size == @page_size and @pager.frame_count() == @page_count
+  claim @partitions.size == @tails.size and @tails.size == @pager.partition_count()
+  claim every partition, tail in @tails { tail.is_last_page_of(@pager, partition) }
+  claim every partition, state in @partitions {
+    not (state.is_finished and @tails[partition].has_page())
+  }
 
 type Partition {
   // The first record that hasn't been returned, which is past the start if a visitor has failed.
@@ -119,7 +125,11 @@ pub inline fn Pool.append(edit self, partition: Int, payload: [u8], links: [Ref]
 
   Tail { frame, page: number, room } = @tails[partition]
   offset = u32(@page_size - room)
-  @pager.edit_frame(frame, (edit bytes) => page.write_record(edit bytes, offset, payload, links))
+  @pager.edit_last_page(
+    partition,
+    frame,
+    (edit bytes) => page.write_record(edit bytes, offset, payload, links),
+  )
   @tails[partition].room = u32(room - size)
   Ref(partition, number, offset)
 }
@@ -248,4 +258,15 @@ fn Pool.unfinished(self, partition: Int) -> Size fails Refusal {
   if not 0 <= partition < @partitions.size { fail :no_such_partition(partition) }
   if @partitions[partition].is_finished { fail :finished(partition) }
   partition
+}
+
+// The rest is only for the proofs.
+
+// A tail lies within the last frame that its partition owns.
+spec fn Tail.is_last_page_of(self, pager: Pager, partition: Int) -> Bool {
+  if @room == 0 { return pager.pages(partition).size == 0 }
+
+  pager.last_frame(partition) == @frame
+    and @page == pager.pages(partition).size - 1
+    and @room <= pager.page_size
 }

@@ -240,7 +240,7 @@ test "a write that would run a byte past its page panics, though another page fo
   sim.allow_panics(1)
   expect tasks.isolated(() => {
     var pool = pool_with(2, [1, 1])
-    pool.pager.edit_frame(pool.tails[0].frame, (edit bytes) => {
+    pool.pager.edit_last_page(0, pool.tails[0].frame, (edit bytes) => {
       page.write_record(edit bytes, small_page - 15, "Ames", [])
     })
   }) fails tasks.StopReport { .. }
