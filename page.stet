@@ -28,10 +28,16 @@ internal fn Ref.new(partition: Size, page: u32, offset: u32) -> Ref {
 // A record as it lies in its page. It borrows the page, and copies nothing.
 pub type Record { pub readonly ref: Ref, pub readonly payload: [u8], links: [u8] }
 
-pub fn Record.link_count(self) -> Size { @links.size / link_size }
+pub fn Record.link_count(self) -> Size {
+  claim result == @entry().links.size
+
+  @links.size / link_size
+}
 
 // Returns one of the links that the record was appended with, or none if it has too few.
 pub fn Record.link(self, index: Int) -> Ref? {
+  claim result == @entry().links.get(index)
+
   if not 0 <= index < @link_count() { return none }
 
   at = index * link_size
@@ -49,23 +55,39 @@ pub fn record_size(payload_size: Size, link_count: Size) -> Int {
 }
 
 // Writes a page's new last record, and the end mark after it.
-internal inline fn write_record(edit page: [u8], offset: u32, payload: [u8], links: [Ref]) {
-  size = record_size(payload.size, links.size)
+internal inline fn write_record(edit page: [u8], ref: Ref, payload: [u8], links: [Ref]) {
+  claim if every link in links { link.partition == ref.partition } {
+    was_written(old page, page, Entry { ref, payload, links })
+  }
+
+  (offset, size) = (ref.offset, record_size(payload.size, links.size))
   edit place = page[offset..offset + size + end_mark_size]
-  place.store_le64(0, pair(u32(offset + size), u32(links.size)))
+  store_pair(edit place, 0, u32(offset + size), u32(links.size))
   for index, link in links {
-    place.store_le64(record_header_size + index * link_size, pair(link.page, link.offset))
+    invariant place.load_le32(0) == offset + size and place.load_le32(4) == links.size
+    invariant every done in 0..index {
+      link_at(place, record_header_size + done * link_size, links[done].partition) == links[done]
+    }
+
+    store_pair(edit place, record_header_size + index * link_size, link.page, link.offset)
   }
 
   copy_payload(edit place[size - payload.size..size], payload)
   place.store_le32(size, 0)
 }
 
-fn pair(first: u32, second: u32) -> u64 { u64(first) | (u64(second) << 32) }
+inline fn store_pair(edit bytes: [u8], at: Int, first: u32, second: u32) {
+  require 0 <= at <= bytes.size - 8
+  claim bytes.load_le32(at) == first and bytes.load_le32(at + 4) == second
+  claim every other, byte in bytes { at <= other < at + 8 or byte == (old bytes)[other] }
+
+  bytes.store_le64(at, u64(first) | (u64(second) << 32))
+}
 
 // Copies a short payload as four blocks that may overlap, so that no branch depends on its size.
 inline fn copy_payload(edit to: [u8], from: [u8]) {
   require to.size == from.size
+  claim to == from
 
   if not 16 <= from.size <= 64 {
     to.copy_from(from)
@@ -77,6 +99,10 @@ inline fn copy_payload(edit to: [u8], from: [u8]) {
 }
 
 internal fn read_record(page: [u8], ref: Ref) -> Record {
+  claim every entry: Entry {
+    if entry.ref == ref and is_stored(page, entry) { result.entry() == entry }
+  }
+
   offset = Int(ref.offset)
   next = Int(page.load_le32(offset))
   links_start = offset + record_header_size
@@ -88,4 +114,53 @@ internal fn is_end(page: [u8], offset: Int) -> Bool {
   require 0 <= offset <= page.size - end_mark_size
 
   page.load_le32(offset) == 0
+}
+
+// The rest is only for the proofs.
+
+// A record as its caller sees it.
+pub spec data Entry { ref: Ref, payload: List<u8>, links: List<Ref> }
+
+pub spec fn Entry.end(self) -> Int { @ref.offset + 8 + 8 * @links.size + @payload.size }
+
+pub spec fn Record.entry(self) -> Entry {
+  links = range_list(0, @links.size / 8).map(index => link_at(@links, 8 * index, @ref.partition))
+  Entry { ref: @ref, payload: @payload, links }
+}
+
+spec fn number_at(bytes: [u8], at: Int) -> u32 {
+  if 0 <= at <= bytes.size - 4 { bytes.load_le32(at) } else { 0 }
+}
+
+spec fn link_at(bytes: [u8], at: Int, partition: Size) -> Ref {
+  Ref { partition, page: number_at(bytes, at), offset: number_at(bytes, at + 4) }
+}
+
+pub spec fn is_stored(page: [u8], entry: Entry) -> Bool {
+  opaque
+
+  claim if result {
+    entry.end() + 4 <= page.size and number_at(page, entry.ref.offset) == entry.end()
+  }
+
+  (start, end) = (Int(entry.ref.offset), entry.end())
+  end + 4 <= page.size
+    and number_at(page, start) == end
+    and number_at(page, start + 4) == entry.links.size
+    and page[end - entry.payload.size..end] == entry.payload
+    and every index, link in entry.links {
+      link_at(page, start + 8 + 8 * index, entry.ref.partition) == link
+    }
+}
+
+pub spec fn has_end_mark(page: [u8], at: Int) -> Bool {
+  0 <= at <= page.size - 4 and number_at(page, at) == 0
+}
+
+// The page now ends with this record, whatever it held there, and is the same up to it.
+pub spec fn was_written(before: [u8], after: [u8], entry: Entry) -> Bool {
+  is_stored(after, entry)
+    and has_end_mark(after, entry.end())
+    and after.size == before.size
+    and every at in 0..entry.ref.offset { after[at] == before[at] }
 }

@@ -1,6 +1,6 @@
 test "a record is laid out as the format says" {
   var page = List.filled(24, u8(0xee))
-  write_record(edit page, 0, "hi", [Ref { partition: 9, page: 2, offset: 300 }])
+  write_record(edit page, Ref(9, 3, 0), "hi", [Ref { partition: 9, page: 2, offset: 300 }])
 
   expect page[..16] == [18, 0, 0, 0, 1, 0, 0, 0, 2, 0, 0, 0, 44, 1, 0, 0]
   expect page[16..] == ['h', 'i', 0, 0, 0, 0, 0xee, 0xee]
@@ -15,7 +15,7 @@ test "a record reads back as it was written" (
   links = places.map(((page, offset)) => Ref { partition: 3, page, offset })
   offset = Int(gap)
   var page = List.filled(offset + record_size(payload.size, links.size) + end_mark_size, u8(0xee))
-  write_record(edit page, u32(offset), payload, links)
+  write_record(edit page, Ref(3, 0, u32(offset)), payload, links)
 
   record = read_record(page, Ref { partition: 3, page: 0, offset: u32(offset) })
   expect record.payload == payload

@@ -8,6 +8,8 @@ import ./page
 import ./pager { Pager }
 import ./plan
 
+pub type Entry = page.Entry
+
 pub type PageSize = page.PageSize
 pub type PageCount = Size where it >= 1
 pub type Ref = page.Ref
@@ -124,14 +126,14 @@ pub inline fn Pool.append(edit self, partition: Int, payload: [u8], links: [Ref]
   }
 
   Tail { frame, page: number, room } = @tails[partition]
-  offset = u32(@page_size - room)
+  ref = Ref(partition, number, u32(@page_size - room))
   @pager.edit_last_page(
     partition,
     frame,
-    (edit bytes) => page.write_record(edit bytes, offset, payload, links),
+    (edit bytes) => page.write_record(edit bytes, ref, payload, links),
   )
   @tails[partition].room = u32(room - size)
-  Ref(partition, number, offset)
+  ref
 }
 
 // For a record that can't just go in its partition's last page, either refuses it or adds a page.
