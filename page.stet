@@ -164,3 +164,70 @@ pub spec fn was_written(before: [u8], after: [u8], entry: Entry) -> Bool {
     and after.size == before.size
     and every at in 0..entry.ref.offset { after[at] == before[at] }
 }
+
+// The pages hold these records and no others: each starts where the one before it ends, or else at
+// the start of the next page, after an end mark.
+pub spec fn is_laid_out(pages: [List<u8>], entries: [Entry]) -> Bool {
+  opaque
+
+  claim if result { (entries.size == 0) == (pages.size == 0) }
+
+  last = entries.last() else return pages.size == 0
+  entries[0].is_at(0, 0)
+    and last.ref.page == pages.size - 1
+    and has_end_mark(pages[last.ref.page], last.end())
+    and (every entry in entries {
+      entry.ref.page < pages.size
+        and is_stored(pages[entry.ref.page], entry)
+        and (entry.ref.page < last.ref.page or entry.end() <= last.end())
+    })
+    and (every index in 1..entries.size { follows(pages, entries[index - 1], entries[index]) })
+}
+
+pub spec fn Entry.is_at(self, page: Int, offset: Int) -> Bool {
+  @ref.page == page and @ref.offset == offset
+}
+
+spec fn follows(pages: [List<u8>], entry: Entry, next: Entry) -> Bool {
+  page = Int(entry.ref.page)
+  next.is_at(page, entry.end())
+    or (next.is_at(page + 1, 0) and page < pages.size and has_end_mark(pages[page], entry.end()))
+}
+
+proof fn stays_stored(before: [u8], after: [u8], earlier: Entry, entry: Entry) {
+  require is_stored(before, earlier), was_written(before, after, entry)
+  require earlier.end() <= entry.ref.offset
+  claim is_stored(after, earlier)
+
+  unfold is_stored(before, earlier)
+  unfold is_stored(after, earlier)
+}
+
+// A record that's written after the last, or on a new page, joins the others. `written_over` is
+// what its page held, which for a new page may be any old records.
+pub proof fn stays_laid_out(
+  before: [List<u8>],
+  entries: [Entry],
+  written_over: [u8],
+  after: [List<u8>],
+  entry: Entry,
+) {
+  spec page = Int(entry.ref.page)
+
+  require is_laid_out(before, entries)
+  require after.size == page + 1, was_written(written_over, after[page], entry)
+  require entry.is_at(before.size, 0)
+    or (entries.last() is some(last)
+      and entry.is_at(before.size - 1, last.end())
+      and written_over == before[page])
+  require every number in 0..page { after[number] == before[number] }
+
+  claim is_laid_out(after, entries + [entry])
+
+  unfold is_laid_out(before, entries)
+  prove every earlier in entries { is_stored(after[earlier.ref.page], earlier) } by {
+    if earlier.ref.page == page { stays_stored(written_over, after[page], earlier, entry) }
+  }
+
+  unfold is_laid_out(after, entries + [entry])
+}

@@ -147,6 +147,8 @@ pub inline fn Pager.edit_last_page(edit self, partition: Size, frame: Size, writ
     @pages(partition)[number] == (old self).pages(partition)[number]
   }
 
+  claim @pages(partition).last() is some(written) and written == @bytes(frame)
+
   write(edit @region.chunk(frame, @page_size))
   proof {
     row.pages_are_apart(old @region, @region, frame, @page_size)

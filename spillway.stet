@@ -55,13 +55,20 @@ pub unique type Pool {
   tails: List<Tail>,
   // Only decides when to prefetch.
   latest_partition: Int,
+  // Each partition's records, in the order that they were appended.
+  appended: ProofOnly<List<List<Entry>>>,
 }
   claim @pager.is_valid() and @pager.page_size == @page_size and @pager.frame_count() == @page_count
   claim @partitions.size == @tails.size and @tails.size == @pager.partition_count()
-  claim every partition, tail in @tails { tail.is_last_page_of(@pager, partition) }
+  claim @appended.size == @tails.size
+    and every partition, tail in @tails { tail.is_last_page_of(@pager, partition) }
+  claim every partition, state in @partitions {
+    state.is_finished or holds(@pager, partition, @tails[partition], @appended[partition])
+  }
   claim every partition, state in @partitions {
     not (state.is_finished and @tails[partition].has_page())
   }
+  claim every pub method except [append] { @appended == old @appended }
 
 type Partition {
   // The first record that hasn't been returned, which is past the start if a visitor has failed.
@@ -87,6 +94,7 @@ pub fn Pool.new(page_size: PageSize, page_count: PageCount, partition_count: Siz
     partitions: List.filled(partition_count, Partition {}),
     tails: List.filled(partition_count, Tail {}),
     latest_partition: 0,
+    appended: proof_only(range_list(0, partition_count).map(_ => no_entries())),
   }
 }
 
@@ -111,6 +119,15 @@ pub fn Pool.victim(self) -> Size? { @pager.victim() }
 // It's inline so that a caller's fixed payload size and number of links are folded in.
 pub inline fn Pool.append(edit self, partition: Int, payload: [u8], links: [Ref] = []) -> Ref
     fails Refusal | NoRoom {
+  claim if fails {
+    identical(self, Pool { ..old self, latest_partition: @latest_partition })
+  }
+
+  claim if succeeds {
+    entries = (old @appended)[partition] + [Entry { ref: result, payload, links }]
+    result.partition == partition and @appended == (old @appended).with_item_at(partition, entries)
+  }
+
   // Records tend to come a few at a time, and what they need has probably left the cache since the
   // partition's last few.
   if partition != @latest_partition and 0 <= partition < @tails.size {
@@ -122,22 +139,39 @@ pub inline fn Pool.append(edit self, partition: Int, payload: [u8], links: [Ref]
   size = page.record_size(payload.size, links.size)
   fits = 0 <= partition < @tails.size and size + page.end_mark_size <= @tails[partition].room
   if not (fits and links.all(link => link.partition == partition)) {
-    @start_page(partition, size, links)
+    number = @next_page(partition, size, links)
+    frame = @pager.add_page(partition)
+    @tails[partition] = Tail { frame, page: number, room: u32(@page_size) }
   }
 
   Tail { frame, page: number, room } = @tails[partition]
   ref = Ref(partition, number, u32(@page_size - room))
+  spec written_over = @pager.bytes(frame)
   @pager.edit_last_page(
     partition,
     frame,
     (edit bytes) => page.write_record(edit bytes, ref, payload, links),
   )
   @tails[partition].room = u32(room - size)
+
+  spec entry = Entry { ref, payload, links }
+  prove every link in links { link.partition == partition }
+  prove page.was_written(written_over, @pager.bytes(frame), entry)
+  spec earlier = @appended[partition]
+  @appended = proof_only(@appended.with_item_at(partition, earlier + [entry]))
+  proof page.stays_laid_out(
+    (old @pager).pages(partition),
+    earlier,
+    written_over,
+    @pager.pages(partition),
+    entry,
+  )
   ref
 }
 
-// For a record that can't just go in its partition's last page, either refuses it or adds a page.
-fn Pool.start_page(edit self, partition: Int, size: Int, links: [Ref]) fails Refusal | NoRoom {
+// For a record that can't just go in its partition's last page, either refuses it or returns the
+// number of the page to add.
+fn Pool.next_page(self, partition: Int, size: Int, links: [Ref]) -> u32 fails Refusal {
   // A partition with a page is unfinished, which saves a cache miss.
   has_page = @tails.get(partition) is some(tail) and tail.has_page()
   if not has_page { _ = @unfinished(partition) }
@@ -151,9 +185,7 @@ fn Pool.start_page(edit self, partition: Int, size: Int, links: [Ref]) fails Ref
     if link.partition != partition { fail Refusal.link_to_other_partition(link.partition) }
   }
 
-  number = if has_page { @tails[partition].page + 1 } else { 0 }
-  frame = @pager.add_page(partition)
-  @tails[partition] = Tail { frame, page: number, room: u32(@page_size) }
+  if has_page { @tails[partition].page + 1 } else { 0 }
 }
 
 // Brings all of a partition into memory, spilling others if need be. It stays there, with any
@@ -170,6 +202,13 @@ pub fn Pool.unpin(edit self, partition: Int) fails Refusal {
 
 // Reads a record in place. It's refused if the record's page is on disk.
 pub fn Pool.get(self, ref: Ref) -> Record fails Refusal {
+  // A reference leads to the record that it was returned for, wherever its page has been.
+  claim if succeeds {
+    every entry in @appended[ref.partition] { entry.ref != ref or result.entry() == entry }
+  }
+
+  claim succeeds == (@is_open(ref.partition) and ref.page >= @pager.usage(ref.partition).on_disk)
+
   partition = @unfinished(ref.partition)
   frame = @pager.frame_of(partition, ref.page) else fail :spilled(partition)
   page.read_record(@pager.bytes(frame), ref)
@@ -271,4 +310,17 @@ spec fn Tail.is_last_page_of(self, pager: Pager, partition: Int) -> Bool {
   pager.last_frame(partition) == @frame
     and @page == pager.pages(partition).size - 1
     and @room <= pager.page_size
+}
+
+// A partition's pages hold exactly these records, and its tail is just after the last.
+spec fn holds(pager: Pager, partition: Int, tail: Tail, entries: [Entry]) -> Bool {
+  page.is_laid_out(pager.pages(partition), entries)
+    and (every entry in entries { entry.ref.partition == partition })
+    and if entries.last() is some(last) { last.end() + tail.room == pager.page_size }
+}
+
+spec fn no_entries() -> List<Entry> { [] }
+
+spec fn Pool.is_open(self, partition: Int) -> Bool {
+  0 <= partition < @partitions.size and not @partitions[partition].is_finished
 }
