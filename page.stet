@@ -231,3 +231,25 @@ pub proof fn stays_laid_out(
 
   unfold is_laid_out(after, entries + [entry])
 }
+
+// A page ends here, and `next` starts the page after it, or else there's neither.
+pub spec fn ends_before(pages: [List<u8>], page: Int, offset: Int, next: Entry?) -> Bool {
+  0 <= page < pages.size and has_end_mark(pages[page], offset) and match next {
+    some(entry) => entry.is_at(page + 1, 0) and page + 1 < pages.size
+    none => page + 1 == pages.size
+  }
+}
+
+// What a reader finds at a record, and after it.
+pub proof fn leads_on(pages: [List<u8>], entries: [Entry], index: Int) {
+  require is_laid_out(pages, entries)
+  claim if entries.get(index) is some(entry) {
+    (page, next) = (entry.ref.page, entries.get(index + 1))
+    page < pages.size
+      and is_stored(pages[page], entry)
+      and ((next is some(after) and after.is_at(page, entry.end()))
+        or ends_before(pages, page, entry.end(), next))
+  }
+
+  unfold is_laid_out(pages, entries)
+}

@@ -48,9 +48,7 @@ pub type Pager {
   claim every pub method { has_same_shape(old self, self) }
   // Wherever a page moves, its bytes stay the same. The exceptions each say what they change.
   claim every pub method except [add_page, edit_last_page, release] {
-    if (old self).is_valid() {
-      every partition in 0..@arenas.size { is_intact(old self, self, partition) }
-    }
+    if (old self).is_valid() { all_are_intact(old self, self) }
   }
 
 // One partition's pages, in order. The first of them are in a file on disk, and the rest in frames.
@@ -280,7 +278,7 @@ pub fn Pager.pin(edit self, partition: Size) fails NoRoom {
     invariant spills_were_needed(old @arenas, @arenas, partition, @free_frames.size - needed)
     invariant @arenas[partition].file.pages == needed
     invariant has_same_shape(old self, self)
-    invariant every other in 0..@arenas.size { is_intact(old self, self, other) }
+    invariant all_are_intact(old self, self)
     invariant pins_kept(old @arenas, @arenas) and @arenas[partition].pins > 0
     invariant if (old self).is_valid() {
       @arenas[partition].file == (old @arenas)[partition].file
@@ -320,8 +318,16 @@ pub fn Pager.unpin(edit self, partition: Size) {
 // every page where it was. `visit` also gets the bytes that are worth prefetching.
 pub fn Pager.scan<E>(edit self, partition: Size, first: Size, visit: fn(Int, [u8], [u8]) fails E)
     fails E {
+  claim @region == old @region and identical(@arenas, old @arenas) and files_kept(old @disk, @disk)
+  claim all_are_intact(old self, self) by { all_stay_intact(old self, self) }
+
   arena = @arenas[partition]
   if first < arena.file.pages {
+    proof owns_its_pages(self, partition)
+    prove every number in 0..arena.file.pages {
+      @disk.page(arena.file, number) == @pages(partition)[number]
+    }
+
     edit window = @region.chunk(arena.frames.items()[0], @page_size)
     scan_file(edit @disk, arena.file, first, edit window, visit)
   }
@@ -339,11 +345,12 @@ fn scan_file<E>(
   edit window: [u8],
   visit: fn(Int, [u8], [u8]) fails E,
 ) fails E {
-  proved require window.size == disk.page_size
+  proved require window.size == disk.page_size and disk.holds(file)
   claim files_kept(old disk, disk) and window == old window
 
   var parked = File.empty()
   disk.append(edit parked, window, [0])
+  prove every number in 0..file.pages { disk.page(file, number) == (old disk).page(file, number) }
   disk.scan(file, first, edit window, visit) catch e {
     disk.move_to(parked, edit window, [0])
     fail e
@@ -460,6 +467,10 @@ spec fn Pager.page(self, arena: Arena, number: Int) -> List<u8> {
 pub spec fn is_intact(before: Pager, after: Pager, partition: Int) -> Bool {
   after.pages(partition) == before.pages(partition)
     and after.last_frame(partition) == before.last_frame(partition)
+}
+
+pub spec fn all_are_intact(before: Pager, after: Pager) -> Bool {
+  every partition in 0..before.arenas.size { is_intact(before, after, partition) }
 }
 
 pub spec fn others_are_intact(before: Pager, after: Pager, partition: Int) -> Bool {

@@ -63,7 +63,12 @@ pub unique type Pool {
   claim @appended.size == @tails.size
     and every partition, tail in @tails { tail.is_last_page_of(@pager, partition) }
   claim every partition, state in @partitions {
-    state.is_finished or holds(@pager, partition, @tails[partition], @appended[partition])
+    if state.is_finished {
+      state.unread.returned == @appended[partition]
+    } else {
+      holds(@pager, partition, @tails[partition], @appended[partition])
+        and state.unread.is_waiting_in(@appended[partition])
+    }
   }
   claim every partition, state in @partitions {
     not (state.is_finished and @tails[partition].has_page())
@@ -83,7 +88,8 @@ type Tail { frame: Size = 0, page: u32 = 0, room: u32 = 0 }
 
 fn Tail.has_page(self) -> Bool { @room > 0 }
 
-type Position { page: Size, offset: Size }
+// `returned` is the records that a visitor has accepted on the way here.
+type Position { page: Size, offset: Size, returned: ProofOnly<List<Entry>> = proof_only([]) }
 
 // Allocates the whole region. The partitions are numbered from 0, and start with no pages.
 pub fn Pool.new(page_size: PageSize, page_count: PageCount, partition_count: Size) -> Pool {
@@ -233,45 +239,68 @@ pub fn Pool.finishing_order(self) -> List<Step> {
 // If `visit` fails, the partition stays unfinished, and the next try starts with that record.
 pub fn Pool.finish<E>(edit self, partition: Int, visit: fn(Record, Pool) fails E)
     fails Refusal | NoRoom | E {
+  claim if succeeds {
+    @returned(partition) == @appended[partition] and not @is_open(partition)
+  }
+
   number = @unfinished(partition)
   @pager.pin(number)
 
+  contents: ProofOnly<Contents> = proof_only(@contents(number))
   var unread = @partitions[number].unread
-  for _ in unread.page..@pager.page_count(number) {
-    (bytes, upcoming) =
-      (@pager.page_bytes(number, unread.page), @pager.page_bytes(number, unread.page + 1))
-    visit_page(bytes, upcoming, number, edit unread, record => visit(record, self)) catch e {
+  for at in unread.page..@pager.page_count(number) {
+    invariant unread.page == at and unread.is_next_in(contents)
+
+    (bytes, upcoming) = (@pager.page_bytes(number, at), @pager.page_bytes(number, at + 1))
+    visit_page(
+      bytes,
+      upcoming,
+      number,
+      edit unread,
+      contents,
+      record => visit(record, self),
+    ) catch e {
       @partitions[number].unread = unread
       @pager.unpin(number)
       fail e
     }
   }
 
-  @close(number)
+  @close(number, unread)
 }
 
 // Finishes a partition a page at a time, so it works for one of any size and spills no other. But
 // `visit` can't follow a link. It can only compare it with the `ref` of an earlier record.
 pub fn Pool.drain<E>(edit self, partition: Int, visit: fn(Record) fails E) fails Refusal | E {
+  claim if succeeds {
+    @returned(partition) == @appended[partition] and not @is_open(partition)
+  }
+
   number = @unfinished(partition)
 
+  contents: ProofOnly<Contents> = proof_only(@contents(number))
   var unread = @partitions[number].unread
-  @pager.scan(
-    number,
-    unread.page,
-    (_, bytes, upcoming) => visit_page(bytes, upcoming, number, edit unread, visit),
-  ) catch e {
+  @pager.scan(number, unread.page, (at, bytes, upcoming) => {
+    invariant unread.page == at and unread.is_next_in(contents)
+
+    prove bytes == contents.pages[at]
+    visit_page(bytes, upcoming, number, edit unread, contents, visit)
+  }) catch e {
+    proof pager.all_stay_intact(old @pager, @pager)
     @partitions[number].unread = unread
     fail e
   }
 
-  @close(number)
+  proof pager.all_stay_intact(old @pager, @pager)
+  @close(number, unread)
 }
 
-fn Pool.close(edit self, partition: Size) {
+fn Pool.close(edit self, partition: Size, unread: Position) {
+  proved require @is_open(partition) and unread.returned == @appended[partition]
+
   @pager.release(partition)
   @tails[partition] = Tail {}
-  @partitions[partition] = Partition { is_finished: true }
+  @partitions[partition] = Partition { unread, is_finished: true }
 }
 
 // Visits the rest of a page, and moves `unread` past each record that `visit` accepts.
@@ -281,17 +310,38 @@ fn visit_page<E>(
   upcoming: [u8],
   partition: Size,
   edit unread: Position,
+  contents: ProofOnly<Contents>,
   visit: fn(Record) fails E,
 ) fails E {
+  spec is_right_page = (old unread).can_read(contents, partition, bytes)
+
+  claim if is_right_page { unread.is_next_in(contents) }
+  claim unread.page == old unread.page + Int(succeeds)
+
   while not page.is_end(bytes, unread.offset) {
+    invariant unread.page == old unread.page
+    invariant if is_right_page { unread.is_next_or_end_in(contents) }
+
     cache.prefetch(upcoming, unread.offset, 2 * cache.line_size)
     ref = Ref(partition, u32(unread.page), u32(unread.offset))
     record = page.read_record(bytes, ref)
+    proof if is_right_page {
+      page.leads_on(contents.pages, contents.entries, unread.returned.size)
+    }
+
+    prove if is_right_page { record.entry() == contents.entries[unread.returned.size] }
+
+    // This is the only place that a record is handed over, and the claims go by this note of it.
     visit(record)
+    unread.returned = proof_only(unread.returned + [record.entry()])
     unread.offset = record.next_offset()
   }
 
-  unread = Position { page: unread.page + 1, offset: 0 }
+  proof if is_right_page {
+    page.leads_on(contents.pages, contents.entries, unread.returned.size)
+  }
+
+  unread = Position { ..unread, page: unread.page + 1, offset: 0 }
 }
 
 // Checks a caller's number for a partition.
@@ -321,6 +371,51 @@ spec fn holds(pager: Pager, partition: Int, tail: Tail, entries: [Entry]) -> Boo
 
 spec fn no_entries() -> List<Entry> { [] }
 
-spec fn Pool.is_open(self, partition: Int) -> Bool {
+internal spec fn Pool.is_open(self, partition: Int) -> Bool {
   0 <= partition < @partitions.size and not @partitions[partition].is_finished
+}
+
+internal spec fn Pool.returned(self, partition: Int) -> List<Entry> {
+  @partitions.get(partition)?.unread.returned else []
+}
+
+internal spec fn Pool.records(self, partition: Int) -> List<Entry> {
+  @appended.get(partition) else []
+}
+
+spec data Contents { pages: List<List<u8>>, entries: List<Entry> }
+
+spec fn Pool.contents(self, partition: Int) -> Contents {
+  Contents { pages: @pager.pages(partition), entries: @records(partition) }
+}
+
+// The records before this one have been returned, once each and in order.
+spec fn Position.is_at_record(self, entries: [Entry]) -> Bool {
+  @returned.is_prefix_of(entries)
+    and entries.get(@returned.size) is some(next)
+    and next.is_at(@page, @offset)
+}
+
+spec fn Position.is_waiting_in(self, entries: [Entry]) -> Bool {
+  @is_at_record(entries)
+    or (entries.size == 0 and @returned.size == 0 and @page == 0 and @offset == 0)
+}
+
+spec fn Position.is_next_in(self, contents: Contents) -> Bool {
+  (@is_at_record(contents.entries) and @page < contents.pages.size)
+    or (@returned == contents.entries and @page == contents.pages.size and @offset == 0)
+}
+
+spec fn Position.is_next_or_end_in(self, contents: Contents) -> Bool {
+  @is_at_record(contents.entries)
+    or (@returned.is_prefix_of(contents.entries)
+      and page.ends_before(contents.pages, @page, @offset, contents.entries.get(@returned.size)))
+}
+
+spec fn Position.can_read(self, contents: Contents, partition: Size, bytes: [u8]) -> Bool {
+  page.is_laid_out(contents.pages, contents.entries)
+    and (every entry in contents.entries { entry.ref.partition == partition })
+    and @is_next_in(contents)
+    and @page < contents.pages.size
+    and bytes == contents.pages[@page]
 }

@@ -67,3 +67,13 @@ proof fn others_stay_intact(before: Pager, after: Pager, partition: Size) {
     stays_intact(before, after, other)
   }
 }
+
+pub proof fn all_stay_intact(before: Pager, after: Pager) {
+  require after.region == before.region, identical(after.arenas, before.arenas)
+  require pages_kept(before.disk, after.disk)
+  claim all_are_intact(before, after)
+
+  prove every partition in 0..before.arenas.size { is_intact(before, after, partition) } by {
+    stays_intact(before, after, partition)
+  }
+}
