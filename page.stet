@@ -223,6 +223,7 @@ pub proof fn stays_laid_out(
   require every number in 0..page { after[number] == before[number] }
 
   claim is_laid_out(after, entries + [entry])
+  claim every earlier in entries { earlier.ref != entry.ref }
 
   unfold is_laid_out(before, entries)
   prove every earlier in entries { is_stored(after[earlier.ref.page], earlier) } by {

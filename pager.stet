@@ -75,7 +75,10 @@ pub fn Pager.new(page_size: Size, frame_count: Size, partition_count: Size) -> P
   claim result.is_valid()
   claim result.page_size == page_size and result.frame_count() == frame_count
   claim result.partition_count() == partition_count
-  claim every partition in 0..partition_count { result.pages(partition).size == 0 }
+  claim every partition in 0..partition_count {
+    result.pages(partition).size == 0 and result.pins(partition) == 0
+  }
+
   claim every frame: Size { result.owners(frame) == Int(frame < frame_count) }
 
   var free_frames = List<Size>()
@@ -105,6 +108,8 @@ pub fn Pager.traffic(self) -> Traffic { @disk.traffic }
 pub fn Pager.pages_on_disk(self) -> Int { @disk.pages_stored }
 
 pub fn Pager.usage(self, partition: Size) -> Usage {
+  claim result == @held(partition)
+
   arena = @arenas[partition]
   Usage { in_memory: arena.frames.size(), on_disk: arena.file.pages, is_pinned: arena.pins > 0 }
 }
@@ -125,7 +130,7 @@ pub fn Pager.bytes(self, frame: Size) -> [u8] { @region.chunk(frame, @page_size)
 
 // The bytes of a page if it exists and is in memory, or else no bytes.
 pub fn Pager.page_bytes(self, partition: Size, page: Size) -> [u8] {
-  claim if @usage(partition).on_disk <= page < @pages(partition).size {
+  claim if @held(partition).on_disk <= page < @pages(partition).size {
     result == @pages(partition)[page]
   }
 
@@ -253,17 +258,18 @@ fn Pager.prefetch_victim(self) {
 pub fn Pager.pin(edit self, partition: Size) fails NoRoom {
   spec before = old @arenas
   spec on_disk = before[partition].file.pages
-  spec obtainable = old @free_frames.size + before.sum(spare_pages) - spare_pages(before[partition])
+  spec obtainable = (old self).obtainable(partition)
 
   claim if fails { identical(self, old self) } else { @arenas[partition].pins > 0 }
+  claim has_pins(old self, self, partition, before[partition].pins + Int(succeeds))
 
   // It's refused only if spilling every other unpinned partition wouldn't free enough.
   claim fails == (on_disk > obtainable)
   claim if fails told { told.needed == on_disk and told.available == obtainable }
 
   // It spills the best victims, and none that it could have done without.
-  claim best_were_spilled(before, @arenas, partition)
-  claim spills_were_needed(before, @arenas, partition, @free_frames.size)
+  claim made_room(old self, self, partition, @free_frames.size)
+  claim on_disk > 0 or others_unchanged(before, @arenas, partition)
 
   needed = @arenas[partition].file.pages
   available = @free_frames.size + @ranking.total - @ranking.weight(partition)
@@ -277,6 +283,8 @@ pub fn Pager.pin(edit self, partition: Size) fails NoRoom {
     invariant best_were_spilled(old @arenas, @arenas, partition)
     invariant spills_were_needed(old @arenas, @arenas, partition, @free_frames.size - needed)
     invariant @arenas[partition].file.pages == needed
+    invariant needed > 0 or others_unchanged(old @arenas, @arenas, partition)
+    invariant has_pins(old self, self, partition, (old @arenas)[partition].pins + 1)
     invariant has_same_shape(old self, self)
     invariant all_are_intact(old self, self)
     invariant pins_kept(old @arenas, @arenas) and @arenas[partition].pins > 0
@@ -308,7 +316,7 @@ fn Pager.sure_victim(self) -> Size {
 
 pub fn Pager.unpin(edit self, partition: Size) {
   claim @arenas[partition].pins == (old @arenas)[partition].pins - 1
-  claim others_unchanged(old @arenas, @arenas, partition)
+  claim others_unchanged(old @arenas, @arenas, partition) and @free_frames == old @free_frames
 
   @arenas[partition].pins -= 1
   @ranking.set(partition, @arenas[partition].releasable())
@@ -361,7 +369,7 @@ fn scan_file<E>(
 
 // Gives up all of a partition's pages, and its pins.
 pub fn Pager.release(edit self, partition: Size) {
-  claim @arenas[partition] == Arena {} and others_unchanged(old @arenas, @arenas, partition)
+  claim was_released(old self, self, partition)
   claim others_are_intact(old self, self, partition)
 
   arena = replace(edit @arenas[partition], Arena {})
@@ -439,6 +447,31 @@ pub spec fn Pager.frame_count(self) -> Int {
   @free_frames.size + @arenas.sum(arena => arena.frames.size())
 }
 
+pub spec fn Pager.held(self, partition: Int) -> Usage {
+  arena = @arenas.get(partition) else return Usage { in_memory: 0, on_disk: 0 }
+  Usage { in_memory: arena.frames.size(), on_disk: arena.file.pages, is_pinned: arena.pins > 0 }
+}
+
+pub spec fn Pager.pins(self, partition: Int) -> Int { @arenas.get(partition)?.pins else 0 }
+
+// A partition now has that many pins, and the others have as many as they had.
+pub spec fn has_pins(before: Pager, after: Pager, partition: Int, pins: Int) -> Bool {
+  every each in 0..before.arenas.size {
+    after.pins(each) == if each == partition { pins } else { before.pins(each) }
+  }
+}
+
+// The pages that would be free if every other unpinned partition spilled.
+pub spec fn Pager.obtainable(self, partition: Int) -> Int {
+  own = @arenas.get(partition) else return 0
+  @free_frames.size + @arenas.sum(spare_pages) - spare_pages(own)
+}
+
+pub spec fn made_room(before: Pager, after: Pager, loaded: Int, left_over: Int) -> Bool {
+  best_were_spilled(before.arenas, after.arenas, loaded)
+    and spills_were_needed(before.arenas, after.arenas, loaded, left_over)
+}
+
 pub spec fn Pager.last_frame(self, partition: Int) -> Size? {
   (try @arenas.get(partition)).frames.items().last()
 }
@@ -483,6 +516,12 @@ pub spec fn gained_page(before: Pager, after: Pager, partition: Int, frame: Size
     and every number, bytes in before.pages(partition) { after.pages(partition)[number] == bytes }
 }
 
+pub spec fn was_released(before: Pager, after: Pager, partition: Size) -> Bool {
+  after.arenas.get(partition) == Arena {}
+    and others_unchanged(before.arenas, after.arenas, partition)
+    and after.free_frames.size == before.free_frames.size + before.held(partition).in_memory
+}
+
 spec fn has_same_shape(before: Pager, after: Pager) -> Bool {
   after.page_size == before.page_size
     and after.region.size == before.region.size
@@ -503,7 +542,7 @@ spec fn is_ranked(ranking: Ranking, arenas: [Arena]) -> Bool {
 
 // Apart from `loaded`, each partition is as it was, or has spilled all but one of its pages and
 // was a better victim than any that hasn't.
-spec fn best_were_spilled(before: [Arena], after: [Arena], loaded: Size) -> Bool {
+spec fn best_were_spilled(before: [Arena], after: [Arena], loaded: Int) -> Bool {
   before.size == after.size and every spilled, arena in before {
     if spilled != loaded and after[spilled] != arena {
       spare_pages(arena) > 0 and after[spilled].frames.size() == 1 and every kept, other in before {
@@ -517,7 +556,7 @@ spec fn best_were_spilled(before: [Arena], after: [Arena], loaded: Size) -> Bool
 }
 
 // Each spill released more pages than are left over.
-spec fn spills_were_needed(before: [Arena], after: [Arena], loaded: Size, left_over: Int) -> Bool {
+spec fn spills_were_needed(before: [Arena], after: [Arena], loaded: Int, left_over: Int) -> Bool {
   before.size == after.size and every spilled, arena in before {
     spilled == loaded or after[spilled] == arena or spare_pages(arena) > left_over
   }

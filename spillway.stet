@@ -5,7 +5,7 @@ pub module
 import ./cache
 import ./disk
 import ./page
-import ./pager { Pager }
+import ./pager { Pager, has_pins, made_room }
 import ./plan
 
 pub type Entry = page.Entry
@@ -64,7 +64,7 @@ pub unique type Pool {
     and every partition, tail in @tails { tail.is_last_page_of(@pager, partition) }
   claim every partition, state in @partitions {
     if state.is_finished {
-      state.unread.returned == @appended[partition]
+      state.unread.returned == @appended[partition] and @pager.pins(partition) == 0
     } else {
       holds(@pager, partition, @tails[partition], @appended[partition])
         and state.unread.is_waiting_in(@appended[partition])
@@ -74,6 +74,10 @@ pub unique type Pool {
     not (state.is_finished and @tails[partition].has_page())
   }
   claim every pub method except [append] { @appended == old @appended }
+  claim every pub method except [finish, drain] { @partitions == old @partitions }
+  claim every pub method except [pin, unpin, finish, drain] {
+    every partition in 0..@tails.size { @pager.pins(partition) == (old @pager).pins(partition) }
+  }
 
 type Partition {
   // The first record that hasn't been returned, which is past the start if a visitor has failed.
@@ -93,6 +97,12 @@ type Position { page: Size, offset: Size, returned: ProofOnly<List<Entry>> = pro
 
 // Allocates the whole region. The partitions are numbered from 0, and start with no pages.
 pub fn Pool.new(page_size: PageSize, page_count: PageCount, partition_count: Size) -> Pool {
+  claim result.page_size == page_size and result.page_count == page_count
+  claim every partition: Int {
+    result.is_open(partition) == (0 <= partition < partition_count)
+      and result.records(partition).size == 0
+  }
+
   Pool {
     page_size,
     page_count,
@@ -125,6 +135,33 @@ pub fn Pool.victim(self) -> Size? { @pager.victim() }
 // It's inline so that a caller's fixed payload size and number of links are folded in.
 pub inline fn Pool.append(edit self, partition: Int, payload: [u8], links: [Ref] = []) -> Ref
     fails Refusal | NoRoom {
+  spec needed = 8 + 8 * links.size + payload.size + 4
+  spec is_allowed = (old self).is_open(partition)
+    and needed <= old @page_size
+    and every link in links { link.partition == partition }
+  spec must_spill = needed > (old @tails)[partition].room and (old @pager).free_pages() == 0
+  spec spilling = (old @pager).victim() else partition
+
+  claim (fails Refusal) == not is_allowed
+  claim if is_allowed {
+    can_spill = (old @pager).held(spilling).in_memory > 0 and (old @pager).pins(spilling) == 0
+    (fails NoRoom) == (must_spill and not can_spill)
+  }
+
+  // With a page for each partition, and nothing pinned, there's always room.
+  claim if @page_count >= @tails.size and (old self).has_no_pins() { never fails NoRoom }
+
+  // Only the victim spills, only under pressure, and it's left with one page.
+  claim if succeeds {
+    every each in 0..@tails.size {
+      if must_spill and each == spilling {
+        @pager.held(each).in_memory == 1
+      } else {
+        @pager.held(each).on_disk == (old @pager).held(each).on_disk
+      }
+    }
+  }
+
   claim if fails {
     identical(self, Pool { ..old self, latest_partition: @latest_partition })
   }
@@ -132,6 +169,10 @@ pub inline fn Pool.append(edit self, partition: Int, payload: [u8], links: [Ref]
   claim if succeeds {
     entries = (old @appended)[partition] + [Entry { ref: result, payload, links }]
     result.partition == partition and @appended == (old @appended).with_item_at(partition, entries)
+  }
+
+  claim if succeeds {
+    every entry in (old self).records(partition) { entry.ref != result }
   }
 
   // Records tend to come a few at a time, and what they need has probably left the cache since the
@@ -197,10 +238,27 @@ fn Pool.next_page(self, partition: Int, size: Int, links: [Ref]) -> u32 fails Re
 // Brings all of a partition into memory, spilling others if need be. It stays there, with any
 // pages that it gains, until each `pin` has had its `unpin` or the partition is finished.
 pub fn Pool.pin(edit self, partition: Int) fails Refusal | NoRoom {
+  claim (fails Refusal) == not (old self).is_open(partition)
+  claim (fails NoRoom) == (old self).is_too_crowded_for(partition)
+  claim if fails { identical(self, old self) }
+  claim if succeeds {
+    has_pins(old @pager, @pager, partition, (old @pager).pins(partition) + 1)
+  }
+
+  claim made_room(old @pager, @pager, partition, @pager.free_pages())
+
   @pager.pin(@unfinished(partition))
 }
 
 pub fn Pool.unpin(edit self, partition: Int) fails Refusal {
+  claim fails == ((old @pager).pins(partition) == 0)
+  claim if fails { identical(self, old self) }
+  claim if succeeds {
+    has_pins(old @pager, @pager, partition, (old @pager).pins(partition) - 1)
+  }
+
+  claim spilled_no_other(old self, self, partition)
+
   number = @unfinished(partition)
   if not @pager.usage(number).is_pinned { fail :not_pinned(number) }
   @pager.unpin(number)
@@ -213,7 +271,7 @@ pub fn Pool.get(self, ref: Ref) -> Record fails Refusal {
     every entry in @appended[ref.partition] { entry.ref != ref or result.entry() == entry }
   }
 
-  claim succeeds == (@is_open(ref.partition) and ref.page >= @pager.usage(ref.partition).on_disk)
+  claim succeeds == (@is_open(ref.partition) and ref.page >= @pager.held(ref.partition).on_disk)
 
   partition = @unfinished(ref.partition)
   frame = @pager.frame_of(partition, ref.page) else fail :spilled(partition)
@@ -239,17 +297,33 @@ pub fn Pool.finishing_order(self) -> List<Step> {
 // If `visit` fails, the partition stays unfinished, and the next try starts with that record.
 pub fn Pool.finish<E>(edit self, partition: Int, visit: fn(Record, Pool) fails E)
     fails Refusal | NoRoom | E {
-  claim if succeeds {
-    @returned(partition) == @appended[partition] and not @is_open(partition)
-  }
+  spec freed = (old @pager).pages(partition).size
+
+  claim if succeeds { @returned(partition) == @appended[partition] }
+  claim was_visited(old self, self, partition, succeeds)
+  claim (fails Refusal) == not (old self).is_open(partition)
+  claim (fails NoRoom) == (old self).is_too_crowded_for(partition)
+  claim if fails Refusal or fails NoRoom(_) { identical(self, old self) }
+
+  // It spills as `pin` would. The pages that it frees at the end don't count as left over.
+  claim made_room(
+    old @pager,
+    @pager,
+    partition,
+    @pager.free_pages() - if succeeds { freed } else { 0 },
+  )
+  claim (old @pager).held(partition).on_disk > 0 or spilled_no_other(old self, self, partition)
 
   number = @unfinished(partition)
   @pager.pin(number)
 
   contents: ProofOnly<Contents> = proof_only(@contents(number))
   var unread = @partitions[number].unread
+  spec loaded = self
   for at in unread.page..@pager.page_count(number) {
+    invariant identical(self, loaded)
     invariant unread.page == at and unread.is_next_in(contents)
+    invariant unread.returned.size >= @partitions[number].unread.returned.size
 
     (bytes, upcoming) = (@pager.page_bytes(number, at), @pager.page_bytes(number, at + 1))
     visit_page(
@@ -272,9 +346,11 @@ pub fn Pool.finish<E>(edit self, partition: Int, visit: fn(Record, Pool) fails E
 // Finishes a partition a page at a time, so it works for one of any size and spills no other. But
 // `visit` can't follow a link. It can only compare it with the `ref` of an earlier record.
 pub fn Pool.drain<E>(edit self, partition: Int, visit: fn(Record) fails E) fails Refusal | E {
-  claim if succeeds {
-    @returned(partition) == @appended[partition] and not @is_open(partition)
-  }
+  claim if succeeds { @returned(partition) == @appended[partition] }
+  claim was_visited(old self, self, partition, succeeds)
+  claim (fails Refusal) == not (old self).is_open(partition)
+  claim if fails Refusal(_) { identical(self, old self) }
+  claim spilled_no_other(old self, self, partition)
 
   number = @unfinished(partition)
 
@@ -282,6 +358,7 @@ pub fn Pool.drain<E>(edit self, partition: Int, visit: fn(Record) fails E) fails
   var unread = @partitions[number].unread
   @pager.scan(number, unread.page, (at, bytes, upcoming) => {
     invariant unread.page == at and unread.is_next_in(contents)
+    invariant unread.returned.size >= @partitions[number].unread.returned.size
 
     prove bytes == contents.pages[at]
     visit_page(bytes, upcoming, number, edit unread, contents, visit)
@@ -297,6 +374,9 @@ pub fn Pool.drain<E>(edit self, partition: Int, visit: fn(Record) fails E) fails
 
 fn Pool.close(edit self, partition: Size, unread: Position) {
   proved require @is_open(partition) and unread.returned == @appended[partition]
+  claim @partitions
+    == (old @partitions).with_item_at(partition, Partition { unread, is_finished: true })
+  claim @appended == old @appended and pager.was_released(old @pager, @pager, partition)
 
   @pager.release(partition)
   @tails[partition] = Tail {}
@@ -317,6 +397,7 @@ fn visit_page<E>(
 
   claim if is_right_page { unread.is_next_in(contents) }
   claim unread.page == old unread.page + Int(succeeds)
+  claim unread.returned.size >= old unread.returned.size
 
   while not page.is_end(bytes, unread.offset) {
     invariant unread.page == old unread.page
@@ -418,4 +499,36 @@ spec fn Position.can_read(self, contents: Contents, partition: Size, bytes: [u8]
     and @is_next_in(contents)
     and @page < contents.pages.size
     and bytes == contents.pages[@page]
+}
+
+internal spec fn Pool.held(self, partition: Int) -> Usage { @pager.held(partition) }
+
+internal spec fn Pool.has_no_pins(self) -> Bool {
+  every partition in 0..@partitions.size { @pager.pins(partition) == 0 }
+}
+
+internal spec fn Pool.is_too_crowded_for(self, partition: Int) -> Bool {
+  @is_open(partition) and @held(partition).on_disk > @pager.obtainable(partition)
+}
+
+spec fn spilled_no_other(before: Pool, after: Pool, partition: Int) -> Bool {
+  every other in 0..before.partitions.size {
+    other == partition or after.held(other) == before.held(other)
+  }
+}
+
+// A partition is finished just if its visit got to the end, and otherwise keeps its pins. No other
+// partition's pins or progress have changed.
+spec fn was_visited(before: Pool, after: Pool, partition: Int, to_the_end: Bool) -> Bool {
+  state = after.partitions.get(partition) else return identical(after, before)
+  after.partitions.size == before.partitions.size
+    and after.partitions == before.partitions.with_item_at(partition, state)
+    and after.is_open(partition) == (before.is_open(partition) and not to_the_end)
+    and after.returned(partition).size >= before.returned(partition).size
+    and has_pins(
+      before.pager,
+      after.pager,
+      partition,
+      if to_the_end { 0 } else { before.pager.pins(partition) },
+    )
 }
