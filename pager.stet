@@ -467,6 +467,12 @@ pub spec fn Pager.obtainable(self, partition: Int) -> Int {
   @free_frames.size + @arenas.sum(spare_pages) - spare_pages(own)
 }
 
+// The pages that the partitions before `end` would still hold if they all spilled.
+pub spec fn Pager.unspillable(self, end: Int) -> Int {
+  arenas = @arenas[..max(0, min(end, @arenas.size))]
+  arenas.sum(arena => arena.frames.size()) - arenas.sum(spare_pages)
+}
+
 pub spec fn made_room(before: Pager, after: Pager, loaded: Int, left_over: Int) -> Bool {
   best_were_spilled(before.arenas, after.arenas, loaded)
     and spills_were_needed(before.arenas, after.arenas, loaded, left_over)

@@ -2,7 +2,7 @@
 // A method that takes a visitor is proved for the visitors that it's given, so these ones may fail
 // at any record.
 
-import ./spillway { Pool, Refusal }
+import ./spillway { Pool, Refusal, Step }
 
 pub data Stop {}
 
@@ -40,4 +40,32 @@ pub fn drain_until(edit pool: Pool, partition: Int, stop_at: Int) {
     if count == stop_at { fail Stop {} }
     count += 1
   })
+}
+
+// From any state, the suggested order is never refused, and leaves every record returned.
+pub fn follow_the_order(edit pool: Pool) {
+  claim never fails
+  claim every partition: Int {
+    not pool.is_open(partition) and pool.returned(partition) == (old pool).records(partition)
+  }
+
+  steps = pool.finishing_order()
+  for turn in 0..steps.size {
+    invariant pool.can_follow(steps[turn..])
+    invariant every partition: Int { pool.records(partition) == (old pool).records(partition) }
+
+    take_first_step(edit pool, steps[turn..])
+  }
+}
+
+fn take_first_step(edit pool: Pool, steps: [Step]) {
+  proved require steps.size > 0 and pool.can_follow(steps)
+  claim never fails
+  claim pool.can_follow(steps[1..])
+  claim every partition: Int { pool.records(partition) == (old pool).records(partition) }
+
+  match steps[0] {
+    :finish(partition) => pool.finish(partition, (_, _) => {})
+    :drain(partition) => pool.drain(partition, _ => {})
+  }
 }

@@ -281,14 +281,28 @@ pub fn Pool.get(self, ref: Ref) -> Record fails Refusal {
 // Returns a step for each unfinished partition. If they're taken in order, with no appends or pins
 // in between, none fails for lack of memory, and as few as possible are drains.
 pub fn Pool.finishing_order(self) -> List<Step> {
+  claim @can_follow(result)
+
   var unfinished = List<plan.Unfinished>()
   for partition, state in @partitions {
+    invariant @lists_unfinished(unfinished, partition)
+
     if not state.is_finished {
       unfinished.push(plan.Unfinished { partition, usage: @pager.usage(partition) })
     }
   }
 
-  plan.finishing_order(unfinished, @page_count)
+  steps = plan.finishing_order(unfinished, @page_count)
+  prove every order: plan.Order {
+    if is_permutation(order.partitions, unfinished)
+        and plan.is_safe(steps, order.partitions, @page_count) {
+      @can_follow(steps)
+    }
+  } by {
+    plan_can_be_followed(self, unfinished, order.partitions, steps)
+  }
+
+  steps
 }
 
 // Reloads a partition, gives each of its records to `visit` in order, and then frees its pages for
@@ -303,6 +317,12 @@ pub fn Pool.finish<E>(edit self, partition: Int, visit: fn(Record, Pool) fails E
   claim was_visited(old self, self, partition, succeeds)
   claim (fails Refusal) == not (old self).is_open(partition)
   claim (fails NoRoom) == (old self).is_too_crowded_for(partition)
+  claim if (old self).has_no_pins() and freed + (old self).open_count() - 1 <= @page_count {
+    never fails NoRoom
+  } by {
+    all_can_shrink(old self, @tails.size)
+  }
+
   claim if fails Refusal or fails NoRoom(_) { identical(self, old self) }
 
   // It spills as `pin` would. The pages that it frees at the end don't count as left over.
@@ -377,6 +397,7 @@ fn Pool.close(edit self, partition: Size, unread: Position) {
   claim @partitions
     == (old @partitions).with_item_at(partition, Partition { unread, is_finished: true })
   claim @appended == old @appended and pager.was_released(old @pager, @pager, partition)
+  claim pager.others_are_intact(old @pager, @pager, partition)
 
   @pager.release(partition)
   @tails[partition] = Tail {}
@@ -523,6 +544,9 @@ spec fn was_visited(before: Pool, after: Pool, partition: Int, to_the_end: Bool)
   state = after.partitions.get(partition) else return identical(after, before)
   after.partitions.size == before.partitions.size
     and after.partitions == before.partitions.with_item_at(partition, state)
+    and after.open_count() == before.open_count() - Int(to_the_end)
+    and after.page_count == before.page_count
+    and pager.others_are_intact(before.pager, after.pager, partition)
     and after.is_open(partition) == (before.is_open(partition) and not to_the_end)
     and after.returned(partition).size >= before.returned(partition).size
     and has_pins(
@@ -531,4 +555,61 @@ spec fn was_visited(before: Pool, after: Pool, partition: Int, to_the_end: Bool)
       partition,
       if to_the_end { 0 } else { before.pager.pins(partition) },
     )
+}
+
+internal spec fn Pool.open_count(self) -> Int { @partitions.count(state => not state.is_finished) }
+
+// The steps name each unfinished partition once. One that reloads comes after every pinned one, and
+// fits beside a page for each later step. One that doesn't comes before any that could spill it.
+internal spec fn Pool.can_follow(self, steps: [Step]) -> Bool {
+  steps.size == @open_count()
+    and (every partition in 0..@tails.size {
+      if @is_open(partition) { steps.any(step => step.partition() == partition) }
+    })
+    and every turn, step in steps {
+      usage = @held(step.partition())
+      @is_open(step.partition())
+        and (every earlier in 0..turn { steps[earlier].partition() != step.partition() })
+        and if usage.on_disk > 0 {
+          (every later in turn..steps.size { @held(steps[later].partition()).on_disk > 0 })
+            and (step is :drain(_)
+              or usage.in_memory + usage.on_disk + (steps.size - turn - 1) <= @page_count)
+        }
+    }
+}
+
+spec fn Pool.lists_unfinished(self, listed: [plan.Unfinished], end: Int) -> Bool {
+  0 <= end <= @partitions.size
+    and listed.size == @partitions[..end].count(state => not state.is_finished)
+    and listed.all_distinct(each => each.partition)
+    and (every each in listed {
+      each.partition < end and @is_open(each.partition) and each.usage == @held(each.partition)
+    })
+    and (every partition in 0..end {
+      if @is_open(partition) { listed.any(each => each.partition == partition) }
+    })
+}
+
+proof fn plan_can_be_followed(
+  pool: Pool,
+  listed: [plan.Unfinished],
+  order: [plan.Unfinished],
+  steps: [Step],
+) {
+  require pool.lists_unfinished(listed, pool.partitions.size), is_permutation(order, listed)
+  require plan.is_safe(steps, order, pool.page_count)
+  claim pool.can_follow(steps)
+
+  permutation_has_same_items(order, listed)
+  permutation_distinct(order, listed, each => each.partition)
+  prove pool.lists_unfinished(order, pool.partitions.size)
+}
+
+// With no pins, spilling leaves each unfinished partition at most one page.
+proof fn all_can_shrink(pool: Pool, end: Int) {
+  require pool.has_no_pins(), 0 <= end <= pool.partitions.size
+  decreases end
+  claim pool.pager.unspillable(end) <= pool.partitions[..end].count(state => not state.is_finished)
+
+  if end > 0 { all_can_shrink(pool, end - 1) }
 }
