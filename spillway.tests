@@ -245,3 +245,59 @@ test "a write that would run a byte past its page panics, though another page fo
     })
   }) fails tasks.StopReport { .. }
 }
+
+test "a reused frame's old records stay hidden, even where the new ones end on their boundary" {
+  is_drained = each(false, true)
+  var pool = pool_with(1, [1, 0]), payloads = List<Text>()
+  expect pool.finish_as_text(0) == "0000 0001"
+  _ = pool.append(1, "Ames")
+  if is_drained {
+    pool.drain(1, record => payloads.push(record.payload.utf8_lossy()))
+  } else {
+    payloads.push(pool.finish_as_text(1))
+  }
+
+  expect payloads == ["Ames"]
+}
+
+test "every call gives the same reason for a wrong partition" {
+  (partition, reason) = each(
+    (-1, Refusal.no_such_partition(-1)),
+    (2, Refusal.no_such_partition(2)),
+    (1, Refusal.finished(1)),
+  )
+  var pool = pool_with(4, [1, 1])
+  pool.pin(1)
+  pool.drain(1, _ => {})
+
+  expect pool.append(partition, "") fails Refusal(told) and told == reason
+  expect pool.usage(partition) fails Refusal(told) and told == reason
+  expect pool.pin(partition) fails Refusal(told) and told == reason
+  expect pool.unpin(partition) fails Refusal(told) and told == reason
+  expect pool.finish(partition, (_, _) => {}) fails Refusal(told) and told == reason
+  expect pool.drain(partition, _ => {}) fails Refusal(told) and told == reason
+}
+
+// The claims go by a note that's made beside the call of the visitor, so this counts real calls.
+test "a visitor that fails at every other call gets each record twice, as pages come and go" {
+  drain_every = each(1, 2, 3, 100)
+  var pool = pool_with(5, [4, 0]), offered = List<Text>()
+  for attempt in 1..=9 {
+    for _ in 0..8 { _ = pool.append(1, "Judd") }
+    {
+      if attempt % drain_every == 0 {
+        pool.drain(0, record => take_second_offer(edit offered, record))
+      } else {
+        pool.finish(0, (record, _) => take_second_offer(edit offered, record))
+      }
+    } catch Stop {} {}
+  }
+
+  expect offered == List.filled_by(16, call => (call / 2).zero_pad(4))
+  expect pool.usage(0) fails Refusal.finished(0)
+}
+
+fn take_second_offer(edit offered: List<Text>, record: Record) {
+  offered.push(record.payload.utf8_lossy())
+  if offered.size % 2 == 1 { fail Stop {} }
+}
