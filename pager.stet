@@ -75,6 +75,7 @@ pub fn Pager.new(page_size: Size, frame_count: Size, partition_count: Size) -> P
   claim result.is_valid()
   claim result.page_size == page_size and result.frame_count() == frame_count
   claim result.partition_count() == partition_count
+    and result.region.size == frame_count * page_size
   claim every partition in 0..partition_count {
     result.pages(partition).size == 0 and result.pins(partition) == 0
   }

@@ -80,7 +80,7 @@ pub fn Ranking.increment(edit self, number: Size) {
   while node > root {
     invariant every other in root..@first_leaf {
       if node > root and other == parent(node) {
-        best_child(@scores, other) == max(@scores[other], raised)
+        greatest_child(@scores, other) == max(@scores[other], raised)
       } else {
         is_decided(@scores, other)
       }
@@ -121,7 +121,14 @@ fn best_child(scores: [Int], node: Size) -> Int {
 // The rest is only for the proofs.
 
 spec fn is_decided(scores: [Int], node: Int) -> Bool {
-  root <= node and 8 * (node - 5) <= scores.size and scores[node] == best_child(scores, node)
+  root <= node and 8 * (node - 5) <= scores.size and scores[node] == greatest_child(scores, node)
+}
+
+spec fn greatest_child(scores: [Int], node: Int) -> Int {
+  require root <= node, 8 * (node - 5) <= scores.size
+
+  row = scores[8 * (node - 6)..]
+  max(max(max(row[0], row[1]), max(row[2], row[3])), max(max(row[4], row[5]), max(row[6], row[7])))
 }
 
 spec fn is_tournament(scores: [Int], first_leaf: Size, size: Size) -> Bool {

@@ -2,13 +2,13 @@
 
 pub module
 
+part proofs/spillway
+
 import ./cache
 import ./disk
 import ./page
 import ./pager { Pager, has_pins, made_room }
 import ./plan
-
-pub type Entry = page.Entry
 
 pub type PageSize = page.PageSize
 pub type PageCount = Size where it >= 1
@@ -18,6 +18,9 @@ pub type NoRoom = pager.NoRoom
 pub type Usage = pager.Usage
 pub type Traffic = disk.Traffic
 pub type Step = plan.Step
+
+// What the claims call a record. Only proofs can use it.
+pub type Entry = page.Entry
 
 // Why a call was refused, other than for lack of memory. A refused call changes nothing.
 pub type Refusal =
@@ -59,19 +62,19 @@ pub unique type Pool {
   appended: ProofOnly<List<List<Entry>>>,
 }
   claim @pager.is_valid() and @pager.page_size == @page_size and @pager.frame_count() == @page_count
-  claim @partitions.size == @tails.size and @tails.size == @pager.partition_count()
-  claim @appended.size == @tails.size
-    and every partition, tail in @tails { tail.is_last_page_of(@pager, partition) }
+  claim @partitions.size == @tails.size and @appended.size == @tails.size
+  claim @pager.partition_count() == @tails.size
+  claim every partition, tail in @tails { tail.is_last_page_of(@pager, partition) }
+  // No record is lost. Either they've all been returned, or the pages hold them all.
   claim every partition, state in @partitions {
     if state.is_finished {
-      state.unread.returned == @appended[partition] and @pager.pins(partition) == 0
+      state.unread.returned == @appended[partition]
+        and @pager.pins(partition) == 0
+        and @tails[partition].room == 0
     } else {
       holds(@pager, partition, @tails[partition], @appended[partition])
         and state.unread.is_waiting_in(@appended[partition])
     }
-  }
-  claim every partition, state in @partitions {
-    not (state.is_finished and @tails[partition].has_page())
   }
   claim every pub method except [append] { @appended == old @appended }
   claim every pub method except [finish, drain] { @partitions == old @partitions }
@@ -317,6 +320,8 @@ pub fn Pool.finish<E>(edit self, partition: Int, visit: fn(Record, Pool) fails E
   claim was_visited(old self, self, partition, succeeds)
   claim (fails Refusal) == not (old self).is_open(partition)
   claim (fails NoRoom) == (old self).is_too_crowded_for(partition)
+
+  // With nothing pinned, it's enough that it fits beside a page for each other partition.
   claim if (old self).has_no_pins() and freed + (old self).open_count() - 1 <= @page_count {
     never fails NoRoom
   } by {
@@ -498,6 +503,7 @@ spec fn Position.is_at_record(self, entries: [Entry]) -> Bool {
     and next.is_at(@page, @offset)
 }
 
+// Where a position is between calls, between pages, and within a page.
 spec fn Position.is_waiting_in(self, entries: [Entry]) -> Bool {
   @is_at_record(entries)
     or (entries.size == 0 and @returned.size == 0 and @page == 0 and @offset == 0)
@@ -576,40 +582,4 @@ internal spec fn Pool.can_follow(self, steps: [Step]) -> Bool {
               or usage.in_memory + usage.on_disk + (steps.size - turn - 1) <= @page_count)
         }
     }
-}
-
-spec fn Pool.lists_unfinished(self, listed: [plan.Unfinished], end: Int) -> Bool {
-  0 <= end <= @partitions.size
-    and listed.size == @partitions[..end].count(state => not state.is_finished)
-    and listed.all_distinct(each => each.partition)
-    and (every each in listed {
-      each.partition < end and @is_open(each.partition) and each.usage == @held(each.partition)
-    })
-    and (every partition in 0..end {
-      if @is_open(partition) { listed.any(each => each.partition == partition) }
-    })
-}
-
-proof fn plan_can_be_followed(
-  pool: Pool,
-  listed: [plan.Unfinished],
-  order: [plan.Unfinished],
-  steps: [Step],
-) {
-  require pool.lists_unfinished(listed, pool.partitions.size), is_permutation(order, listed)
-  require plan.is_safe(steps, order, pool.page_count)
-  claim pool.can_follow(steps)
-
-  permutation_has_same_items(order, listed)
-  permutation_distinct(order, listed, each => each.partition)
-  prove pool.lists_unfinished(order, pool.partitions.size)
-}
-
-// With no pins, spilling leaves each unfinished partition at most one page.
-proof fn all_can_shrink(pool: Pool, end: Int) {
-  require pool.has_no_pins(), 0 <= end <= pool.partitions.size
-  decreases end
-  claim pool.pager.unspillable(end) <= pool.partitions[..end].count(state => not state.is_finished)
-
-  if end > 0 { all_can_shrink(pool, end - 1) }
 }
