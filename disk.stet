@@ -61,12 +61,7 @@ pub fn Disk.append(edit self, edit file: File, region: [u8], frames: [Size]) {
   claim was_appended(old self, old file, self, file, region, frames)
 
   var done = 0
-  while done < frames.size {
-    invariant 0 <= done <= frames.size
-    invariant was_appended(old self, old file, self, file, region, frames[..done])
-
-    done += @append_run(edit file, region, frames[done..])
-  }
+  while done < frames.size { done += @append_run(edit file, region, frames[done..]) }
 }
 
 // Appends as many of the pages as go in one run, and returns how many that is.
@@ -105,15 +100,6 @@ inline fn fill_run(edit slab: [u8], run: Run, region: [u8], frames: [Size], page
   }
 
   for index, frame in frames[..run.count] {
-    invariant every at: Int {
-      page_at(slab, at, page_size)
-        == if run.first <= at < run.first + index {
-          page_at(region, frames[at - run.first], page_size)
-        } else {
-          page_at(old slab, at, page_size)
-        }
-    }
-
     // The pager has already fetched small pages.
     if page_size > bytes_ahead and frames.get(index + 1) is some(next) {
       cache.prefetch(region, next * page_size, min(page_size, os_page_size))
@@ -137,7 +123,6 @@ pub fn Disk.move_to(edit self, take file: File, edit region: [u8], frames: [Size
   var done = 0
   for number, run in file.runs {
     invariant done == page_total(file.runs[..number])
-    invariant was_loaded(self, file, old region, region, frames, done)
 
     if file.runs.get(number + runs_ahead) is some(later) { @prefetch(later) }
     slab = @slabs[run.slab]

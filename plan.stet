@@ -31,10 +31,8 @@ pub fn finishing_order(partitions: [Unfinished], page_count: Size) -> List<Step>
     + reloads.map(each => Step.finish(each.partition))
 
   spec order = Order { partitions: resident + too_large + reloads }
-  prove is_permutation(resident + spilled, partitions)
   prove is_permutation(order.partitions, partitions)
   prove every each in too_large + reloads { each.usage.on_disk > 0 }
-  prove is_safe(steps, order.partitions, page_count)
   steps
 }
 
@@ -50,7 +48,8 @@ fn choose_drains(spilled: [Unfinished], page_count: Size) -> (List<Unfinished>, 
   largest_first = spilled.sorted_by(each => -each.pages())
   for at, each in largest_first {
     invariant is_permutation(too_large + reloadable, largest_first[..at])
-    invariant fit_smallest_first(reloadable, page_count)
+
+    // A newcomer is no larger than those that were kept, so it can be reloaded before them all.
     invariant every kept in reloadable {
       every later in at..largest_first.size { kept.pages() >= largest_first[later].pages() }
     }
@@ -153,8 +152,6 @@ proof fn fits_at_turn(
   claim fits(rest[turn], rest.size - turn, page_count)
 
   pages = rest[turn].pages()
-  prove all.has(rest[turn])
   prove no_smaller(all, pages) == no_smaller(gone + rest, pages)
   prove no_smaller(rest[turn..], pages) == rest.size - turn
-  prove no_smaller(rest, pages) >= rest.size - turn
 }

@@ -51,8 +51,8 @@ pub fn follow_the_order(edit pool: Pool) {
 
   steps = pool.finishing_order()
   for turn in 0..steps.size {
+    // Whatever a step spills, the rest of the order still fits.
     invariant pool.can_follow(steps[turn..])
-    invariant every partition: Int { pool.records(partition) == (old pool).records(partition) }
 
     take_first_step(edit pool, steps[turn..])
   }

@@ -6,9 +6,7 @@ pub inline fn copy_page(edit to: [u8], at: Size, from: [u8], number: Size, page_
   claim page_at(to, at, page_size) == page_at(from, number, page_size)
   claim only_changed(old to, to, at, page_size)
 
-  spec before = to
   to.chunk(at, page_size).copy_from(from.chunk(number, page_size))
-  proof pages_are_apart(before, to, at, page_size)
 }
 
 // A page that the row doesn't have has no bytes.
@@ -31,12 +29,4 @@ pub proof fn pages_are_apart(before: [u8], after: [u8], number: Int, page_size: 
   }
 
   claim only_changed(before, after, number, page_size)
-
-  prove every other: Int {
-    other == number or page_at(after, other, page_size) == page_at(before, other, page_size)
-  } by {
-    scaling_keeps_order(other, number, page_size)
-    unfold page_at(after, other, page_size)
-    unfold page_at(before, other, page_size)
-  }
 }

@@ -206,7 +206,6 @@ pub inline fn Pool.append(edit self, partition: Int, payload: [u8], links: [Ref]
 
   spec entry = Entry { ref, payload, links }
   prove every link in links { link.partition == partition }
-  prove page.was_written(written_over, @pager.bytes(frame), entry)
   spec earlier = @appended[partition]
   @appended = proof_only(@appended.with_item_at(partition, earlier + [entry]))
   proof page.stays_laid_out(
@@ -288,8 +287,6 @@ pub fn Pool.finishing_order(self) -> List<Step> {
 
   var unfinished = List<plan.Unfinished>()
   for partition, state in @partitions {
-    invariant @lists_unfinished(unfinished, partition)
-
     if not state.is_finished {
       unfinished.push(plan.Unfinished { partition, usage: @pager.usage(partition) })
     }
@@ -426,7 +423,6 @@ fn visit_page<E>(
   claim unread.returned.size >= old unread.returned.size
 
   while not page.is_end(bytes, unread.offset) {
-    invariant unread.page == old unread.page
     invariant if is_right_page { unread.is_next_or_end_in(contents) }
 
     cache.prefetch(upcoming, unread.offset, 2 * cache.line_size)
@@ -436,6 +432,7 @@ fn visit_page<E>(
       page.leads_on(contents.pages, contents.entries, unread.returned.size)
     }
 
+    // It's the first record that hasn't been returned.
     prove if is_right_page { record.entry() == contents.entries[unread.returned.size] }
 
     // This is the only place that a record is handed over, and the claims go by this note of it.

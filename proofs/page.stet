@@ -6,9 +6,6 @@ proof fn stays_stored(before: [u8], after: [u8], earlier: Entry, entry: Entry) {
   require is_stored(before, earlier), was_written(before, after, entry)
   require earlier.end() <= entry.ref.offset
   claim is_stored(after, earlier)
-
-  unfold is_stored(before, earlier)
-  unfold is_stored(after, earlier)
 }
 
 // A record that's written after the last, or on a new page, joins the others. `written_over` is
@@ -33,12 +30,9 @@ pub proof fn stays_laid_out(
   claim is_laid_out(after, entries + [entry])
   claim every earlier in entries { earlier.ref != entry.ref }
 
-  unfold is_laid_out(before, entries)
   prove every earlier in entries { is_stored(after[earlier.ref.page], earlier) } by {
     if earlier.ref.page == page { stays_stored(written_over, after[page], earlier, entry) }
   }
-
-  unfold is_laid_out(after, entries + [entry])
 }
 
 // What a reader finds at a record, and after it.
@@ -51,6 +45,4 @@ pub proof fn leads_on(pages: [List<u8>], entries: [Entry], index: Int) {
       and ((next is some(after) and after.is_at(page, entry.end()))
         or ends_before(pages, page, entry.end(), next))
   }
-
-  unfold is_laid_out(pages, entries)
 }

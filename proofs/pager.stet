@@ -43,7 +43,6 @@ proof fn stays_intact(before: Pager, after: Pager, partition: Int) {
   claim is_intact(before, after, partition)
 
   owns_its_pages(before, partition)
-  pages_agree(before, after, partition)
 }
 
 // A change to one partition's frames, and to free ones, can't harm another partition.

@@ -24,8 +24,6 @@ proof fn plan_can_be_followed(
   require plan.is_safe(steps, order, pool.page_count)
   claim pool.can_follow(steps)
 
-  permutation_has_same_items(order, listed)
-  permutation_distinct(order, listed, each => each.partition)
   prove pool.lists_unfinished(order, pool.partitions.size)
 }
 
