@@ -62,15 +62,41 @@ test/census.stet checks and times a census of 50 million records in a 64 MiB reg
 Over 90% of that memory is the pages on the simulated disk. The disk grows by up to 32 MiB at a time, and a call that grows it by more than 4 MiB briefly uses every core to touch the new memory. `STET_CORES=1` keeps it to one. test/scale.stet times three other loads, whose records arrive one at a time.
 
 ## What's proved
-These are proved of the page allocator, pager.stet, for calls that don't panic. That `Pool` makes the right calls to it is only tested.
+The numbers are those of the rules in NOTES.md. Each proof is about calls that return or fail, so none rules out a panic, or shows that a call ends.
+
+**Records and links (1, 2),** in spillway.stet and page.stet
+- An append adds one record to the end of its partition, under a new `Ref`, and changes no other. It writes only in the last page of that partition.
+- A partition's pages hold exactly its records. Old records in a reused page of the region are never returned.
+- `finish` and `drain` read out each record once, in order, with the payload and links that it was appended with. After a visitor fails, the next try carries on where it stopped. A partition is finished only when none is left.
+- `get` returns the record that a `Ref` was made for. It's refused only if that page is on disk, or the partition is finished or doesn't exist. A visitor of `finish` can follow every link.
+
+**Pins and victims (3, 4),** in spillway.stet and pager.stet
+- A pinned partition has no pages on disk, and its pages keep their places in memory. It gains a pin only by `pin`, and loses one only by being unpinned or finished.
 - The victim is the unpinned partition that releases the most pages, and the lowest number wins a tie. There's none only if no spill would release a page.
-- A new page spills nothing while a page is free. Otherwise only the victim spills, or with no victim the partition that asked, and it's left with one page. The page is refused only if neither can spill.
-- A pinned partition has no pages on disk, and its pages keep their places in memory. It loses a pin only by being unpinned or finished.
-- Each page of the region is always either free or held by exactly one partition.
+- An append spills nothing if its record fits in its page, or a page is free. Otherwise only the victim spills, or with no victim the partition that asked, and it's left with one page. It fails with `NoRoom` just if neither can spill, which never happens with a page for each partition and nothing pinned.
+- A reload, by `pin` or `finish`, spills the best victims among the others, and none that it could do without. It fails with `NoRoom` just if spilling them all wouldn't free enough. A drain spills no other partition.
+- `append`, `pin`, `unpin`, `finish` and `drain` fail with a `Refusal` just for a missing or finished partition, a record that's too large, a link to another partition, or an `unpin` with no pin. A refused call changes nothing.
+
+**Pages and the disk (5, 6),** in pager.stet and disk.stet
+- The region never grows. Each of its pages is always either free or held by exactly one partition.
+- Each place on the disk is either vacant or in exactly one run of one partition's file. A file's runs add up to its pages, and the files add up to the disk's count.
+- A page keeps its bytes through spills, reloads and drains, even if it holds no valid records.
+
+**The suggested order (7),** in proved.stet and plan.stet
+- From any state of a pool, it has one step for each unfinished partition. If you take them in order, with no other changes and no visitor that fails, none is refused and every partition is finished.
+
+### Where the proofs stop
+- The claims count a record as returned by a note that `visit_page` makes just after it calls your visitor. That it makes that call once for each note is only tested.
+- `finish` and `drain` are proved for the visitors in this project. Those in proved.stet may fail at any record.
+- Nothing is proved about a `Ref` from another pool.
+- Two of the pager's claims assume that reading a page of the region doesn't panic.
 
 ## What's only tested
-- Every record comes back once, in order and with its links, through spills, reloads, drains and failed visits. tests/model.tests compares a pool with a plain model after every call. That also covers whom a reload spills, when it's refused, and how many pages a reload or a drain copies. It also compares the two on a small census, and on pages of many sizes.
-- Pages are moved byte for byte, even ones that hold no valid records.
-- The suggested order fits. For up to four partitions it's compared with every other order: none has fewer drains, and if one needs no drains or spills, then neither does the suggestion.
+- tests/model.tests compares a pool with a plain model after every call, and also on a small census and on pages of many sizes. Beyond what's proved, that covers the calls that a visitor really gets, the numbers in a `NoRoom`, and what `victim`, `usage`, `free_pages`, `pages_on_disk` and `traffic` report.
+- Which reason a `Refusal` gives.
+- That the suggested order is a cheap one. For up to four partitions it's compared with every other order: none has fewer drains, and if one needs no drains or spills, then neither does the suggestion.
 
-Indexes and arithmetic that the compiler couldn't prove safe are checked at run time.
+Nothing proves or tests that a spill or a reload doesn't look at records, but the modules that move pages don't import their format. Speed is only measured.
+
+## What's checked at run time
+An append is lent only one page, and a write past its end panics. Other indexes and arithmetic that the compiler couldn't prove safe are checked too.
