@@ -86,8 +86,8 @@ The numbers are those of the rules in NOTES.md. Each proof is about calls that r
 - From any state of a pool, it has one step for each unfinished partition. If you take them in order, with no other changes and no visitor that fails, none is refused and every partition is finished.
 
 ### Where the proofs stop
-- The claims count a record as returned by a note that `visit_page` makes just after it calls your visitor. That it makes that call once for each note is only tested.
-- `finish` and `drain` are proved for the visitors in this project. Those in proved.stet may fail at any record.
+- The claims count a record as returned by a note that `visit_page` makes just after your visitor accepts it. That the notes match the visitor's real calls is only tested.
+- `finish` and `drain` are proved for the visitors in this project. For each, proved.stet has one that may fail at any record.
 - Nothing is proved about a `Ref` from another pool.
 - Two of the pager's claims assume that reading a page of the region doesn't panic.
 

@@ -1,6 +1,6 @@
 // Callers of a Pool that are only here for their proofs. Each states a rule from a caller's side.
-// A method that takes a visitor is proved for the visitors that it's given, so these ones may fail
-// at any record.
+// A method that takes a visitor is proved for the visitors that it's given, so the first two may
+// fail at any record.
 
 import ./spillway { Pool, Refusal, Step }
 
