@@ -1,6 +1,6 @@
 // Checks that a call's work doesn't grow with the pages that it leaves alone. A test counts CPU
 // time in steps, so these limits don't depend on the machine.
-import spillway { Pool }
+import spillway { Pool, Ref }
 import tasks
 
 // A page of this size holds one record of four bytes.
@@ -18,5 +18,56 @@ test "a partition can be pinned around each of its appends, however large it gro
     }
 
     expect pool.free_pages() == 0 and pool.pages_on_disk() == 0
+  })
+}
+
+// Where partition 0's pages are. It has more than the calls below can read or add.
+type Shape = in_memory | pinned | among_many
+
+const many_pages = 60_000
+const many_calls = 20_000
+
+// Returns the pool, and partition 0's last record.
+fn large_pool(shape: Shape) -> (Pool, Ref) {
+  others = if shape == :among_many { many_pages } else { 0 }
+  var pool = Pool(tiny_page, others + many_pages + many_calls, 1 + others)
+  for other in 1..=others { _ = pool.append(other, "Judd") }
+  for _ in 1..many_pages { _ = pool.append(0, "Ames") }
+  last = pool.append(0, "Byrd")
+  if shape == :pinned { pool.pin(0) }
+  (pool, last)
+}
+
+// Every call but `finishing_order`, which has to list each partition.
+type Call = append | get | pin_and_unpin | finish_one | drain_one | ask
+
+data Stop {}
+
+fn take_one(edit taken: Int) {
+  if taken == 1 { fail Stop {} }
+  taken += 1
+}
+
+fn make_call(edit pool: Pool, call: Call, last: Ref) {
+  var taken = 0
+  match call {
+    :append => _ = pool.append(0, "Cole")
+    :get => expect pool.get(last).payload == "Byrd"
+    :pin_and_unpin => {
+      pool.pin(0)
+      pool.unpin(0)
+    }
+    :finish_one => expect pool.finish(0, (_, _) => take_one(edit taken)) fails Stop {}
+    :drain_one => expect pool.drain(0, _ => take_one(edit taken)) fails Stop {}
+    :ask =>
+      _ = (pool.usage(0), pool.victim(), pool.free_pages(), pool.pages_on_disk(), pool.traffic())
+  }
+}
+
+test "a call that touches a few pages is quick, however many others there are" {
+  (shape, call) = (each(Shape.all), each(Call.all))
+  tasks.isolated(limits: linear_time, () => {
+    var (pool, last) = large_pool(shape)
+    for _ in 0..many_calls { make_call(edit pool, call, last) }
   })
 }
