@@ -422,6 +422,9 @@ fn Pager.reload(edit self, partition: Size) {
   claim @pages(partition) == (old self).pages(partition)
   claim if (old self).last_frame(partition) is some(frame) { @last_frame(partition) == frame }
 
+  // Rebuilding the page table takes time for every page in it, which most pins mustn't pay.
+  if @arenas[partition].file.pages == 0 { return }
+
   edit arena = @arenas[partition]
   var frames = @free_frames.split_off(@free_frames.size - arena.file.pages)
   @disk.move_to(replace(edit arena.file, File.empty()), edit @region, frames)
