@@ -21,6 +21,21 @@ test "a partition can be pinned around each of its appends, however large it gro
   })
 }
 
+test "a partition on disk can be drained a record at a time" {
+  tasks.isolated(limits: linear_time, () => {
+    var pool = Pool(tiny_page, 1, 1)
+    for _ in 0..40_000 { _ = pool.append(0, "Ames") }
+    for _ in 1..40_000 {
+      var taken = 0
+      expect pool.drain(0, _ => take_one(edit taken)) fails Stop {}
+    }
+
+    var left = 0
+    pool.drain(0, _ => left += 1)
+    expect left == 1
+  })
+}
+
 // Where partition 0's pages are. It has more than the calls below can read or add.
 type Shape = in_memory | pinned | among_many
 
