@@ -1,6 +1,6 @@
 // Checks that a call's work doesn't grow with the pages that it leaves alone. A test counts CPU
 // time in steps, so these limits don't depend on the machine.
-import spillway { Pool, Ref }
+import spillway { NoRoom, Pool, Ref }
 import tasks
 
 // A page of this size holds one record of four bytes.
@@ -37,7 +37,7 @@ test "a partition on disk can be drained a record at a time" {
 }
 
 // Where partition 0's pages are. It has more than the calls below can read or add.
-type Shape = in_memory | pinned | among_many
+type Shape = in_memory | pinned | among_many | on_disk
 
 const many_pages = 60_000
 const many_calls = 20_000
@@ -45,7 +45,8 @@ const many_calls = 20_000
 // Returns the pool, and partition 0's last record.
 fn large_pool(shape: Shape) -> (Pool, Ref) {
   others = if shape == :among_many { many_pages } else { 0 }
-  var pool = Pool(tiny_page, others + many_pages + many_calls, 1 + others)
+  page_count = if shape == :on_disk { 1 } else { others + many_pages + many_calls }
+  var pool = Pool(tiny_page, page_count, 1 + others)
   for other in 1..=others { _ = pool.append(other, "Judd") }
   for _ in 1..many_pages { _ = pool.append(0, "Ames") }
   last = pool.append(0, "Byrd")
@@ -72,7 +73,10 @@ fn make_call(edit pool: Pool, call: Call, last: Ref) {
       pool.pin(0)
       pool.unpin(0)
     }
-    :finish_one => expect pool.finish(0, (_, _) => take_one(edit taken)) fails Stop {}
+    :finish_one => {
+      pool.finish(0, (_, _) => take_one(edit taken)) catch Stop {} { return }
+      panic("the visitor stops it")
+    }
     :drain_one => expect pool.drain(0, _ => take_one(edit taken)) fails Stop {}
     :ask =>
       _ = (pool.usage(0), pool.victim(), pool.free_pages(), pool.pages_on_disk(), pool.traffic())
@@ -83,6 +87,13 @@ test "a call that touches a few pages is quick, however many others there are" {
   (shape, call) = (each(Shape.all), each(Call.all))
   tasks.isolated(limits: linear_time, () => {
     var (pool, last) = large_pool(shape)
-    for _ in 0..many_calls { make_call(edit pool, call, last) }
+    is_refused = shape == :on_disk and call is :pin_and_unpin | :finish_one
+    for _ in 0..many_calls {
+      if is_refused {
+        expect make_call(edit pool, call, last) fails NoRoom { .. }
+      } else {
+        make_call(edit pool, call, last)
+      }
+    }
   })
 }
