@@ -55,8 +55,8 @@ test/census.stet checks and times a census of 50 million records in a 64 MiB reg
 
 | Districts | Page size | Appending | Finishing | Peak memory |
 |-|-|-|-|-|
-| 3,000 | 4 KiB | 0.9 s | 0.4 s | 2,601 MiB |
-| 80,000 | 512 bytes | 2.8 s | 0.6 s | 2,819 MiB |
+| 3,000 | 4 KiB | 0.9 s | 0.4 s | 2,602 MiB |
+| 80,000 | 512 bytes | 2.8 s | 0.6 s | 2,863 MiB |
 | 50 | 4 KiB | 0.7 s | 0.3 s | 2,600 MiB |
 
 Over 90% of that memory is the pages on the simulated disk. The disk grows by up to 32 MiB at a time, and a call that grows it by more than 4 MiB briefly uses every core to touch the new memory. `STET_CORES=1` keeps it to one. test/scale.stet times three other loads, whose records arrive one at a time.

@@ -17,11 +17,12 @@ const huge_page_size = 2 << 20
 const runs_ahead = 6
 const bytes_ahead = 1024
 
-// Pages that are next to each other in a slab.
-type Run { slab: u32, first: u16, count: u16 }
+// Pages that are next to each other in a slab. In a file, `start` is the number of the first.
+type Run { slab: u32, first: u16, count: u16, start: Size = 0 }
 
 pub type File { runs: List<Run> = [], pub readonly pages: Size = 0 }
   claim @pages == page_total(@runs)
+  claim every at, run in @runs { run.start == page_total(@runs[..at]) }
 
 pub fn File.empty() -> File {
   claim result.pages == 0 and every place: Place { result.uses(place) == 0 }
@@ -84,7 +85,7 @@ inline fn File.push(edit self, run: Run) {
   claim every number in 0..old @pages { @place(number) == (old self).place(number) }
   claim every number in old @pages..@pages { @place(number) == run.place(number - old @pages) }
 
-  @runs.push(run)
+  @runs.push(Run { ..run, start: @pages })
   @pages += run.count
 }
 
@@ -120,20 +121,17 @@ pub fn Disk.move_to(edit self, take file: File, edit region: [u8], frames: [Size
   claim was_loaded(old self, file, old region, region, frames, frames.size)
   claim was_deleted(old self, self, file)
 
-  var done = 0
   for number, run in file.runs {
-    invariant done == page_total(file.runs[..number])
+    invariant was_loaded(self, file, old region, region, frames, page_total(file.runs[..number]))
 
     if file.runs.get(number + runs_ahead) is some(later) { @prefetch(later) }
     slab = @slabs[run.slab]
-    for index, frame in frames[done..done + run.count] {
-      invariant was_loaded(self, file, old region, region, frames, done + index)
+    for index, frame in frames[run.start..run.start + run.count] {
+      invariant was_loaded(self, file, old region, region, frames, run.start + index)
 
-      proof place_in_run(file.runs, number, done + index)
+      proof place_in_run(file.runs, number, run.start + index)
       row.copy_page(edit region, frame, slab, run.first + index, @page_size)
     }
-
-    done += run.count
   }
 
   @traffic.pages_read += frames.size
@@ -152,20 +150,19 @@ pub fn Disk.scan<E>(
 ) fails E {
   claim files_kept(old self, self)
 
-  // The run that has the page, and the number of its first.
-  var at = 0, done = 0
+  // The run that has the page. A caller may stop and carry on at every page, so it's searched for.
+  var at = file.runs.partition_point(run => run.start <= first) - 1
   for number in first..file.pages {
-    invariant 0 <= at <= file.runs.size and done == page_total(file.runs[..at]) and done <= number
+    invariant number >= file.pages or (0 <= at < file.runs.size and file.runs[at].start <= number)
 
-    while number >= done + file.runs[at].count {
-      invariant 0 <= at <= file.runs.size and done == page_total(file.runs[..at]) and done <= number
+    while number >= file.runs[at].start + file.runs[at].count {
+      invariant 0 <= at < file.runs.size and file.runs[at].start <= number
 
-      done += file.runs[at].count
       at += 1
     }
 
     run = file.runs[at]
-    (slab, start) = (@slabs[run.slab][..], (run.first + number - done) * @page_size)
+    (slab, start) = (@slabs[run.slab][..], (run.first + number - run.start) * @page_size)
     window.copy_from(slab[start..start + @page_size])
     @traffic.pages_read += 1
 
