@@ -17,7 +17,9 @@ fn Unfinished.pages(self) -> Int { @usage.in_memory + @usage.on_disk }
 pub fn finishing_order(partitions: [Unfinished], page_count: Size) -> List<Step> {
   proved require every each in partitions { each.usage.on_disk == 0 or each.usage.in_memory > 0 }
   claim any order: Order {
-    is_permutation(order.partitions, partitions) and is_safe(result, order.partitions, page_count)
+    is_permutation(order.partitions, partitions)
+      and is_safe(result, order.partitions, page_count)
+      and drains_are_needed(result, order.partitions, page_count)
   }
 
   // Those that are all in memory cost nothing, and they include every pinned one.
@@ -43,11 +45,13 @@ pub fn finishing_order(partitions: [Unfinished], page_count: Size) -> List<Step>
 fn choose_drains(spilled: [Unfinished], page_count: Size) -> (List<Unfinished>, List<Unfinished>) {
   claim is_permutation(result.0 + result.1, spilled)
   claim fit_smallest_first(result.1, page_count)
+  claim every each in result.0 { not fits(each, result.1.size + 1, page_count) }
 
   var too_large = List<Unfinished>(), reloadable = List<Unfinished>()
   largest_first = spilled.sorted_by(each => -each.pages())
   for at, each in largest_first {
     invariant is_permutation(too_large + reloadable, largest_first[..at])
+    invariant every drained in too_large { not fits(drained, reloadable.size + 1, page_count) }
 
     // A newcomer is no larger than those that were kept, so it can be reloaded before them all.
     invariant every kept in reloadable {
@@ -118,6 +122,14 @@ pub spec fn is_safe(steps: [Step], order: [Unfinished], page_count: Int) -> Bool
         (every later in turn..order.size { order[later].usage.on_disk > 0 })
           and (steps[turn] is :drain(_) or fits(each, order.size - turn, page_count))
       }
+  }
+}
+
+pub spec fn drains_are_needed(steps: [Step], order: [Unfinished], page_count: Int) -> Bool {
+  steps.size == order.size and every turn, each in order {
+    if steps[turn] is :drain(_) {
+      each.usage.on_disk > 0 and not fits(each, order.size - turn, page_count)
+    }
   }
 }
 

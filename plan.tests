@@ -1,3 +1,5 @@
+import random
+
 // Numbers some partitions, given each one's pages in memory and on disk.
 fn numbered(pages: [(Size, Size)]) -> List<Unfinished> {
   List.filled_by(pages.size, partition => {
@@ -87,4 +89,29 @@ test "no order drains fewer, or avoids spills where this one doesn't" (
     expect other.drains >= suggested.drains
     if other.drains == 0 and not other.spills { expect not suggested.spills }
   }
+}
+
+// A partition of some size can only be reloaded in the last `page_count - size + 1` turns, and so
+// can any that's larger. Whatever the order, those that don't get one of them have to be drained.
+fn unavoidable_drains(pages: [(Size, Size)], page_count: Size) -> Int {
+  sizes = pages.filter(((_, on_disk)) => on_disk > 0).map(((held, on_disk)) => held + on_disk)
+  var most = 0
+  for size in sizes {
+    most = max(most, sizes.count(other => other >= size) - max(page_count - size + 1, 0))
+  }
+
+  most
+}
+
+test "with hundreds of partitions, it drains only as many as any order would" (
+  free: Free,
+  seed: u64,
+) {
+  var rng = random.new(seed)
+  count = 1 + rng.below(400)
+  largest = 1 + rng.below(3 * count)
+  pages = List.filled_by(count, _ => (Size(1 + Int(rng.below(8) == 0)), Size(rng.below(largest))))
+  page_count = free + pages.sum(((in_memory, _)) => in_memory)
+  suggested = try outcome(finishing_order(numbered(pages), page_count), pages, page_count)
+  expect suggested.drains == unavoidable_drains(pages, page_count)
 }

@@ -285,6 +285,9 @@ pub fn Pool.get(self, ref: Ref) -> Record fails Refusal {
 pub fn Pool.finishing_order(self) -> List<Step> {
   claim @can_follow(result)
 
+  // A drain can't follow links, so it's only suggested where a reload wouldn't fit.
+  claim @drains_only_if_crowded(result)
+
   var unfinished = List<plan.Unfinished>()
   for partition, state in @partitions {
     if not state.is_finished {
@@ -295,8 +298,9 @@ pub fn Pool.finishing_order(self) -> List<Step> {
   steps = plan.finishing_order(unfinished, @page_count)
   prove every order: plan.Order {
     if is_permutation(order.partitions, unfinished)
-        and plan.is_safe(steps, order.partitions, @page_count) {
-      @can_follow(steps)
+        and plan.is_safe(steps, order.partitions, @page_count)
+        and plan.drains_are_needed(steps, order.partitions, @page_count) {
+      @can_follow(steps) and @drains_only_if_crowded(steps)
     }
   } by {
     plan_can_be_followed(self, unfinished, order.partitions, steps)
@@ -579,4 +583,14 @@ internal spec fn Pool.can_follow(self, steps: [Step]) -> Bool {
               or usage.in_memory + usage.on_disk + (steps.size - turn - 1) <= @page_count)
         }
     }
+}
+
+// A partition that's drained has pages on disk, and doesn't fit beside a page for each later step.
+spec fn Pool.drains_only_if_crowded(self, steps: [Step]) -> Bool {
+  every turn, step in steps {
+    if step is :drain(partition) {
+      usage = @held(partition)
+      usage.on_disk > 0 and usage.in_memory + usage.on_disk + (steps.size - turn - 1) > @page_count
+    }
+  }
 }
