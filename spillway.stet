@@ -178,6 +178,10 @@ pub inline fn Pool.append(edit self, partition: Int, payload: [u8], links: [Ref]
     every entry in (old self).records(partition) { entry.ref != result }
   }
 
+  // A spill reads no record.
+  claim never uses page.read_record
+  claim never uses page.is_end
+
   // Records tend to come a few at a time, and what they need has probably left the cache since the
   // partition's last few.
   if partition != @latest_partition and 0 <= partition < @tails.size {
@@ -248,6 +252,10 @@ pub fn Pool.pin(edit self, partition: Int) fails Refusal | NoRoom {
   }
 
   claim made_room(old @pager, @pager, partition, @pager.free_pages())
+
+  // Neither a spill nor a reload reads a record.
+  claim never uses page.read_record
+  claim never uses page.is_end
 
   @pager.pin(@unfinished(partition))
 }
