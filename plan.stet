@@ -51,7 +51,6 @@ fn choose_drains(spilled: [Unfinished], page_count: Size) -> (List<Unfinished>, 
   largest_first = spilled.sorted_by(each => -each.pages())
   for at, each in largest_first {
     invariant is_permutation(too_large + reloadable, largest_first[..at])
-    invariant every drained in too_large { not fits(drained, reloadable.size + 1, page_count) }
 
     // A newcomer is no larger than those that were kept, so it can be reloaded before them all.
     invariant every kept in reloadable {

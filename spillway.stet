@@ -440,6 +440,8 @@ fn visit_page<E>(
     cache.prefetch(upcoming, unread.offset, 2 * cache.line_size)
     ref = Ref(partition, u32(unread.page), u32(unread.offset))
     record = page.read_record(bytes, ref)
+
+    // The next record follows this one, or else the page ends with it.
     proof if is_right_page {
       page.leads_on(contents.pages, contents.entries, unread.returned.size)
     }
