@@ -7,6 +7,7 @@ SPEC.md's districts are called partitions in the package.
 - **May a record be larger than a page?** Here it's refused, so that every record can be read in place. The caller chooses the page size.
 - **What if a partition is larger than the region?** It can't be reloaded whole, so it's returned a page at a time. Its links come back as references, but can't be followed.
 - **May there be more partitions than pages?** Yes, but a spill always leaves a page behind, so only as many as there are pages can hold records at once. The first append to one more is refused.
+- **Should a pool refuse a `Ref` from another pool?** Here it can't tell. If you copy a record to a second pool with its old links, they lead to whatever is at the same place there, with no warning. To refuse them, every `Ref` would have to carry its pool's id, which the caller would pass in or the package would draw from `Random`.
 
 ## Rules that must always hold
 1. Every record that I append comes back exactly once, unchanged, and in its partition's order.

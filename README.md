@@ -42,14 +42,14 @@ demo/main.stet is a longer program, with a district that's too large to reload.
 | `victim()`, `usage(partition)`, `free_pages()`, `pages_on_disk()`, `traffic()` | Say who would spill next, where the pages are, and how many have been copied. |
 
 - A call fails with `NoRoom` if spilling can't free enough pages, and with a `Refusal` for anything else that it won't do. Neither changes anything.
-- If `visit` fails, the partition stays unfinished, and the next `finish` or `drain` starts with the record that it failed on.
+- If `visit` fails, the partition stays unfinished, and the next `finish` or `drain` starts with the record that it failed on. Its failure is passed on even if it's a `NoRoom` or a `Refusal`, say from another pool, and then the records before it have been returned.
 - With at least as many pages as partitions, and nothing pinned, an append always has room.
 - A record has to fit in a page. It takes 8 bytes, 8 more for each link, and its payload, and a page keeps 4 for itself.
-- Use a `Ref` only with the pool that it came from. Another pool can't tell, and may panic or read the wrong bytes.
+- Use a `Ref` only with the pool that it came from. Another pool can't tell. Its `append` accepts it as a link, and its `get` may panic or return the wrong record.
 - The page tables are outside the region. So is the simulated disk, which is kept in the program's memory and never fails.
 
 ## Speed
-An append that fits in its page takes constant time and doesn't allocate. A new page takes time that's logarithmic in the number of partitions, plus any pages that it spills.
+An append that fits in its page takes constant time and doesn't allocate. A new page takes time that's logarithmic in the number of partitions, plus any pages that it spills. It's cheap to pin a partition that's already in memory, and to carry on after a visitor has stopped, however large the partition is.
 
 test/census.stet checks and times a census of 50 million records in a 64 MiB region. They arrive a household at a time, and the largest districts have about ten times the mean. These times include making and checking the records. They're from a shared machine with four cores, where they vary by a third or more.
 
@@ -75,15 +75,17 @@ The numbers are those of the rules in NOTES.md. Each proof is about calls that r
 - The victim is the unpinned partition that releases the most pages, and the lowest number wins a tie. There's none only if no spill would release a page.
 - An append spills nothing if its record fits in its page, or a page is free. Otherwise only the victim spills, or with no victim the partition that asked, and it's left with one page. It fails with `NoRoom` just if neither can spill, which never happens with a page for each partition and nothing pinned.
 - A reload, by `pin` or `finish`, spills the best victims among the others, and none that it could do without. It fails with `NoRoom` just if spilling them all wouldn't free enough. A drain spills no other partition.
-- `append`, `pin`, `unpin`, `finish` and `drain` fail with a `Refusal` just for a missing or finished partition, a record that's too large, a link to another partition, or an `unpin` with no pin. A refused call changes nothing.
+- `append`, `pin`, `unpin`, `finish` and `drain` fail with a `Refusal` just for a missing or finished partition, a record that's too large, a link to another partition, or an `unpin` with no pin. A refused call changes nothing. That's apart from a failure of your visitor's.
 
 **Pages and the disk (5, 6),** in pager.stet and disk.stet
 - The region never grows. Each of its pages is always either free or held by exactly one partition.
 - Each place on the disk is either vacant or in exactly one run of one partition's file. A file's runs add up to its pages, and the files add up to the disk's count.
 - A page keeps its bytes through spills, reloads and drains, even if it holds no valid records.
+- The spills and reloads of `append` and `pin` never call the code that reads a record. `finish` reloads by the same code as `pin`.
 
 **The suggested order (7),** in proved.stet and plan.stet
 - From any state of a pool, it has one step for each unfinished partition. If you take them in order, with no other changes and no visitor that fails, none is refused and every partition is finished.
+- It only drains a partition that wouldn't fit in memory at its turn, beside a page for each of those that are left.
 
 ### Where the proofs stop
 - The claims count a record as returned by a note that `visit_page` makes just after your visitor accepts it. That the notes match the visitor's real calls is only tested.
@@ -94,9 +96,10 @@ The numbers are those of the rules in NOTES.md. Each proof is about calls that r
 ## What's only tested
 - tests/model.tests compares a pool with a plain model after every call, and also on a small census and on pages of many sizes. Beyond what's proved, that covers the calls that a visitor really gets, the numbers in a `NoRoom`, and what `victim`, `usage`, `free_pages`, `pages_on_disk` and `traffic` report.
 - Which reason a `Refusal` gives.
-- That the suggested order is a cheap one. For up to four partitions it's compared with every other order: none has fewer drains, and if one needs no drains or spills, then neither does the suggestion.
+- That the suggested order is a cheap one. For up to four partitions it's compared with every other order: none has fewer drains, and if one needs no drains or spills, then neither does the suggestion. For up to 400, it has only as many drains as any order would need.
+- That a call's work doesn't grow with the pages that it leaves alone (tests/growth.tests).
 
-Nothing proves or tests that a spill or a reload doesn't look at records, but the modules that move pages don't import their format. Speed is only measured.
+Otherwise speed is only measured.
 
 ## What's checked at run time
 An append is lent only one page, and a write past its end panics. Other indexes and arithmetic that the compiler couldn't prove safe are checked too.
