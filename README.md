@@ -7,7 +7,7 @@ Add it to your project with `stet add PATH/TO/spillway census/spillway`.
 import census/spillway { Pool }
 
 fn main() {
-  var pool = Pool(page_size: 4096, page_count: 8, partition_count: 3)
+  var pool = Pool(page_size: 4096, page_count: 8, partition_count: 3, id: 1)
   for household in 0..900 {
     district = household % 3
     head = pool.append(district, "head {household}")

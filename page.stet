@@ -17,6 +17,9 @@ const link_size = 8
 // A page has room for at least an empty record, and its offsets fit in a u32.
 pub type PageSize = Int where record_header_size + end_mark_size <= it <= 0xffff_ffff
 
+// Tells one pool from another. The caller chooses it.
+pub type PoolId = Int where 0 <= it <= 0xffff_ffff
+
 // Names a record for as long as its partition is unfinished, wherever its page is. Nothing ties it
 // to one pool, so use it only with the pool that it came from.
 pub type Ref { pub readonly partition: Size, internal page: u32, internal offset: u32 }

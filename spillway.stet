@@ -12,6 +12,7 @@ import ./plan
 
 pub type PageSize = page.PageSize
 pub type PageCount = Size where it >= 1
+pub type PoolId = page.PoolId
 pub type Ref = page.Ref
 pub type Record = page.Record
 pub type NoRoom = pager.NoRoom
@@ -30,6 +31,7 @@ pub type Refusal =
   | link_to_other_partition(Int)
   | spilled(Int)
   | not_pinned(Int)
+  | other_pool(PoolId)
 
 // Both sizes are in bytes, and count the record's header and links.
 pub data TooLarge { record_size: Int, limit: Int }
@@ -44,12 +46,14 @@ Refusal is Shown {
       :link_to_other_partition(number) => "a link leads out of its partition, to partition {number}"
       :spilled(number) => "the record is on disk, so pin partition {number} to read it"
       :not_pinned(number) => "partition {number} isn't pinned"
+      :other_pool(id) => "the record belongs to pool {id}"
     }
   }
 }
 
 // It's unique because a copy would double the memory, and return each record twice.
 pub unique type Pool {
+  id: PoolId,
   page_size: PageSize,
   page_count: PageCount,
   pager: Pager,
@@ -76,6 +80,7 @@ pub unique type Pool {
         and state.unread.is_waiting_in(@appended[partition])
     }
   }
+  claim every pub method { @id == old @id }
   claim every pub method except [append] { @appended == old @appended }
   claim every pub method except [finish, drain] { @partitions == old @partitions }
   claim every pub method except [pin, unpin, finish, drain] {
@@ -99,14 +104,21 @@ fn Tail.has_page(self) -> Bool { @room > 0 }
 type Position { page: Size, offset: Size, returned: ProofOnly<List<Entry>> = proof_only([]) }
 
 // Allocates the whole region. The partitions are numbered from 0, and start with no pages.
-pub fn Pool.new(page_size: PageSize, page_count: PageCount, partition_count: Size) -> Pool {
-  claim result.page_size == page_size and result.page_count == page_count
+// Give each pool its own `id`, since two with the same one can't be told apart.
+pub fn Pool.new(
+  page_size: PageSize,
+  page_count: PageCount,
+  partition_count: Size,
+  id: PoolId,
+) -> Pool {
+  claim result.page_size == page_size and result.page_count == page_count and result.id == id
   claim every partition: Int {
     result.is_open(partition) == (0 <= partition < partition_count)
       and result.records(partition).size == 0
   }
 
   Pool {
+    id,
     page_size,
     page_count,
     pager: Pager.new(page_size, page_count, partition_count),

@@ -11,7 +11,7 @@ fn Pool.finish_as_text(edit self, partition: Int) -> Text {
 }
 
 test "partitions share the region, and each keeps its own order" {
-  var pool = Pool(small_page, 4, 3)
+  var pool = Pool(small_page, 4, 3, id: 1)
   for name in ["Ames", "Byrd", "Cole", "Dunn", "Eddy"] {
     _ = pool.append(if name == "Byrd" { 2 } else { 0 }, name)
   }
@@ -24,7 +24,7 @@ test "partitions share the region, and each keeps its own order" {
 }
 
 test "a visitor can follow a link to another page" {
-  var pool = Pool(small_page, 4, 1)
+  var pool = Pool(small_page, 4, 1, id: 1)
   head = pool.append(0, "Ames")
   _ = pool.append(0, "Byrd", [head])
 
@@ -37,7 +37,7 @@ test "a visitor can follow a link to another page" {
 }
 
 test "a record may be empty or fill a page, but no more" {
-  var pool = Pool(small_page, 4, 1)
+  var pool = Pool(small_page, 4, 1, id: 1)
   empty = pool.append(0, "")
   full = pool.append(0, "x".repeat(16))
   expect pool.get(empty).payload == "" and pool.get(full).payload == "x".repeat(16)
@@ -48,7 +48,7 @@ test "a record may be empty or fill a page, but no more" {
 }
 
 test "a wrong partition is refused" {
-  var pool = Pool(small_page, 4, 2)
+  var pool = Pool(small_page, 4, 2, id: 1)
   head = pool.append(1, "Ames")
   expect pool.append(-1, "Byrd") fails Refusal.no_such_partition(-1)
   expect pool.append(2, "Byrd") fails Refusal.no_such_partition(2)
@@ -57,7 +57,7 @@ test "a wrong partition is refused" {
 }
 
 test "a finished partition returns nothing more" {
-  var pool = Pool(small_page, 4, 2)
+  var pool = Pool(small_page, 4, 2, id: 1)
   head = pool.append(1, "Ames")
   expect pool.finish_as_text(1) == "Ames"
   expect pool.finish_as_text(1) fails Refusal.finished(1)
@@ -70,7 +70,7 @@ data Stop {}
 test "after a visitor fails, the next try starts with the record that it failed on" {
   names = ["Ames", "Byrd", "Cole", "Dunn", "Eddy"].list()
   stop_at = each(0..5)
-  var pool = Pool(small_page, 4, 1)
+  var pool = Pool(small_page, 4, 1, id: 1)
   for name in names { _ = pool.append(0, name) }
 
   expect pool.finish(0, (record, _) => if record.payload == names[stop_at] {
@@ -83,7 +83,7 @@ test "after a visitor fails, the next try starts with the record that it failed 
 
 // Gives each partition, in turn, that many full pages.
 fn pool_with(page_count: PageCount, pages: [Int]) -> Pool {
-  var pool = Pool(small_page, page_count, pages.size)
+  var pool = Pool(small_page, page_count, pages.size, id: 1)
   for partition, count in pages {
     for number in 0..2 * count { _ = pool.append(partition, number.zero_pad(4)) }
   }
@@ -92,7 +92,7 @@ fn pool_with(page_count: PageCount, pages: [Int]) -> Pool {
 }
 
 test "the largest partition spills, and goes on appending to the page that it keeps" {
-  var pool = Pool(small_page, 4, 2)
+  var pool = Pool(small_page, 4, 2, id: 1)
   first = pool.append(1, "Ames")
   for name in ["Byrd", "Cole", "Dunn", "Eddy"] { _ = pool.append(1, name) }
   for name in ["Ives", "Judd", "Kerr"] { _ = pool.append(0, name) }
@@ -170,7 +170,7 @@ test "a partition stays pinned until each pin is undone" {
 }
 
 test "a link that was made to a record on disk works once the partition is pinned" {
-  var pool = Pool(small_page, 4, 2)
+  var pool = Pool(small_page, 4, 2, id: 1)
   head = pool.append(0, "Ames")
   for name in ["Byrd", "Cole"] { _ = pool.append(0, name) }
   for _ in 0..5 { _ = pool.append(1, "Judd") }
@@ -190,7 +190,7 @@ test "a visitor's failure leaves the pins as they were" {
 }
 
 test "a partition that's larger than the region is drained with its links intact" {
-  var pool = Pool(small_page, 1, 1), refs = [pool.append(0, "0")].list()
+  var pool = Pool(small_page, 1, 1, id: 1), refs = [pool.append(0, "0")].list()
   for number in 1..50 {
     ref = pool.append(0, "{number}", [refs[number / 2]])
     refs.push(ref)
@@ -234,6 +234,7 @@ test "a failure says what was wrong" {
   expect "{NoRoom { needed: 3, available: 2 }}" == "needed 3 pages of memory, but could only free 2"
   expect "{Refusal.too_large(TooLarge { record_size: 25, limit: 24 })}"
     == "a record needs 25 bytes, and a page holds 24"
+  expect "{Refusal.other_pool(1)}" == "the record belongs to pool 1"
 }
 
 test "a write that would run a byte past its page panics, though another page follows" {

@@ -47,7 +47,7 @@ fn report_page_by_page(edit pool: Pool, district: Int) {
 }
 
 fn main() {
-  var pool = Pool(page_size: 512, page_count: 36, partition_count: districts.size)
+  var pool = Pool(page_size: 512, page_count: 36, partition_count: districts.size, id: 1)
   take_census(edit pool)
 
   for district, name in districts {

@@ -6,7 +6,7 @@ test "each district's report is the same as with memory to spare" {
   printed = tight.out.utf8_lossy()
   expect code == 0 and printed.count("(drained)") == 1
 
-  var pool = Pool(512, 200, districts.size)
+  var pool = Pool(512, 200, districts.size, id: 1)
   take_census(edit pool)
   with Console = edit roomy {
     for district in 0..districts.size { report_with_links(edit pool, district) }

@@ -107,7 +107,9 @@ fn check_drain(edit pool: Pool, district: Int, edit tally: Tally) {
 fn run(load: Load) {
   start = Clock.monotonic()
   page_count = load.region_size / load.page_size
-  var pool = Pool(load.page_size, page_count, load.districts), returned = Tally {}, drains = 0
+  var pool = Pool(load.page_size, page_count, load.districts, id: 1)
+  var returned = Tally {}
+  var drains = 0
   appended = fill(edit pool, load)
   filled = Clock.monotonic()
 

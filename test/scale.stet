@@ -70,7 +70,7 @@ fn check_drain(edit pool: Pool, district: Int) -> Int {
 }
 
 fn run(load: Load, records: Int) {
-  var pool = Pool(load.page_size, load.page_count, load.districts), returned = 0, drains = 0
+  var pool = Pool(load.page_size, load.page_count, load.districts, id: 1), returned = 0, drains = 0
   start = Clock.monotonic()
   filed = fill(edit pool, load.districts, records)
   filled = Clock.monotonic()

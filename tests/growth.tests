@@ -10,7 +10,7 @@ const linear_time = tasks.Limits { cpu: :total(200ms) }
 
 test "a partition can be pinned around each of its appends, however large it grows" {
   tasks.isolated(limits: linear_time, () => {
-    var pool = Pool(tiny_page, 100_000, 1)
+    var pool = Pool(tiny_page, 100_000, 1, id: 1)
     for _ in 0..100_000 {
       pool.pin(0)
       _ = pool.append(0, "Ames")
@@ -23,7 +23,7 @@ test "a partition can be pinned around each of its appends, however large it gro
 
 test "a partition on disk can be drained a record at a time" {
   tasks.isolated(limits: linear_time, () => {
-    var pool = Pool(tiny_page, 1, 1)
+    var pool = Pool(tiny_page, 1, 1, id: 1)
     for _ in 0..40_000 { _ = pool.append(0, "Ames") }
     for _ in 1..40_000 {
       var taken = 0
@@ -46,7 +46,7 @@ const many_calls = 20_000
 fn large_pool(shape: Shape) -> (Pool, Ref) {
   others = if shape == :among_many { many_pages } else { 0 }
   page_count = if shape == :on_disk { 1 } else { others + many_pages + many_calls }
-  var pool = Pool(tiny_page, page_count, 1 + others)
+  var pool = Pool(tiny_page, page_count, 1 + others, id: 1)
   for other in 1..=others { _ = pool.append(other, "Judd") }
   for _ in 1..many_pages { _ = pool.append(0, "Ames") }
   last = pool.append(0, "Byrd")

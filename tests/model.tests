@@ -239,7 +239,7 @@ fn expect_agreement(pool: Pool, model: Model) {
 
 fn start(page_size: Int, page_count: Int, districts: Int) -> (Pool, Model) {
   model = Model { page_size, page_count, districts: List.filled(districts, District {}) }
-  (Pool(page_size, page_count, districts), model)
+  (Pool(page_size, page_count, districts, id: 1), model)
 }
 
 // Finishes what's left in the suggested order.
