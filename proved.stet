@@ -2,7 +2,8 @@
 // A method that takes a visitor is proved for the visitors that it's given, so the first two may
 // fail at any record.
 
-import ./spillway { Pool, Refusal, Step }
+import ./pager { Pager }
+import ./spillway { Pool, Ref, Refusal, Step }
 
 pub data Stop {}
 
@@ -40,6 +41,52 @@ pub fn drain_until(edit pool: Pool, partition: Int, stop_at: Int) {
     if count == stop_at { fail Stop {} }
     count += 1
   })
+}
+
+// Refs of pools with different ids are never equal.
+pub proof fn share_no_ref(pool: Pool, other: Pool, ref: Ref) {
+  claim if pool.gave_out(ref) and other.gave_out(ref) { pool.id == other.id }
+}
+
+// Another pool's Ref never returns a record, and the refusal says whose it is.
+pub fn get_from_other_pool(pool: Pool, _other: Pool, ref: Ref) {
+  proved require _other.id != pool.id and _other.gave_out(ref)
+  claim fails Refusal.other_pool(id) and id == _other.id
+  claim never panics
+
+  _ = pool.get(ref)
+}
+
+// Another pool's Ref is never accepted as a link, wherever it is among the links.
+pub fn link_to_other_pool(
+  edit pool: Pool,
+  _other: Pool,
+  partition: Int,
+  payload: [u8],
+  links: [Ref],
+) {
+  proved require _other.id != pool.id and any link in links { _other.gave_out(link) }
+  claim fails Refusal
+
+  // It's refused before anything is spilled or written.
+  claim Pager.add_page never called and Pager.edit_last_page never called
+
+  _ = pool.append(partition, payload, links)
+}
+
+// A pool never takes its own Refs for another's, wherever their pages are.
+pub fn get_own(pool: Pool, ref: Ref) {
+  proved require pool.gave_out(ref)
+  claim never fails Refusal.other_pool(_)
+
+  _ = pool.get(ref)
+}
+
+pub fn link_to_own(edit pool: Pool, partition: Int, payload: [u8], links: [Ref]) {
+  proved require every link in links { pool.gave_out(link) }
+  claim never fails Refusal.other_pool(_)
+
+  _ = pool.append(partition, payload, links)
 }
 
 // From any state, the suggested order is never refused, and leaves every record returned.

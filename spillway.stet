@@ -53,7 +53,7 @@ Refusal is Shown {
 
 // It's unique because a copy would double the memory, and return each record twice.
 pub unique type Pool {
-  id: PoolId,
+  internal readonly id: PoolId,
   page_size: PageSize,
   page_count: PageCount,
   pager: Pager,
@@ -511,6 +511,11 @@ internal spec fn Pool.returned(self, partition: Int) -> List<Entry> {
 
 internal spec fn Pool.records(self, partition: Int) -> List<Entry> {
   @appended.get(partition) else []
+}
+
+// A caller can have this Ref from the pool: by `append`, or as a record's `ref` or `link`.
+internal spec fn Pool.gave_out(self, ref: Ref) -> Bool {
+  any entry in @records(ref.partition) { entry.ref == ref or entry.links.has(ref) }
 }
 
 spec data Contents { pages: List<List<u8>>, entries: List<Entry> }

@@ -1,7 +1,7 @@
 // Compares a Pool with a plain model, which keeps records in lists and only counts pages. The model
 // is written from SPEC.md and NOTES.md, and calls nothing of the package's.
 import random
-import spillway { NoRoom, Pool, Record, Ref, Refusal, Traffic, Usage }
+import spillway { NoRoom, Pool, Record, Ref, Refusal, TooLarge, Traffic, Usage }
 
 data Entry { payload: List<u8>, links: List<Ref>, ref: Ref, page: Int }
 
@@ -16,6 +16,7 @@ data District {
 }
 
 data Model {
+  id: Int,
   page_size: Int,
   page_count: Int,
   districts: List<District>,
@@ -84,6 +85,24 @@ fn Model.shortage(self, number: Int) -> NoRoom {
   }
 
   NoRoom { needed: @districts[number].on_disk, available }
+}
+
+// A Ref, with the pool and the district that it was returned for.
+data Issued { ref: Ref, pool: Int, number: Int }
+
+fn Model.append_refusal(self, number: Int, payload_size: Int, links: [Issued]) -> Refusal? {
+  district = @districts.get(number) else return Refusal.no_such_partition(number)
+  if district.is_finished { return Refusal.finished(number) }
+
+  (record_size, limit) = (8 + 8 * links.size + payload_size, @page_size - 4)
+  if record_size > limit { return Refusal.too_large(TooLarge { record_size, limit }) }
+
+  bad = try links.first_where(link => (link.pool, link.number) != (@id, number))
+  if bad.pool == @id {
+    Refusal.link_to_other_partition(bad.number)
+  } else {
+    Refusal.other_pool(bad.pool)
+  }
 }
 
 type Number = Int where 0 <= it < 5
@@ -237,9 +256,9 @@ fn expect_agreement(pool: Pool, model: Model) {
   }
 }
 
-fn start(page_size: Int, page_count: Int, districts: Int) -> (Pool, Model) {
-  model = Model { page_size, page_count, districts: List.filled(districts, District {}) }
-  (Pool(page_size, page_count, districts, id: 1), model)
+fn start(page_size: Int, page_count: Int, districts: Int, id: Int = 1) -> (Pool, Model) {
+  model = Model { id, page_size, page_count, districts: List.filled(districts, District {}) }
+  (Pool(page_size, page_count, districts, id), model)
 }
 
 // Finishes what's left in the suggested order.
@@ -271,20 +290,21 @@ test "a pool agrees with the model" (page_count: FewPages, actions: List<Action>
   run(page_count, actions, edit rng)
 }
 
+fn usually_an_append(edit rng: random.Rng) -> Action {
+  number = min(rng.below(5), rng.below(5))
+  match rng.below(40) {
+    0 => Action.pin(number)
+    1..=3 => Action.unpin(number)
+    4 => Action.finish(number, u8(rng.below(6)))
+    5 => Action.drain(number, u8(rng.below(6)))
+    else => Action.append(number, rng.below(21), rng.below(3))
+  }
+}
+
 // Generated lists are short, and finish their partitions before much has spilled.
 test "it still agrees after a long run that's mostly appends" (page_count: MorePages, seed: u64) {
   var rng = random.new(seed)
-  actions = List.filled_by(150, _ => {
-    number = min(rng.below(5), rng.below(5))
-    match rng.below(40) {
-      0 => Action.pin(number)
-      1..=3 => Action.unpin(number)
-      4 => Action.finish(number, u8(rng.below(6)))
-      5 => Action.drain(number, u8(rng.below(6)))
-      else => Action.append(number, rng.below(21), rng.below(3))
-    }
-  })
-
+  actions = List.filled_by(150, _ => usually_an_append(edit rng))
   run(page_count, actions, edit rng)
 }
 
@@ -320,4 +340,49 @@ test "it agrees on pages and records of any size" (page_size: AnyPageSize, seed:
 
   expect_agreement(pool, model)
   finish_all(edit pool, edit model)
+}
+
+// Offers a pool a few Refs of either pool, in calls that may have other faults too.
+fn offer_refs(edit pool: Pool, edit model: Model, edit rng: random.Rng, issued: [Issued]) {
+  links = List.filled_by(min(1 + rng.below(3), issued.size), _ => issued[rng.below(issued.size)])
+  for link in links.filter(link => link.pool != model.id) {
+    expect pool.get(link.ref) fails Refusal(told) and told == Refusal.other_pool(link.pool)
+    expect issued.all(each => each.pool == link.pool or each.ref != link.ref)
+  }
+
+  // It's usually the first link's district, and otherwise may not exist.
+  number = if links.first() is some(link) and rng.below(4) > 0 {
+    link.number
+  } else {
+    rng.below(7) - 1
+  }
+
+  (payload, refs) = (any_bytes(edit rng, rng.below(21)), links.map(link => link.ref))
+  match model.append_refusal(number, payload.size, links) {
+    some(reason) => expect pool.append(number, payload, refs) fails Refusal(told) and told == reason
+    none => append(edit pool, edit model, number, payload, refs)
+  }
+
+  expect_agreement(pool, model)
+}
+
+test "two pools that are offered each other's Refs agree with their models" (
+  page_count: MorePages,
+  seed: u64,
+) {
+  var sides = List.filled_by(2, id => start(48, page_count, 5, id))
+  var rng = random.new(seed), issued = List<Issued>()
+  for _ in 0..80 {
+    id = rng.below(2)
+    edit pool = sides[id].0
+    edit model = sides[id].1
+    act(edit pool, edit model, edit rng, usually_an_append(edit rng))
+    for number, district in model.districts {
+      if district.entries.last() is some(entry) {
+        issued.push_unique(Issued { ref: entry.ref, pool: id, number })
+      }
+    }
+
+    offer_refs(edit pool, edit model, edit rng, issued)
+  }
 }
