@@ -5,7 +5,8 @@
 //     link:   | page number | offset |
 //
 // `next` and `offset` count from the start of a page, and a page number counts from the start of
-// the partition. Nothing says where a page is in memory, so it can move as it is.
+// the partition. Nothing says where a page is in memory, so it can move as it is. A link
+// doesn't store its pool or its partition, which are those of its record.
 
 part proofs/page
 
@@ -20,14 +21,23 @@ pub type PageSize = Int where record_header_size + end_mark_size <= it <= 0xffff
 // Tells one pool from another. The caller chooses it.
 pub type PoolId = Int where 0 <= it <= 0xffff_ffff
 
-// Names a record for as long as its partition is unfinished, wherever its page is. Nothing ties it
-// to one pool, so use it only with the pool that it came from.
-pub type Ref { pub readonly partition: Size, internal page: u32, internal offset: u32 }
+// Names a record for as long as its partition is unfinished, wherever its page is. It belongs to
+// the pool that it came from, and a pool with another id refuses it.
+pub type Ref {
+  internal pool: PoolId,
+  pub readonly partition: Size,
+  internal page: u32,
+  internal offset: u32,
+}
 
 Ref is Equal
 
-internal fn Ref.new(partition: Size, page: u32, offset: u32) -> Ref {
-  Ref { partition, page, offset }
+internal fn Ref.new(pool: PoolId, partition: Size, page: u32, offset: u32) -> Ref {
+  Ref { pool, partition, page, offset }
+}
+
+internal fn Ref.is_in(self, pool: PoolId, partition: Int) -> Bool {
+  @pool == pool and @partition == partition
 }
 
 // A record as it lies in its page. It borrows the page, and copies nothing.
@@ -46,7 +56,7 @@ pub fn Record.link(self, index: Int) -> Ref? {
   if not 0 <= index < @link_count() { return none }
 
   at = index * link_size
-  Ref { partition: @ref.partition, page: @links.load_le32(at), offset: @links.load_le32(at + 4) }
+  Ref { ..@ref, page: @links.load_le32(at), offset: @links.load_le32(at + 4) }
 }
 
 // The offset of the record after this one, or the page's end if there's none.
@@ -61,7 +71,7 @@ pub fn record_size(payload_size: Size, link_count: Size) -> Int {
 
 // Writes a page's new last record, and the end mark after it.
 internal inline fn write_record(edit page: [u8], ref: Ref, payload: [u8], links: [Ref]) {
-  claim if every link in links { link.partition == ref.partition } {
+  claim if every link in links { link.is_in(ref.pool, ref.partition) } {
     was_written(old page, page, Entry { ref, payload, links })
   }
 
@@ -71,7 +81,7 @@ internal inline fn write_record(edit page: [u8], ref: Ref, payload: [u8], links:
   for index, link in links {
     invariant place.load_le32(0) == offset + size and place.load_le32(4) == links.size
     invariant every done in 0..index {
-      link_at(place, record_header_size + done * link_size, links[done].partition) == links[done]
+      link_at(place, record_header_size + done * link_size, links[done]) == links[done]
     }
 
     store_pair(edit place, record_header_size + index * link_size, link.page, link.offset)
@@ -129,7 +139,7 @@ pub spec data Entry { ref: Ref, payload: List<u8>, links: List<Ref> }
 pub spec fn Entry.end(self) -> Int { @ref.offset + 8 + 8 * @links.size + @payload.size }
 
 pub spec fn Record.entry(self) -> Entry {
-  links = range_list(0, @links.size / 8).map(index => link_at(@links, 8 * index, @ref.partition))
+  links = range_list(0, @links.size / 8).map(index => link_at(@links, 8 * index, @ref))
   Entry { ref: @ref, payload: @payload, links }
 }
 
@@ -137,8 +147,8 @@ spec fn number_at(bytes: [u8], at: Int) -> u32 {
   if 0 <= at <= bytes.size - 4 { bytes.load_le32(at) } else { 0 }
 }
 
-spec fn link_at(bytes: [u8], at: Int, partition: Size) -> Ref {
-  Ref { partition, page: number_at(bytes, at), offset: number_at(bytes, at + 4) }
+spec fn link_at(bytes: [u8], at: Int, from: Ref) -> Ref {
+  Ref { ..from, page: number_at(bytes, at), offset: number_at(bytes, at + 4) }
 }
 
 pub spec fn is_stored(page: [u8], entry: Entry) -> Bool {
@@ -153,9 +163,7 @@ pub spec fn is_stored(page: [u8], entry: Entry) -> Bool {
     and number_at(page, start) == end
     and number_at(page, start + 4) == entry.links.size
     and page[end - entry.payload.size..end] == entry.payload
-    and every index, link in entry.links {
-      link_at(page, start + 8 + 8 * index, entry.ref.partition) == link
-    }
+    and every index, link in entry.links { link_at(page, start + 8 + 8 * index, entry.ref) == link }
 }
 
 pub spec fn has_end_mark(page: [u8], at: Int) -> Bool {

@@ -69,6 +69,12 @@ pub unique type Pool {
   claim @partitions.size == @tails.size and @appended.size == @tails.size
   claim @pager.partition_count() == @tails.size
   claim every partition, tail in @tails { tail.is_last_page_of(@pager, partition) }
+  // Every Ref that it gives out is its own, and no other pool's is stored as a link.
+  claim every entries in @appended {
+    every entry in entries {
+      entry.ref.pool == @id and every link in entry.links { link.pool == @id }
+    }
+  }
   // No record is lost. Either they've all been returned, or the pages hold them all.
   claim every partition, state in @partitions {
     if state.is_finished {
@@ -144,8 +150,8 @@ pub fn Pool.usage(self, partition: Int) -> Usage fails Refusal {
 // Returns the partition that would be spilled next, or none if no spill would release a page.
 pub fn Pool.victim(self) -> Size? { @pager.victim() }
 
-// Adds a record to the end of a partition. Its links have to be to records of that partition,
-// which may be on disk. If it needs a page and none is free, the victim is spilled.
+// Adds a record to the end of a partition. Its links have to be to records of that partition in
+// this pool, which may be on disk. If it needs a page and none is free, the victim is spilled.
 //
 // It's inline so that a caller's fixed payload size and number of links are folded in.
 pub inline fn Pool.append(edit self, partition: Int, payload: [u8], links: [Ref] = []) -> Ref
@@ -153,7 +159,7 @@ pub inline fn Pool.append(edit self, partition: Int, payload: [u8], links: [Ref]
   spec needed = 8 + 8 * links.size + payload.size + 4
   spec is_allowed = (old self).is_open(partition)
     and needed <= old @page_size
-    and every link in links { link.partition == partition }
+    and every link in links { link.pool == old @id and link.partition == partition }
   spec must_spill = needed > (old @tails)[partition].room and (old @pager).free_pages() == 0
   spec spilling = (old @pager).victim() else partition
 
@@ -204,14 +210,14 @@ pub inline fn Pool.append(edit self, partition: Int, payload: [u8], links: [Ref]
 
   size = page.record_size(payload.size, links.size)
   fits = 0 <= partition < @tails.size and size + page.end_mark_size <= @tails[partition].room
-  if not (fits and links.all(link => link.partition == partition)) {
+  if not (fits and links.all(link => link.is_in(@id, partition))) {
     number = @next_page(partition, size, links)
     frame = @pager.add_page(partition)
     @tails[partition] = Tail { frame, page: number, room: u32(@page_size) }
   }
 
   Tail { frame, page: number, room } = @tails[partition]
-  ref = Ref(partition, number, u32(@page_size - room))
+  ref = Ref(@id, partition, number, u32(@page_size - room))
   spec written_over = @pager.bytes(frame)
   @pager.edit_last_page(
     partition,
@@ -221,7 +227,7 @@ pub inline fn Pool.append(edit self, partition: Int, payload: [u8], links: [Ref]
   @tails[partition].room = u32(room - size)
 
   spec entry = Entry { ref, payload, links }
-  prove every link in links { link.partition == partition }
+  prove every link in links { link.is_in(@id, partition) }
   spec earlier = @appended[partition]
   @appended = proof_only(@appended.with_item_at(partition, earlier + [entry]))
   proof page.stays_laid_out(
@@ -247,6 +253,7 @@ fn Pool.next_page(self, partition: Int, size: Int, links: [Ref]) -> u32 fails Re
   }
 
   for link in links {
+    if link.pool != @id { fail Refusal.other_pool(link.pool) }
     if link.partition != partition { fail Refusal.link_to_other_partition(link.partition) }
   }
 
@@ -286,15 +293,19 @@ pub fn Pool.unpin(edit self, partition: Int) fails Refusal {
   @pager.unpin(number)
 }
 
-// Reads a record in place. It's refused if the record's page is on disk.
+// Reads a record in place. It's refused if the record is another pool's, or its page is on disk.
 pub fn Pool.get(self, ref: Ref) -> Record fails Refusal {
   // A reference leads to the record that it was returned for, wherever its page has been.
   claim if succeeds {
     every entry in @appended[ref.partition] { entry.ref != ref or result.entry() == entry }
   }
 
-  claim succeeds == (@is_open(ref.partition) and ref.page >= @pager.held(ref.partition).on_disk)
+  claim succeeds
+    == (ref.pool == @id
+      and @is_open(ref.partition)
+      and ref.page >= @pager.held(ref.partition).on_disk)
 
+  if ref.pool != @id { fail :other_pool(ref.pool) }
   partition = @unfinished(ref.partition)
   frame = @pager.frame_of(partition, ref.page) else fail :spilled(partition)
   page.read_record(@pager.bytes(frame), ref)
@@ -375,6 +386,7 @@ pub fn Pool.finish<E>(edit self, partition: Int, visit: fn(Record, Pool) fails E
     visit_page(
       bytes,
       upcoming,
+      @id,
       number,
       edit unread,
       contents,
@@ -407,7 +419,7 @@ pub fn Pool.drain<E>(edit self, partition: Int, visit: fn(Record) fails E) fails
     invariant unread.returned.size >= @partitions[number].unread.returned.size
 
     prove bytes == contents.pages[at]
-    visit_page(bytes, upcoming, number, edit unread, contents, visit)
+    visit_page(bytes, upcoming, @id, number, edit unread, contents, visit)
   }) catch e {
     proof pager.all_stay_intact(old @pager, @pager)
     @partitions[number].unread = unread
@@ -435,12 +447,13 @@ fn Pool.close(edit self, partition: Size, unread: Position) {
 fn visit_page<E>(
   bytes: [u8],
   upcoming: [u8],
+  pool: PoolId,
   partition: Size,
   edit unread: Position,
   contents: ProofOnly<Contents>,
   visit: fn(Record) fails E,
 ) fails E {
-  spec is_right_page = (old unread).can_read(contents, partition, bytes)
+  spec is_right_page = (old unread).can_read(contents, pool, partition, bytes)
 
   claim if is_right_page { unread.is_next_in(contents) }
   claim unread.page == old unread.page + Int(succeeds)
@@ -450,7 +463,7 @@ fn visit_page<E>(
     invariant if is_right_page { unread.is_next_or_end_in(contents) }
 
     cache.prefetch(upcoming, unread.offset, 2 * cache.line_size)
-    ref = Ref(partition, u32(unread.page), u32(unread.offset))
+    ref = Ref(pool, partition, u32(unread.page), u32(unread.offset))
     record = page.read_record(bytes, ref)
 
     // The next record follows this one, or else the page ends with it.
@@ -548,9 +561,15 @@ spec fn Position.is_next_or_end_in(self, contents: Contents) -> Bool {
       and page.ends_before(contents.pages, @page, @offset, contents.entries.get(@returned.size)))
 }
 
-spec fn Position.can_read(self, contents: Contents, partition: Size, bytes: [u8]) -> Bool {
+spec fn Position.can_read(
+  self,
+  contents: Contents,
+  pool: PoolId,
+  partition: Size,
+  bytes: [u8],
+) -> Bool {
   page.is_laid_out(contents.pages, contents.entries)
-    and (every entry in contents.entries { entry.ref.partition == partition })
+    and (every entry in contents.entries { entry.ref.is_in(pool, partition) })
     and @is_next_in(contents)
     and @page < contents.pages.size
     and bytes == contents.pages[@page]
