@@ -172,6 +172,16 @@ pub fn Disk.scan<E>(
   }
 }
 
+// Copies one of a file's pages to a frame, and leaves the file as it is.
+pub fn Disk.copy_to(edit self, file: File, number: Size, edit region: [u8], frame: Size) {
+  require number < file.pages
+
+  at = file.runs.partition_point(run => run.start <= number) - 1
+  run = file.runs[at]
+  row.copy_page(edit region, frame, @slabs[run.slab], run.first + number - run.start, @page_size)
+  @traffic.pages_read += 1
+}
+
 // Lets later writes reuse a file's space.
 pub fn Disk.delete(edit self, take file: File) {
   proved require @holds(file)

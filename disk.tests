@@ -47,6 +47,12 @@ test "files hold what was appended, however their space is reused" (changes: Lis
       expect scanned == plain[name][first * 2..]
     }
 
+    for number in reverse 0..file.pages {
+      var frames = [u8('.'); 6]
+      disk.copy_to(file, number, edit frames, 1)
+      expect frames[..] == concat(["..", plain[name].chunk(number, 2), ".."])
+    }
+
     expect disk.take_contents(file) == plain[name]
   }
 }

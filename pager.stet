@@ -306,6 +306,15 @@ pub fn Pager.pin(edit self, partition: Size) fails NoRoom {
   @reload(partition)
 }
 
+// Spills victims until `wanted` frames are free, or none is left. It spills nothing if that
+// wouldn't leave `needed` free.
+pub fn Pager.free_up(edit self, needed: Size, wanted: Int) fails NoRoom {
+  available = @free_frames.size + @ranking.total
+  if needed > available { fail NoRoom { needed, available } }
+
+  while @free_frames.size < min(wanted, available) { @spill(@sure_victim(), keep: 1) }
+}
+
 fn Pager.sure_victim(self) -> Size {
   proved require @ranking.total > 0
   claim is_best_victim(@arenas, result)
@@ -321,6 +330,16 @@ pub fn Pager.unpin(edit self, partition: Size) {
 
   @arenas[partition].pins -= 1
   @ranking.set(partition, @arenas[partition].releasable())
+}
+
+// The free frames are numbered from 0, and such a number is a slot. A slot keeps its frame until a
+// frame is taken or freed.
+pub fn Pager.free_frame(self, slot: Size) -> Size { @free_frames[slot] }
+
+// Copies a page that's on disk to a free frame. The frame stays free, so there's nothing to give
+// back, and the copy is only good until a frame is next taken.
+pub fn Pager.copy_page(edit self, partition: Size, page: Size, slot: Size) {
+  @disk.copy_to(@arenas[partition].file, page, edit @region, @free_frames[slot])
 }
 
 // Gives `visit` each of a partition's pages from `first` on. It needs no free frame, and leaves
