@@ -1,0 +1,54 @@
+// Keeps track of which pages a walk has copies of, and which copy gives way next. Each is in one of
+// a fixed number of slots. The bytes themselves are in the region.
+
+import lru { Lru }
+
+// The tables grow as slots are first used, so it costs nothing to have many.
+pub type Copies {
+  pub readonly slot_count: Size,
+  slots_used: Size,
+  // The copy that's in use. It's kept apart from the others, so that it can't give way.
+  held: Held?,
+  // Each other copy's slot, by its page.
+  others: Lru<Size, Size>,
+}
+
+type Held { page: Size, slot: Size }
+
+pub fn Copies.new(slot_count: Size) -> Copies {
+  others = Lru<Size, Size>.new(max_entries: slot_count, max_weight: 0)
+  Copies { slot_count, slots_used: 0, held: none, others }
+}
+
+// Returns the slot that has a copy of a page, which counts as a use of it.
+pub fn Copies.find(edit self, page: Size) -> Size? {
+  if @held is some(held) and held.page == page { held.slot } else { @others.get(page) }
+}
+
+// Returns the slot to copy a page to, for one that has no copy. If they're all full, the copy that
+// was used longest ago gives way.
+pub fn Copies.add(edit self, page: Size) -> Size {
+  slot = if @slots_used < @slot_count {
+    @slots_used += 1
+    @slots_used - 1
+  } else {
+    (@others.pop_oldest() else panic("there's a slot beside the held one")).1
+  }
+
+  _ = @others.put(page, slot, weight: 0)
+  slot
+}
+
+// Keeps a page's copy, if it has one, from giving way.
+pub fn Copies.hold(edit self, page: Size) {
+  require @held is none
+
+  slot = @others.get(page) else return
+  @others.remove(page)
+  @held = Held { page, slot }
+}
+
+// Ends any hold. That copy then counts as the latest used.
+pub fn Copies.let_go(edit self) {
+  if @held.take() is some(held) { _ = @others.put(held.page, held.slot, weight: 0) }
+}
