@@ -16,7 +16,8 @@ const record_header_size = 8
 const link_size = 8
 
 // A page has room for at least an empty record, and its offsets fit in a u32.
-pub type PageSize = Int where record_header_size + end_mark_size <= it <= 0xffff_ffff
+pub const min_page_size = record_header_size + end_mark_size
+pub type PageSize = Int where min_page_size <= it <= 0xffff_ffff
 
 // Tells one pool from another. The caller chooses it.
 pub type PoolId = Int where 0 <= it <= 0xffff_ffff

@@ -2,9 +2,10 @@
 
 pub module
 
-part proofs/spillway
+part walk, proofs/spillway
 
 import ./cache
+import ./copies { Copies }
 import ./disk
 import ./page
 import ./pager { Pager, has_pins, made_room }
@@ -88,8 +89,8 @@ pub unique type Pool {
   }
   claim every pub method { @id == old @id }
   claim every pub method except [append] { @appended == old @appended }
-  claim every pub method except [finish, drain] { @partitions == old @partitions }
-  claim every pub method except [pin, unpin, finish, drain] {
+  claim every pub method except [finish, walk, drain] { @partitions == old @partitions }
+  claim every pub method except [pin, unpin, finish, walk, drain] {
     every partition in 0..@tails.size { @pager.pins(partition) == (old @pager).pins(partition) }
   }
 
@@ -305,10 +306,13 @@ pub fn Pool.get(self, ref: Ref) -> Record fails Refusal {
       and @is_open(ref.partition)
       and ref.page >= @pager.held(ref.partition).on_disk)
 
+  page.read_record(@pager.bytes(@frame_of(ref)), ref)
+}
+
+fn Pool.frame_of(self, ref: Ref) -> Size fails Refusal {
   if ref.pool != @id { fail :other_pool(ref.pool) }
   partition = @unfinished(ref.partition)
-  frame = @pager.frame_of(partition, ref.page) else fail :spilled(partition)
-  page.read_record(@pager.bytes(frame), ref)
+  @pager.frame_of(partition, ref.page) else fail :spilled(partition)
 }
 
 // Returns a step for each unfinished partition. If they're taken in order, with no appends or pins

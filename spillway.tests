@@ -276,6 +276,7 @@ test "every call gives the same reason for a wrong partition" {
   expect pool.pin(partition) fails Refusal(told) and told == reason
   expect pool.unpin(partition) fails Refusal(told) and told == reason
   expect pool.finish(partition, (_, _) => {}) fails Refusal(told) and told == reason
+  expect pool.walk(partition, 2, (edit _) => {}) fails Refusal(told) and told == reason
   expect pool.drain(partition, _ => {}) fails Refusal(told) and told == reason
 }
 
