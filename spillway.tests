@@ -299,6 +299,26 @@ test "a visitor that fails at every other call gets each record twice, as pages 
   expect pool.usage(0) fails Refusal.finished(0)
 }
 
+test "walks, finishes and drains each carry on where another stopped, and keep the pins" {
+  (first, stride, is_pinned) = (each(0..3), each(0..3), each(false, true))
+  var pool = pool_with(5, [4, 0]), offered = List<Text>()
+  if is_pinned { pool.pin(0) }
+  for attempt in 0..9 {
+    for _ in 0..8 { _ = pool.append(1, "Judd") }
+    expect pool.usage(0).is_pinned == is_pinned
+    {
+      match (first + attempt * stride) % 3 {
+        0 => pool.walk(0, 2, (edit walk) => take_second_offer(edit offered, walk.record()))
+        1 => pool.finish(0, (record, _) => take_second_offer(edit offered, record))
+        else => pool.drain(0, record => take_second_offer(edit offered, record))
+      }
+    } catch Stop {} {}
+  }
+
+  expect offered == List.filled_by(16, call => (call / 2).zero_pad(4))
+  expect pool.usage(0) fails Refusal.finished(0)
+}
+
 fn take_second_offer(edit offered: List<Text>, record: Record) {
   offered.push(record.payload.utf8_lossy())
   if offered.size % 2 == 1 { fail Stop {} }

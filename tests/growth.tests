@@ -55,7 +55,7 @@ fn large_pool(shape: Shape) -> (Pool, Ref) {
 }
 
 // Every call but `finishing_order`, which has to list each partition.
-type Call = append | get | pin_and_unpin | finish_one | drain_one | ask
+type Call = append | get | pin_and_unpin | finish_one | walk_one | drain_one | ask
 
 data Stop {}
 
@@ -77,6 +77,10 @@ fn make_call(edit pool: Pool, call: Call, last: Ref) {
       pool.finish(0, (_, _) => take_one(edit taken)) catch Stop {} { return }
       panic("the visitor stops it")
     }
+    :walk_one => {
+      pool.walk(0, many_pages, (edit _) => take_one(edit taken)) catch Stop {} { return }
+      panic("the visitor stops it")
+    }
     :drain_one => expect pool.drain(0, _ => take_one(edit taken)) fails Stop {}
     :ask =>
       _ = (pool.usage(0), pool.victim(), pool.free_pages(), pool.pages_on_disk(), pool.traffic())
@@ -87,7 +91,7 @@ test "a call that touches a few pages is quick, however many others there are" {
   (shape, call) = (each(Shape.all), each(Call.all))
   tasks.isolated(limits: linear_time, () => {
     var (pool, last) = large_pool(shape)
-    is_refused = shape == :on_disk and call is :pin_and_unpin | :finish_one
+    is_refused = shape == :on_disk and call is :pin_and_unpin | :finish_one | :walk_one
     for _ in 0..many_calls {
       if is_refused {
         expect make_call(edit pool, call, last) fails NoRoom { .. }
@@ -95,5 +99,41 @@ test "a call that touches a few pages is quick, however many others there are" {
         make_call(edit pool, call, last)
       }
     }
+  })
+}
+
+// Partition 0 went to disk a page at a time, and `free` pages are free. Also returns its Refs.
+fn spilled_pool(free: Int) -> (Pool, List<Ref>) {
+  var pool = Pool(tiny_page, free + 1, 2, id: 1)
+  pool.pin(1)
+  for _ in 0..free { _ = pool.append(1, "Judd") }
+  refs = List.filled_by(many_pages, _ => pool.append(0, "Ames"))
+  pool.drain(1, _ => {})
+  (pool, refs)
+}
+
+test "a walk is quick to start, however many pages it borrows or has on disk" {
+  tasks.isolated(limits: linear_time, () => {
+    var (pool, _) = spilled_pool(free: many_pages)
+    for _ in 0..many_calls {
+      var taken = 0
+      expect pool.walk(0, many_pages, (edit _) => take_one(edit taken)) fails Stop {}
+    }
+
+    expect pool.traffic().pages_read == 2 * many_calls
+  })
+}
+
+test "a visit and a fetch are quick, however many copies there are" {
+  pages = each(2, many_pages / 2, many_pages)
+  tasks.isolated(limits: linear_time, () => {
+    var (pool, refs) = spilled_pool(free: pages)
+    var visits = 0
+    pool.walk(0, pages, (edit walk) => {
+      walk.fetch(refs[visits * 7919 % many_pages])
+      visits += 1
+    })
+
+    expect visits == many_pages
   })
 }

@@ -1,7 +1,7 @@
 // Compares a Pool with a plain model, which keeps records in lists and only counts pages. The model
 // is written from SPEC.md and NOTES.md, and calls nothing of the package's.
 import random
-import spillway { NoRoom, Pool, Record, Ref, Refusal, TooLarge, Traffic, Usage }
+import spillway { NoRoom, Pool, Record, Ref, Refusal, TooLarge, Traffic, Usage, Walk }
 
 data Entry { payload: List<u8>, links: List<Ref>, ref: Ref, page: Int }
 
@@ -87,6 +87,33 @@ fn Model.shortage(self, number: Int) -> NoRoom {
   NoRoom { needed: @districts[number].on_disk, available }
 }
 
+// Spills for a walk, and returns how many pages that leaves free. If that's under 2, it's undone.
+fn Model.free_up(edit self, pages: Int) -> Int {
+  var next = copy self
+  while next.free() < pages and next.victim() is some(victim) {
+    next.write_out(victim, next.districts[victim].in_memory - 1)
+  }
+
+  free = next.free()
+  if free >= 2 { self = next }
+  free
+}
+
+// The pages that a walk has copies of, with the latest used last.
+data Borrowed { room: Int, on_disk: Int, pages: List<Int> = [], reads: Int = 0 }
+
+fn Borrowed.use(edit self, page: Int, visited: Int) {
+  if page >= @on_disk { return }
+  if not @pages.has(page) {
+    @reads += 1
+    if @pages.size == @room {
+      @pages.remove(if @pages[0] == visited { 1 } else { 0 })
+    }
+  }
+
+  @pages = @pages.filter(other => other != page) + [page]
+}
+
 // A Ref, with the pool and the district that it was returned for.
 data Issued { ref: Ref, pool: Int, number: Int }
 
@@ -108,13 +135,15 @@ fn Model.append_refusal(self, number: Int, payload_size: Int, links: [Issued]) -
 type Number = Int where 0 <= it < 5
 type PayloadSize = Int where 0 <= it <= 20
 type LinkCount = Int where 0 <= it <= 2
+type Pages = Int where 2 <= it <= 9
 
-// A finish or a drain has a visitor that fails after that many records.
+// A finish, a walk or a drain has a visitor that fails after that many records.
 type Action =
   | append(Number, PayloadSize, LinkCount)
   | pin(Number)
   | unpin(Number)
   | finish(Number, u8)
+  | walk(Number, Pages, u8)
   | drain(Number, u8)
 
 data Stop {}
@@ -179,6 +208,69 @@ fn finish(edit pool: Pool, edit model: Model, number: Int, limit: Int) {
   district.close()
 }
 
+// Its visitor fetches each of a record's links, and a few other records of any district.
+fn walk(
+  edit pool: Pool,
+  edit model: Model,
+  edit rng: random.Rng,
+  number: Int,
+  pages: Int,
+  limit: Int,
+) {
+  if model.districts[number].on_disk > 0 {
+    available = model.free_up(pages)
+    if available < 2 {
+      expect pool.walk(number, pages, (edit _) => {}) fails NoRoom(told)
+        and told == NoRoom { needed: 2, available }
+      return
+    }
+  }
+
+  var district = copy model.districts[number]
+  var borrowed = Borrowed { room: min(pages, model.free()), on_disk: district.on_disk }
+  stop_at = district.returned + limit
+  {
+    pool.walk(number, pages, (edit reader) => {
+      visited = district.entries[district.returned]
+      borrowed.use(visited.page, visited.page)
+      for target in targets(district, visited, edit rng) {
+        expect reader.fetch(target.ref) succeeds
+        borrowed.use(target.page, visited.page)
+        expect_entry(reader.fetched(), target)
+        expect_entry(reader.record(), visited)
+      }
+
+      other = rng.below(model.districts.size)
+      if other != number {
+        fetch_elsewhere(edit reader, model.districts[other], other, edit rng)
+      }
+
+      borrowed.use(visited.page, visited.page)
+      district.accept(reader.record(), stop_at)
+    })
+
+    district.close()
+  } catch Stop {} {}
+
+  model.districts[number] = district
+  model.traffic.pages_read += borrowed.reads
+}
+
+fn targets(district: District, visited: Entry, edit rng: random.Rng) -> List<Entry> {
+  linked = visited.links.flat_map(link => district.entries.filter(entry => entry.ref == link))
+  linked + List.filled_by(rng.below(4), _ => district.entries[rng.below(district.entries.size)])
+}
+
+fn fetch_elsewhere(edit reader: Walk, district: District, number: Int, edit rng: random.Rng) {
+  entry = rng.choice(district.entries) else return
+  if entry.page < district.on_disk {
+    expect reader.fetch(entry.ref) fails Refusal(told) and told == Refusal.spilled(number)
+  } else {
+    expect reader.fetch(entry.ref) succeeds
+    expect_entry(reader.fetched(), entry)
+  }
+}
+
 fn drain(edit pool: Pool, edit model: Model, number: Int, limit: Int) {
   edit district = model.districts[number]
   stop_at = district.returned + limit
@@ -200,7 +292,7 @@ fn any_bytes(edit rng: random.Rng, size: Int) -> List<u8> {
 
 fn act(edit pool: Pool, edit model: Model, edit rng: random.Rng, action: Action) {
   number = match action {
-    :append(n, _, _) | :pin(n) | :unpin(n) | :finish(n, _) | :drain(n, _) => n
+    :append(n, _, _) | :pin(n) | :unpin(n) | :finish(n, _) | :walk(n, _, _) | :drain(n, _) => n
   }
 
   if model.districts[number].is_finished {
@@ -229,6 +321,7 @@ fn act(edit pool: Pool, edit model: Model, edit rng: random.Rng, action: Action)
       model.districts[number].pins -= 1
     }
     :finish(_, limit) => finish(edit pool, edit model, number, limit)
+    :walk(_, pages, limit) => walk(edit pool, edit model, edit rng, number, pages, limit)
     :drain(_, limit) => drain(edit pool, edit model, number, limit)
   }
 
@@ -292,11 +385,12 @@ test "a pool agrees with the model" (page_count: FewPages, actions: List<Action>
 
 fn usually_an_append(edit rng: random.Rng) -> Action {
   number = min(rng.below(5), rng.below(5))
-  match rng.below(40) {
+  match rng.below(42) {
     0 => Action.pin(number)
     1..=3 => Action.unpin(number)
     4 => Action.finish(number, u8(rng.below(6)))
     5 => Action.drain(number, u8(rng.below(6)))
+    6 | 7 => Action.walk(number, 2 + rng.below(8), u8(rng.below(6)))
     else => Action.append(number, rng.below(21), rng.below(3))
   }
 }
@@ -306,6 +400,20 @@ test "it still agrees after a long run that's mostly appends" (page_count: MoreP
   var rng = random.new(seed)
   actions = List.filled_by(150, _ => usually_an_append(edit rng))
   run(page_count, actions, edit rng)
+}
+
+test "it agrees on long walks, where many copies give way" (pages: Pages, seed: u64) {
+  var (pool, model) = start(48, 9, 2)
+  var rng = random.new(seed)
+  for _ in 0..50 {
+    act(edit pool, edit model, edit rng, :append(rng.below(2), rng.below(21), rng.below(3)))
+  }
+
+  for number in 0..2 {
+    act(edit pool, edit model, edit rng, :walk(number, pages, 50))
+  }
+
+  expect model.districts.all(district => district.is_finished)
 }
 
 test "it agrees on a small census" {

@@ -168,6 +168,13 @@ test "a fetch outside the partition answers as get would, and a refused one chan
   expect outcome == Outcome { returned: names(0, 0, 20), writes: 2, reads: 8 }
 }
 
+test "a visitor that passes on a fetch's refusal leaves its own partition unfinished" {
+  var (pool, refs) = pool_with(8, [20, 6, 6])
+  pool.drain(1, _ => {})
+  expect pool.walk(0, 2, (edit walk) => walk.fetch(refs[1][5])) fails Refusal.finished(1)
+  expect walked(edit pool, 0, 2, follow_links).returned == names(0, 0, 20)
+}
+
 test "after a visitor fails, its pages are free again, and the next walk starts with that record" {
   var (pool, refs) = pool_with(4, [20])
   stopped = walked(edit pool, 0, 2, (edit walk) => {
