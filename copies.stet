@@ -3,6 +3,9 @@
 
 import lru { Lru }
 
+// One for the visited record, and one for the fetched.
+pub const min_walk_pages = 2
+
 // The tables grow as slots are first used, so it costs nothing to have many.
 pub type Copies {
   pub readonly slot_count: Size,

@@ -4,10 +4,11 @@
 // once its pages, and one for each of the others that are left, fit in the region. Finishing one
 // only ever makes more room, which is why the greedy choices here are safe.
 
+import ./copies { min_walk_pages }
 import ./pager { Usage }
 
 // Which call to make, and for which partition.
-pub type Step = finish(Size) | drain(Size)
+pub type Step = finish(Size) | walk(Size) | drain(Size)
 
 pub data Unfinished { partition: Size, usage: Usage }
 
@@ -25,11 +26,15 @@ pub fn finishing_order(partitions: [Unfinished], page_count: Size) -> List<Step>
   // Those that are all in memory cost nothing, and they include every pinned one.
   resident = partitions.filter(each => each.usage.on_disk == 0)
   spilled = partitions.filter(each => each.usage.on_disk > 0)
-  (too_large, reloadable) = choose_drains(spilled, page_count)
+  (too_large, reloadable) = choose_too_large(spilled, page_count)
   reloads = reload_order(reloadable, page_count)
 
+  // A walk needs its pages beside one for each partition that's left. Until then, they're drained.
+  drains = (spilled.size + min_walk_pages - page_count).clamp(0, too_large.size)
+
   steps = resident.map(each => Step.finish(each.partition))
-    + too_large.map(each => Step.drain(each.partition))
+    + too_large[..drains].map(each => Step.drain(each.partition))
+    + too_large[drains..].map(each => Step.walk(each.partition))
     + reloads.map(each => Step.finish(each.partition))
 
   spec order = Order { partitions: resident + too_large + reloads }
@@ -38,11 +43,14 @@ pub fn finishing_order(partitions: [Unfinished], page_count: Size) -> List<Step>
   steps
 }
 
-// Returns the partitions to drain, and those to reload.
+// Returns the partitions to walk or drain, and those to reload.
 //
 // Imagine reloading the largest last, when it has the region to itself, and work back from
-// there. One that wouldn't fit at its turn is drained now, which leaves its pages to the rest.
-fn choose_drains(spilled: [Unfinished], page_count: Size) -> (List<Unfinished>, List<Unfinished>) {
+// there. One that wouldn't fit at its turn is taken now, which leaves its pages to the rest.
+fn choose_too_large(
+  spilled: [Unfinished],
+  page_count: Size,
+) -> (List<Unfinished>, List<Unfinished>) {
   claim is_permutation(result.0 + result.1, spilled)
   claim fit_smallest_first(result.1, page_count)
   claim every each in result.0 { not fits(each, result.1.size + 1, page_count) }
@@ -109,7 +117,7 @@ pub spec data Order { partitions: List<Unfinished> }
 
 pub spec fn Step.partition(self) -> Size {
   match self {
-    :finish(partition) | :drain(partition) => partition
+    :finish(partition) | :walk(partition) | :drain(partition) => partition
   }
 }
 

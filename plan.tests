@@ -26,21 +26,24 @@ test "one as large as the region goes last, and one that's larger is drained" {
     == [:drain(1), :finish(2), :finish(0)]
 }
 
-test "of two that each need the whole region, one is drained" {
-  expect finishing_order(numbered([(1, 3), (1, 3)]), 4) == [:drain(1), :finish(0)]
+test "of two that each need the whole region, one is walked, or drained if it has to be" {
+  expect finishing_order(numbered([(1, 3), (1, 3)]), 4) == [:walk(1), :finish(0)]
+  expect finishing_order(numbered([(1, 2), (1, 2)]), 3) == [:drain(1), :finish(0)]
 }
 
-data Outcome { drains: Int, spills: Bool }
+// `too_large` counts the walks and the drains.
+data Outcome { too_large: Int, spills: Bool }
 
 // Works out what an order costs, or returns none if a reload wouldn't fit. Up to the first spill
 // it knows how many pages are free, and after that it has no need to.
 fn outcome(steps: [Step], pages: [(Size, Size)], page_count: Size) -> Outcome? {
   var left = Set.of(List.filled_by(pages.size, partition => partition))
-  var result = Outcome { drains: 0, spills: false }
+  var result = Outcome { too_large: 0, spills: false }
   for step in steps {
     match step {
-      :drain(partition) => {
-        result.drains += 1
+      :walk(partition) | :drain(partition) => {
+        expect (step is :walk(_)) == (left.size + 2 <= page_count)
+        result.too_large += 1
         expect left.swap_remove(partition)
       }
       :finish(partition) => {
@@ -57,14 +60,20 @@ fn outcome(steps: [Step], pages: [(Size, Size)], page_count: Size) -> Outcome? {
   result
 }
 
-fn every_order(partitions: [Size]) -> List<List<Step>> {
+fn every_order(partitions: [Size], page_count: Size) -> List<List<Step>> {
   if partitions.is_empty() { return [[]] }
 
   var orders = List<List<Step>>()
-  for last in partitions {
-    for order in every_order(partitions.filter(other => other != last)) {
-      orders.push(order + [:finish(last)])
-      orders.push(order + [:drain(last)])
+  for first in partitions {
+    page_by_page: Step = if partitions.size + 2 <= page_count {
+      :walk(first)
+    } else {
+      :drain(first)
+    }
+
+    for rest in every_order(partitions.filter(other => other != first), page_count) {
+      orders.push([Step.finish(first)] + rest)
+      orders.push([page_by_page] + rest)
     }
   }
 
@@ -75,7 +84,7 @@ type InMemory = Size where 1 <= it <= 3
 type OnDisk = Size where it <= 7
 type Free = Size where it <= 3
 
-test "no order drains fewer, or avoids spills where this one doesn't" (
+test "no order walks and drains fewer, or avoids spills where this one doesn't" (
   drawn: [(InMemory, OnDisk); 4],
   free: Free,
 ) {
@@ -84,16 +93,16 @@ test "no order drains fewer, or avoids spills where this one doesn't" (
   page_count = free + pages.sum(((in_memory, _)) => in_memory)
   suggested = try outcome(finishing_order(numbered(pages), page_count), pages, page_count)
 
-  for order in every_order(List.filled_by(count, partition => partition)) {
+  for order in every_order(List.filled_by(count, partition => partition), page_count) {
     other = outcome(order, pages, page_count) else continue
-    expect other.drains >= suggested.drains
-    if other.drains == 0 and not other.spills { expect not suggested.spills }
+    expect other.too_large >= suggested.too_large
+    if other.too_large == 0 and not other.spills { expect not suggested.spills }
   }
 }
 
 // A partition of some size can only be reloaded in the last `page_count - size + 1` turns, and so
-// can any that's larger. Whatever the order, those that don't get one of them have to be drained.
-fn unavoidable_drains(pages: [(Size, Size)], page_count: Size) -> Int {
+// can any that's larger. Whatever the order, those that don't get one of them can't be reloaded.
+fn unavoidably_too_large(pages: [(Size, Size)], page_count: Size) -> Int {
   sizes = pages.filter(((_, on_disk)) => on_disk > 0).map(((held, on_disk)) => held + on_disk)
   var most = 0
   for size in sizes {
@@ -103,7 +112,7 @@ fn unavoidable_drains(pages: [(Size, Size)], page_count: Size) -> Int {
   most
 }
 
-test "with hundreds of partitions, it drains only as many as any order would" (
+test "with hundreds of partitions, it walks and drains only as many as any order would" (
   free: Free,
   seed: u64,
 ) {
@@ -113,5 +122,5 @@ test "with hundreds of partitions, it drains only as many as any order would" (
   pages = List.filled_by(count, _ => (Size(1 + Int(rng.below(8) == 0)), Size(rng.below(largest))))
   page_count = free + pages.sum(((in_memory, _)) => in_memory)
   suggested = try outcome(finishing_order(numbered(pages), page_count), pages, page_count)
-  expect suggested.drains == unavoidable_drains(pages, page_count)
+  expect suggested.too_large == unavoidably_too_large(pages, page_count)
 }

@@ -3,7 +3,7 @@
 // fail at any record.
 
 import ./pager { Pager }
-import ./spillway { Pool, Ref, Refusal, Step }
+import ./spillway { Pool, Ref, Refusal, Step, WalkPages }
 
 pub data Stop {}
 
@@ -90,7 +90,8 @@ pub fn link_to_own(edit pool: Pool, partition: Int, payload: [u8], links: [Ref])
 }
 
 // From any state, the suggested order is never refused, and leaves every record returned.
-pub fn follow_the_order(edit pool: Pool) {
+// Each walk may be given any number of pages.
+pub fn follow_the_order(edit pool: Pool, pages: [WalkPages]) {
   claim never fails
   claim every partition: Int {
     not pool.is_open(partition) and pool.returned(partition) == (old pool).records(partition)
@@ -101,11 +102,11 @@ pub fn follow_the_order(edit pool: Pool) {
     // Whatever a step spills, the rest of the order still fits.
     invariant pool.can_follow(steps[turn..])
 
-    take_first_step(edit pool, steps[turn..])
+    take_first_step(edit pool, steps[turn..], pages.get(turn) else 2)
   }
 }
 
-fn take_first_step(edit pool: Pool, steps: [Step]) {
+fn take_first_step(edit pool: Pool, steps: [Step], pages: WalkPages) {
   proved require steps.size > 0 and pool.can_follow(steps)
   claim never fails
   claim pool.can_follow(steps[1..])
@@ -113,6 +114,7 @@ fn take_first_step(edit pool: Pool, steps: [Step]) {
 
   match steps[0] {
     :finish(partition) => pool.finish(partition, (_, _) => {})
+    :walk(partition) => pool.walk(partition, pages, (edit _) => {})
     :drain(partition) => pool.drain(partition, _ => {})
   }
 }

@@ -5,7 +5,7 @@ pub module
 part walk, proofs/spillway
 
 import ./cache
-import ./copies { Copies }
+import ./copies { Copies, min_walk_pages }
 import ./disk
 import ./page
 import ./pager { Pager, has_pins, made_room }
@@ -316,7 +316,7 @@ fn Pool.frame_of(self, ref: Ref) -> Size fails Refusal {
 }
 
 // Returns a step for each unfinished partition. If they're taken in order, with no appends or pins
-// in between, none fails for lack of memory, and as few as possible are drains.
+// in between, none fails for lack of memory, and as many as possible are finishes.
 pub fn Pool.finishing_order(self) -> List<Step> {
   claim @can_follow(result)
 

@@ -2,9 +2,6 @@
 
 part of spillway
 
-// One for the visited record, and one for the fetched.
-const min_walk_pages = 2
-
 pub type WalkPages = Int where it >= min_walk_pages
 
 // What a visitor of `walk` reads records through. A Record borrows it, and `fetch` edits it, so the

@@ -20,7 +20,7 @@ fn take_census(edit pool: Pool) {
   }
 }
 
-// The whole district is in memory, so its links can be followed.
+// The whole district is brought into memory.
 fn report_with_links(edit pool: Pool, district: Int) {
   var people = 0, ames_people = 0
   pool.finish(district, (record, loaded) => {
@@ -32,18 +32,16 @@ fn report_with_links(edit pool: Pool, district: Int) {
   Console.print("{districts[district]}: {people} people, {ames_people} in Ames households")
 }
 
-// The district doesn't fit, so this remembers what it needs of each head as it goes by.
+// The district doesn't fit, so it's read through two pages, and a head may come from the disk.
 fn report_page_by_page(edit pool: Pool, district: Int) {
-  var people = 0, ames_people = 0, ames_heads = Set<Ref>()
-  pool.drain(district, record => {
-    if record.payload.starts_with("Ames ") { ames_heads.add(record.ref) }
+  var people = 0, ames_people = 0
+  pool.walk(district, pages: 2, (edit walk) => {
+    walk.fetch(walk.record().link(0) else walk.record().ref)
     people += 1
-    if ames_heads.has(record.link(0) else record.ref) { ames_people += 1 }
+    if walk.fetched().payload.starts_with("Ames ") { ames_people += 1 }
   })
 
-  Console.print(
-    "{districts[district]}: {people} people, {ames_people} in Ames households (drained)"
-  )
+  Console.print("{districts[district]}: {people} people, {ames_people} in Ames households (walked)")
 }
 
 fn main() {
@@ -60,7 +58,8 @@ fn main() {
   for step in pool.finishing_order() {
     match step {
       :finish(district) => report_with_links(edit pool, district)
-      :drain(district) => report_page_by_page(edit pool, district)
+      :walk(district) => report_page_by_page(edit pool, district)
+      :drain(_) => panic("with 2 more pages than districts, none is drained")
     }
   }
 

@@ -4,7 +4,7 @@ test "each district's report is the same as with memory to spare" {
   var tight = FakeStdout.new(), roomy = FakeStdout.new()
   code = with Console = edit tight, Log = FakeLog.new() { main() }
   printed = tight.out.utf8_lossy()
-  expect code == 0 and printed.count("(drained)") == 1
+  expect code == 0 and printed.count("(walked)") == 1
 
   var pool = Pool(512, 200, districts.size, id: 1)
   take_census(edit pool)

@@ -69,23 +69,42 @@ fn household_of(record: Record, district: Int) -> u64 {
   payload.load_le64(0)
 }
 
+fn check_head(head: Record, household: u64, district: Int) {
+  if household_of(head, district) != household or head.payload.size != head_size {
+    fail Mismatch { district }
+  }
+}
+
 fn check_finish(edit pool: Pool, district: Int, edit tally: Tally) {
   var latest = u64(0)
   pool.finish(district, (record, loaded) => {
     household = household_of(record, district)
     if record.link(0) is some(link) {
-      head = loaded.get(link)
-      if household != latest or household_of(head, district) != household {
-        fail Mismatch { district }
-      }
-
-      if head.payload.size != head_size { fail Mismatch { district } }
+      if household != latest { fail Mismatch { district } }
+      check_head(loaded.get(link), household, district)
     } else {
       if household <= latest { fail Mismatch { district } }
       latest = household
     }
 
     tally.add(district, household, record.payload.size)
+  })
+}
+
+fn check_walk(edit pool: Pool, district: Int, edit tally: Tally) {
+  var latest = u64(0)
+  pool.walk(district, pages: 2, (edit walk) => {
+    household = household_of(walk.record(), district)
+    if walk.record().link(0) is some(link) {
+      if household != latest { fail Mismatch { district } }
+      walk.fetch(link)
+      check_head(walk.fetched(), household, district)
+    } else {
+      if household <= latest { fail Mismatch { district } }
+      latest = household
+    }
+
+    tally.add(district, household, walk.record().payload.size)
   })
 }
 
@@ -109,16 +128,18 @@ fn run(load: Load) {
   page_count = load.region_size / load.page_size
   var pool = Pool(load.page_size, page_count, load.districts, id: 1)
   var returned = Tally {}
-  var drains = 0
+  var walks = 0, drains = 0
   appended = fill(edit pool, load)
   filled = Clock.monotonic()
 
   for step in pool.finishing_order() {
     match step {
       :finish(district) => check_finish(edit pool, district, edit returned)
+      :walk(district) => check_walk(edit pool, district, edit returned)
       :drain(district) => check_drain(edit pool, district, edit returned)
     }
 
+    walks += Int(step is :walk(_))
     drains += Int(step is :drain(_))
   }
 
@@ -133,7 +154,7 @@ fn run(load: Load) {
   traffic = pool.traffic()
   Console.print(
     "{load.districts.with_commas()} districts: {traffic.pages_written.with_commas()} pages "
-      + "written, {traffic.pages_read.with_commas()} read, {drains} drained"
+      + "written, {traffic.pages_read.with_commas()} read, {walks} walked, {drains} drained"
   )
   Log.line("appended in {(filled - start).ms()} ms, finished in {(finished - filled).ms()} ms")
 }

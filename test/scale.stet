@@ -57,6 +57,18 @@ fn check_finish(edit pool: Pool, district: Int) -> Int {
   position
 }
 
+fn check_walk(edit pool: Pool, district: Int) -> Int {
+  var position = 0
+  pool.walk(district, pages: 2, (edit walk) => {
+    walk.fetch(walk.record().link(0) else walk.record().ref)
+    expect_at(walk.record(), district, position)
+    expect_at(walk.fetched(), district, position - position % 4)
+    position += 1
+  })
+
+  position
+}
+
 fn check_drain(edit pool: Pool, district: Int) -> Int {
   var position = 0, head: Ref? = none
   pool.drain(district, record => {
@@ -70,7 +82,8 @@ fn check_drain(edit pool: Pool, district: Int) -> Int {
 }
 
 fn run(load: Load, records: Int) {
-  var pool = Pool(load.page_size, load.page_count, load.districts, id: 1), returned = 0, drains = 0
+  var pool = Pool(load.page_size, load.page_count, load.districts, id: 1)
+  var returned = 0, walks = 0, drains = 0
   start = Clock.monotonic()
   filed = fill(edit pool, load.districts, records)
   filled = Clock.monotonic()
@@ -78,11 +91,13 @@ fn run(load: Load, records: Int) {
   for step in pool.finishing_order() {
     (district, count) = match step {
       :finish(district) => (district, check_finish(edit pool, district))
+      :walk(district) => (district, check_walk(edit pool, district))
       :drain(district) => (district, check_drain(edit pool, district))
     }
 
     if count != filed[district].count { fail Mismatch { district, position: count } }
     returned += count
+    walks += Int(step is :walk(_))
     drains += Int(step is :drain(_))
   }
 
@@ -92,7 +107,8 @@ fn run(load: Load, records: Int) {
 
   Console.print(
     "{load.name}: appended in {filled - start}, finished in {finished - filled}, "
-      + "{pool.traffic().pages_written.with_commas()} pages written, {drains} drained"
+      + "{pool.traffic().pages_written.with_commas()} pages written, "
+      + "{walks} walked, {drains} drained"
   )
 }
 

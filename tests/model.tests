@@ -355,10 +355,14 @@ fn start(page_size: Int, page_count: Int, districts: Int, id: Int = 1) -> (Pool,
 }
 
 // Finishes what's left in the suggested order.
-fn finish_all(edit pool: Pool, edit model: Model) {
+fn finish_all(edit pool: Pool, edit model: Model, edit rng: random.Rng) {
   for step in pool.finishing_order() {
     match step {
       :finish(number) => finish(edit pool, edit model, number, model.districts[number].entries.size)
+      :walk(number) => {
+        pages = 2 + rng.below(model.page_count)
+        walk(edit pool, edit model, edit rng, number, pages, model.districts[number].entries.size)
+      }
       :drain(number) => drain(edit pool, edit model, number, model.districts[number].entries.size)
     }
 
@@ -372,7 +376,7 @@ fn finish_all(edit pool: Pool, edit model: Model) {
 fn run(page_count: Int, actions: [Action], edit rng: random.Rng) {
   var (pool, model) = start(48, page_count, 5)
   for action in actions { act(edit pool, edit model, edit rng, action) }
-  finish_all(edit pool, edit model)
+  finish_all(edit pool, edit model, edit rng)
 }
 
 type FewPages = Int where 1 <= it <= 8
@@ -433,7 +437,7 @@ test "it agrees on a small census" {
   }
 
   expect pool.pages_on_disk() > 0
-  finish_all(edit pool, edit model)
+  finish_all(edit pool, edit model, edit rng)
 }
 
 type AnyPageSize = Int where 12 <= it <= 400
@@ -447,7 +451,7 @@ test "it agrees on pages and records of any size" (page_size: AnyPageSize, seed:
   }
 
   expect_agreement(pool, model)
-  finish_all(edit pool, edit model)
+  finish_all(edit pool, edit model, edit rng)
 }
 
 // Offers a pool a few Refs of either pool, in calls that may have other faults too.

@@ -1,6 +1,6 @@
 // Checks what a walk returns, and exactly which pages it moves.
 import sim
-import spillway { NoRoom, Pool, Record, Ref, Refusal, Traffic, Usage, Walk }
+import spillway { NoRoom, Pool, Record, Ref, Refusal, Step, Traffic, Usage, Walk }
 import tasks
 
 // Two records fill a page.
@@ -74,6 +74,7 @@ test "a partition that's too large to reload is walked, with each page read once
   var (pool, _) = pool_with(4, [20])
   expect pool.usage(0) == Usage { in_memory: 2, on_disk: 8 } and pool.free_pages() == 2
   expect pool.finish(0, (_, _) => {}) fails NoRoom { .. }
+  expect pool.finishing_order() == [:walk(0)]
 
   expect walked(edit pool, 0, 2, follow_links)
     == Outcome { returned: names(0, 0, 20), writes: 0, reads: 8 }
@@ -194,6 +195,29 @@ test "after a visitor fails, its pages are free again, and the next walk starts 
   expect pool.free_pages() == 0
   expect walked(edit pool, 0, 2, follow_links)
     == Outcome { returned: names(0, 6, 24), writes: 3, reads: 9 }
+}
+
+test "the order walks where there are 2 pages beside one for each partition that's left" {
+  (page_count, order) = each(
+    (3, [Step.drain(2), Step.drain(1), Step.walk(0)]),
+    (4, [Step.drain(2), Step.walk(1), Step.walk(0)]),
+    (5, [Step.walk(2), Step.walk(1), Step.walk(0)]),
+  )
+  (pages, counts) = (each(2, 100), [12, 14, 16])
+  var (pool, _) = pool_with(page_count, counts)
+  expect pool.finishing_order() == order[..]
+
+  var returned = List<Text>()
+  for step in order {
+    match step {
+      :finish(_) => panic("none can be reloaded")
+      :walk(partition) => returned += walked(edit pool, partition, pages, follow_links).returned
+      :drain(partition) => pool.drain(partition, record => returned.push(name(record)))
+    }
+  }
+
+  expect returned == names(2, 0, 16) + names(1, 0, 14) + names(0, 0, 12)
+  expect pool.free_pages() == page_count and pool.pages_on_disk() == 0
 }
 
 test "a record that an earlier visit fetched can't be read" {
