@@ -175,9 +175,13 @@ pub fn Disk.scan<E>(
 // Copies one of a file's pages to a frame, and leaves the file as it is.
 pub fn Disk.copy_to(edit self, file: File, number: Size, edit region: [u8], frame: Size) {
   require number < file.pages
+  claim files_kept(old self, self)
+  claim page_at(region, frame, @page_size) == (old self).page(file, number)
+  claim row.only_changed(old region, region, frame, @page_size)
 
   at = file.runs.partition_point(run => run.start <= number) - 1
   run = file.runs[at]
+  proof place_in_run(file.runs, at, number)
   row.copy_page(edit region, frame, @slabs[run.slab], run.first + number - run.start, @page_size)
   @traffic.pages_read += 1
 }

@@ -122,6 +122,9 @@ pub fn Pager.page_count(self, partition: Size) -> Int {
 // Returns the frame that holds a page of a partition, or none if the page is on disk.
 pub fn Pager.frame_of(self, partition: Size, page: Size) -> Size? {
   claim if result is some(frame) { @bytes(frame) == @pages(partition)[page] }
+  claim if result is some(frame) {
+    @has_page(frame, partition, page) and not @slots().has(frame)
+  }
 
   arena = @arenas[partition]
   if page < arena.file.pages { none } else { arena.frames.items()[page - arena.file.pages] }
@@ -309,10 +312,26 @@ pub fn Pager.pin(edit self, partition: Size) fails NoRoom {
 // Spills victims until `wanted` frames are free, or none is left. It spills nothing if that
 // wouldn't leave `needed` free.
 pub fn Pager.free_up(edit self, needed: Size, wanted: Int) fails NoRoom {
+  spec freeable = (old self).freeable()
+
+  claim fails == (needed > freeable)
+  claim if fails told { told.needed == needed and told.available == freeable }
+  claim if fails { identical(self, old self) } else { @free_frames.size >= min(wanted, freeable) }
+  claim every each in 0..@arenas.size { @pins(each) == (old self).pins(each) }
+  claim freed_up(old self, self, @free_frames.size - wanted)
+
   available = @free_frames.size + @ranking.total
   if needed > available { fail NoRoom { needed, available } }
 
-  while @free_frames.size < min(wanted, available) { @spill(@sure_victim(), keep: 1) }
+  while @free_frames.size < min(wanted, available) {
+    invariant @free_frames.size + @ranking.total == available
+    invariant freed_up(old self, self, @free_frames.size - wanted)
+    invariant has_same_shape(old self, self) and all_are_intact(old self, self)
+    invariant every each in 0..@arenas.size { @pins(each) == (old self).pins(each) }
+    invariant if (old self).is_valid() { @is_valid() and pinned_pages_stayed(old @arenas, @arenas) }
+
+    @spill(@sure_victim(), keep: 1)
+  }
 }
 
 fn Pager.sure_victim(self) -> Size {
@@ -334,12 +353,28 @@ pub fn Pager.unpin(edit self, partition: Size) {
 
 // The free frames are numbered from 0, and such a number is a slot. A slot keeps its frame until a
 // frame is taken or freed.
-pub fn Pager.free_frame(self, slot: Size) -> Size { @free_frames[slot] }
+pub fn Pager.free_frame(self, slot: Size) -> Size {
+  claim @slots().get(slot) == result
+  claim every other, frame in @slots() { frame != result or other == slot }
+
+  @free_frames[slot]
+}
 
 // Copies a page that's on disk to a free frame. The frame stays free, so there's nothing to give
 // back, and the copy is only good until a frame is next taken.
 pub fn Pager.copy_page(edit self, partition: Size, page: Size, slot: Size) {
+  proved require slot < @free_frames.size
+  claim moved_nothing(old self, self)
+  claim @has_page(@free_frames[slot], partition, page)
+  claim every frame: Size {
+    frame == @free_frames[slot] or @contents(frame) == (old self).contents(frame)
+  }
+
   @disk.copy_to(@arenas[partition].file, page, edit @region, @free_frames[slot])
+  prove every each in 0..@arenas.size { is_intact(old self, self, each) } by {
+    owns_its_pages(old self, each)
+    stays_intact(old self, self, each)
+  }
 }
 
 // Gives `visit` each of a partition's pages from `first` on. It needs no free frame, and leaves
@@ -484,6 +519,9 @@ pub spec fn has_pins(before: Pager, after: Pager, partition: Int, pins: Int) -> 
   }
 }
 
+// The pages that would be free if every unpinned partition spilled.
+pub spec fn Pager.freeable(self) -> Int { @free_frames.size + @arenas.sum(spare_pages) }
+
 // The pages that would be free if every other unpinned partition spilled.
 pub spec fn Pager.obtainable(self, partition: Int) -> Int {
   own = @arenas.get(partition) else return 0
@@ -500,6 +538,28 @@ pub spec fn made_room(before: Pager, after: Pager, loaded: Int, left_over: Int) 
   best_were_spilled(before.arenas, after.arenas, loaded)
     and spills_were_needed(before.arenas, after.arenas, loaded, left_over)
 }
+
+// The same, where no partition is being loaded, so any may be a victim.
+pub spec fn freed_up(before: Pager, after: Pager, left_over: Int) -> Bool {
+  made_room(before, after, -1, left_over)
+}
+
+// Every page is where it was, with the same bytes. Only what's in a free frame may have changed.
+pub spec fn moved_nothing(before: Pager, after: Pager) -> Bool {
+  identical(after.arenas, before.arenas)
+    and after.free_frames == before.free_frames
+    and all_are_intact(before, after)
+}
+
+pub spec fn Pager.contents(self, frame: Int) -> [u8] { page_at(@region, frame, @page_size) }
+
+// A frame has one of a partition's pages, or a copy of it.
+pub spec fn Pager.has_page(self, frame: Int, partition: Int, page: Int) -> Bool {
+  0 <= page < @pages(partition).size and @contents(frame) == @pages(partition)[page]
+}
+
+// The frame of each slot.
+pub spec fn Pager.slots(self) -> [Size] { @free_frames }
 
 pub spec fn Pager.last_frame(self, partition: Int) -> Size? {
   (try @arenas.get(partition)).frames.items().last()

@@ -20,7 +20,7 @@ pub fn finishing_order(partitions: [Unfinished], page_count: Size) -> List<Step>
   claim any order: Order {
     is_permutation(order.partitions, partitions)
       and is_safe(result, order.partitions, page_count)
-      and drains_are_needed(result, order.partitions, page_count)
+      and fallbacks_are_needed(result, order.partitions, page_count)
   }
 
   // Those that are all in memory cost nothing, and they include every pinned one.
@@ -121,21 +121,26 @@ pub spec fn Step.partition(self) -> Size {
   }
 }
 
-// Those that are all in memory come first, and each of the others is drained or fits at its turn.
+// Those that are all in memory come first, and each other step has the pages that it needs.
 pub spec fn is_safe(steps: [Step], order: [Unfinished], page_count: Int) -> Bool {
   steps.size == order.size and every turn, each in order {
     steps[turn].partition() == each.partition
       and if each.usage.on_disk > 0 {
-        (every later in turn..order.size { order[later].usage.on_disk > 0 })
-          and (steps[turn] is :drain(_) or fits(each, order.size - turn, page_count))
+        (every later in turn..order.size { order[later].usage.on_disk > 0 }) and match steps[turn] {
+          :finish(_) => fits(each, order.size - turn, page_count)
+          :walk(_) => can_walk(order.size - turn, page_count)
+          :drain(_) => true
+        }
       }
   }
 }
 
-pub spec fn drains_are_needed(steps: [Step], order: [Unfinished], page_count: Int) -> Bool {
+pub spec fn fallbacks_are_needed(steps: [Step], order: [Unfinished], page_count: Int) -> Bool {
   steps.size == order.size and every turn, each in order {
-    if steps[turn] is :drain(_) {
-      each.usage.on_disk > 0 and not fits(each, order.size - turn, page_count)
+    if steps[turn] is not :finish(_) {
+      each.usage.on_disk > 0
+        and not fits(each, order.size - turn, page_count)
+        and (steps[turn] is :walk(_) or not can_walk(order.size - turn, page_count))
     }
   }
 }
@@ -144,6 +149,8 @@ pub spec fn drains_are_needed(steps: [Step], order: [Unfinished], page_count: In
 spec fn fits(each: Unfinished, left: Int, page_count: Int) -> Bool {
   each.usage.in_memory + each.usage.on_disk + (left - 1) <= page_count
 }
+
+spec fn can_walk(left: Int, page_count: Int) -> Bool { 2 + left <= page_count }
 
 spec fn fit_in_turn(order: [Unfinished], left: Int, page_count: Int) -> Bool {
   every turn, each in order { fits(each, left - turn, page_count) }

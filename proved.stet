@@ -1,5 +1,5 @@
 // Callers of a Pool that are only here for their proofs. Each states a rule from a caller's side.
-// A method that takes a visitor is proved for the visitors that it's given, so the first two may
+// A method that takes a visitor is proved for the visitors that it's given, so the first three may
 // fail at any record.
 
 import ./pager { Pager }
@@ -25,6 +25,57 @@ pub fn follow_links(edit pool: Pool, partition: Int, index: Int, stop_at: Int) {
       // It's the record that was linked to.
       prove every entry in appended { entry.ref != link or _target.entry() == entry }
     }
+  })
+}
+
+// A visitor of `walk` only gets records that were appended. It can follow any link of each, then
+// any link of that record, and then fetch any record of the partition, whatever its size.
+pub fn walk_links(
+  edit pool: Pool,
+  partition: Int,
+  pages: WalkPages,
+  indexes: (Int, Int),
+  kept: Ref,
+  stop_at: Int,
+) {
+  proved require pool.gave_out(kept) and kept.partition == partition
+  claim if (old pool).is_open(partition) { never fails Refusal }
+
+  spec appended = pool.records(partition)
+  var count = 0
+  pool.walk(partition, pages, (edit walk) => {
+    // It has the payload and the links that it was appended with.
+    record = walk.record()
+    spec visited = record.entry()
+    prove appended.has(visited)
+
+    if count == stop_at { fail Stop {} }
+    count += 1
+    if record.link(indexes.0) is some(link) {
+      walk.fetch(link)
+      target = walk.fetched()
+
+      // It's the record that was linked to.
+      prove every entry in appended { entry.ref != link or target.entry() == entry }
+
+      if target.link(indexes.1) is some(onward) {
+        walk.fetch(onward)
+        _further = walk.fetched()
+
+        // So is this.
+        prove every entry in appended { entry.ref != onward or _further.entry() == entry }
+      }
+    }
+
+    walk.fetch(kept)
+    _fetched = walk.fetched()
+
+    // It's the record that the Ref was made for, even if that's a later one.
+    prove every entry in appended { entry.ref != kept or _fetched.entry() == entry }
+
+    // The fetches haven't changed it.
+    _again = walk.record()
+    prove _again.entry() == visited
   })
 }
 

@@ -301,10 +301,7 @@ pub fn Pool.get(self, ref: Ref) -> Record fails Refusal {
     every entry in @appended[ref.partition] { entry.ref != ref or result.entry() == entry }
   }
 
-  claim succeeds
-    == (ref.pool == @id
-      and @is_open(ref.partition)
-      and ref.page >= @pager.held(ref.partition).on_disk)
+  claim succeeds == @can_get(ref)
 
   page.read_record(@pager.bytes(@frame_of(ref)), ref)
 }
@@ -320,8 +317,11 @@ fn Pool.frame_of(self, ref: Ref) -> Size fails Refusal {
 pub fn Pool.finishing_order(self) -> List<Step> {
   claim @can_follow(result)
 
-  // A drain can't follow links, so it's only suggested where a reload wouldn't fit.
-  claim @drains_only_if_crowded(result)
+  // A walk is only suggested where a reload wouldn't fit, and a drain where a walk wouldn't either.
+  claim @falls_back_only_if_crowded(result)
+  claim if @tails.size + 2 <= @page_count {
+    every step in result { step is not :drain(_) }
+  }
 
   var unfinished = List<plan.Unfinished>()
   for partition, state in @partitions {
@@ -334,8 +334,8 @@ pub fn Pool.finishing_order(self) -> List<Step> {
   prove every order: plan.Order {
     if is_permutation(order.partitions, unfinished)
         and plan.is_safe(steps, order.partitions, @page_count)
-        and plan.drains_are_needed(steps, order.partitions, @page_count) {
-      @can_follow(steps) and @drains_only_if_crowded(steps)
+        and plan.fallbacks_are_needed(steps, order.partitions, @page_count) {
+      @can_follow(steps) and @falls_back_only_if_crowded(steps)
     }
   } by {
     plan_can_be_followed(self, unfinished, order.partitions, steps)
@@ -478,7 +478,7 @@ fn visit_page<E>(
     // It's the first record that hasn't been returned.
     prove if is_right_page { record.entry() == contents.entries[unread.returned.size] }
 
-    // This is the only place that a record is handed over, and the claims go by this note of it.
+    // `finish` and `drain` hand records over only here, and the claims go by this note of it.
     visit(record)
     unread.returned = proof_only(unread.returned + [record.entry()])
     unread.offset = record.next_offset()
@@ -533,6 +533,16 @@ internal spec fn Pool.records(self, partition: Int) -> List<Entry> {
 // A caller can have this Ref from the pool: by `append`, or as a record's `ref` or `link`.
 internal spec fn Pool.gave_out(self, ref: Ref) -> Bool {
   any entry in @records(ref.partition) { entry.ref == ref or entry.links.has(ref) }
+}
+
+spec fn Pool.can_get(self, ref: Ref) -> Bool {
+  ref.pool == @id and @is_open(ref.partition) and ref.page >= @held(ref.partition).on_disk
+}
+
+// It has the payload and the links of the record that `ref` was made for.
+spec fn Pool.is_record_of(self, record: Record, ref: Ref) -> Bool {
+  record.ref == ref
+    and every entry in @records(ref.partition) { entry.ref != ref or record.entry() == entry }
 }
 
 spec data Contents { pages: List<List<u8>>, entries: List<Entry> }
@@ -616,8 +626,9 @@ spec fn was_visited(before: Pool, after: Pool, partition: Int, to_the_end: Bool)
 
 internal spec fn Pool.open_count(self) -> Int { @partitions.count(state => not state.is_finished) }
 
-// The steps name each unfinished partition once. One that reloads comes after every pinned one, and
-// fits beside a page for each later step. One that doesn't comes before any that could spill it.
+// The steps name each unfinished partition once. One that reads the disk comes after every pinned
+// one, and fits beside a page for each later step. One that doesn't comes before any that could
+// spill it.
 internal spec fn Pool.can_follow(self, steps: [Step]) -> Bool {
   steps.size == @open_count()
     and (every partition in 0..@tails.size {
@@ -629,18 +640,24 @@ internal spec fn Pool.can_follow(self, steps: [Step]) -> Bool {
         and (every earlier in 0..turn { steps[earlier].partition() != step.partition() })
         and if usage.on_disk > 0 {
           (every later in turn..steps.size { @held(steps[later].partition()).on_disk > 0 })
-            and (step is :drain(_)
-              or usage.in_memory + usage.on_disk + (steps.size - turn - 1) <= @page_count)
+            and match step {
+              :finish(_) => usage.in_memory + usage.on_disk + (steps.size - turn - 1) <= @page_count
+              :walk(_) => 2 + (steps.size - turn) <= @page_count
+              :drain(_) => true
+            }
         }
     }
 }
 
-// A partition that's drained has pages on disk, and doesn't fit beside a page for each later step.
-spec fn Pool.drains_only_if_crowded(self, steps: [Step]) -> Bool {
+// A partition that's walked or drained has pages on disk, and doesn't fit beside a page for each
+// later step. If it's drained, there aren't 2 pages beside one for it and each later step either.
+spec fn Pool.falls_back_only_if_crowded(self, steps: [Step]) -> Bool {
   every turn, step in steps {
-    if step is :drain(partition) {
-      usage = @held(partition)
-      usage.on_disk > 0 and usage.in_memory + usage.on_disk + (steps.size - turn - 1) > @page_count
+    if step is not :finish(_) {
+      usage = @held(step.partition())
+      usage.on_disk > 0
+        and usage.in_memory + usage.on_disk + (steps.size - turn - 1) > @page_count
+        and (step is :walk(_) or 2 + (steps.size - turn) > @page_count)
     }
   }
 }

@@ -23,8 +23,8 @@ proof fn plan_can_be_followed(
   require pool.lists_unfinished(listed, pool.partitions.size), is_permutation(order, listed)
   require plan.is_safe(steps, order, pool.page_count)
   claim pool.can_follow(steps)
-  claim if plan.drains_are_needed(steps, order, pool.page_count) {
-    pool.drains_only_if_crowded(steps)
+  claim if plan.fallbacks_are_needed(steps, order, pool.page_count) {
+    pool.falls_back_only_if_crowded(steps)
   }
 
   prove pool.lists_unfinished(order, pool.partitions.size)
