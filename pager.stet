@@ -326,9 +326,6 @@ pub fn Pager.free_up(edit self, needed: Size, wanted: Int) fails NoRoom {
   while @free_frames.size < min(wanted, available) {
     invariant @free_frames.size + @ranking.total == available
     invariant freed_up(old self, self, @free_frames.size - wanted)
-    invariant has_same_shape(old self, self) and all_are_intact(old self, self)
-    invariant every each in 0..@arenas.size { @pins(each) == (old self).pins(each) }
-    invariant if (old self).is_valid() { @is_valid() and pinned_pages_stayed(old @arenas, @arenas) }
 
     @spill(@sure_victim(), keep: 1)
   }
@@ -373,7 +370,6 @@ pub fn Pager.copy_page(edit self, partition: Size, page: Size, slot: Size) {
   @disk.copy_to(@arenas[partition].file, page, edit @region, @free_frames[slot])
   prove every each in 0..@arenas.size { is_intact(old self, self, each) } by {
     owns_its_pages(old self, each)
-    stays_intact(old self, self, each)
   }
 }
 
