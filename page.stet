@@ -6,7 +6,7 @@
 //
 // `next` and `offset` count from the start of a page, and a page number counts from the start of
 // the partition. Nothing says where a page is in memory, so it can move as it is. A link
-// doesn't store its pool or its partition, which are those of its record.
+// doesn't store its pool, its partition or its batch, which are those of its record.
 
 part proofs/page
 
@@ -22,23 +22,27 @@ pub type PageSize = Int where min_page_size <= it <= 0xffff_ffff
 // Tells one pool from another. The caller chooses it.
 pub type PoolId = Int where 0 <= it <= 0xffff_ffff
 
-// Names a record for as long as its partition is unfinished, wherever its page is. It belongs to
+// How often a partition had been reopened. It's wide enough that no number is ever used twice.
+pub type Batch = u64
+
+// Names a record for as long as its batch is unfinished, wherever its page is. It belongs to
 // the pool that it came from, and a pool with another id refuses it.
 pub type Ref {
   internal pool: PoolId,
   pub readonly partition: Size,
+  internal batch: Batch,
   internal page: u32,
   internal offset: u32,
 }
 
 Ref is Equal
 
-internal fn Ref.new(pool: PoolId, partition: Size, page: u32, offset: u32) -> Ref {
-  Ref { pool, partition, page, offset }
+internal fn Ref.new(pool: PoolId, partition: Size, batch: Batch, page: u32, offset: u32) -> Ref {
+  Ref { pool, partition, batch, page, offset }
 }
 
-internal fn Ref.is_in(self, pool: PoolId, partition: Int) -> Bool {
-  @pool == pool and @partition == partition
+internal fn Ref.is_in(self, pool: PoolId, partition: Int, batch: Batch) -> Bool {
+  @pool == pool and @partition == partition and @batch == batch
 }
 
 // A record as it lies in its page. It borrows the page, and copies nothing.
@@ -72,7 +76,7 @@ pub fn record_size(payload_size: Size, link_count: Size) -> Int {
 
 // Writes a page's new last record, and the end mark after it.
 internal inline fn write_record(edit page: [u8], ref: Ref, payload: [u8], links: [Ref]) {
-  claim if every link in links { link.is_in(ref.pool, ref.partition) } {
+  claim if every link in links { link.is_in(ref.pool, ref.partition, ref.batch) } {
     was_written(old page, page, Entry { ref, payload, links })
   }
 

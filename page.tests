@@ -1,7 +1,7 @@
 test "a record is laid out as the format says" {
   var page = List.filled(24, u8(0xee))
-  write_record(edit page, Ref(7, 9, 3, 0), "hi", [
-    Ref { pool: 7, partition: 9, page: 2, offset: 300 },
+  write_record(edit page, Ref(7, 9, 5, 3, 0), "hi", [
+    Ref { pool: 7, partition: 9, batch: 5, page: 2, offset: 300 },
   ])
 
   expect page[..16] == [18, 0, 0, 0, 1, 0, 0, 0, 2, 0, 0, 0, 44, 1, 0, 0]
@@ -14,12 +14,12 @@ test "a record reads back as it was written" (
   places: List<(u32, u32)>,
   gap: u8,
 ) {
-  links = places.map(((page, offset)) => Ref { pool: 7, partition: 3, page, offset })
+  links = places.map(((page, offset)) => Ref { pool: 7, partition: 3, batch: 5, page, offset })
   offset = Int(gap)
   var page = List.filled(offset + record_size(payload.size, links.size) + end_mark_size, u8(0xee))
-  write_record(edit page, Ref(7, 3, 0, u32(offset)), payload, links)
+  write_record(edit page, Ref(7, 3, 5, 0, u32(offset)), payload, links)
 
-  record = read_record(page, Ref { pool: 7, partition: 3, page: 0, offset: u32(offset) })
+  record = read_record(page, Ref { pool: 7, partition: 3, batch: 5, page: 0, offset: u32(offset) })
   expect record.payload == payload
   expect record.next_offset() == page.size - end_mark_size and is_end(page, record.next_offset())
   expect record.link_count() == links.size

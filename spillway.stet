@@ -7,7 +7,7 @@ part walk, proofs/spillway
 import ./cache
 import ./copies { Copies, min_walk_pages }
 import ./disk
-import ./page
+import ./page { Batch }
 import ./pager { Pager, has_pins, made_room }
 import ./plan
 
@@ -100,10 +100,10 @@ type Partition {
   is_finished: Bool = false,
 }
 
-// Where a partition's next record goes: its last page's frame and number, and the bytes left
-// there, which include the end mark. A partition that's new or finished has no page, and so no
-// room.
-type Tail { frame: Size = 0, page: u32 = 0, room: u32 = 0 }
+// Where a partition's next record goes: its batch, its last page's frame and number, and the bytes
+// left there, which include the end mark. A partition that's empty or finished has no page, and so
+// no room.
+type Tail { batch: Batch, frame: Size = 0, page: u32 = 0, room: u32 = 0 }
 
 fn Tail.has_page(self) -> Bool { @room > 0 }
 
@@ -130,7 +130,7 @@ pub fn Pool.new(
     page_count,
     pager: Pager.new(page_size, page_count, partition_count),
     partitions: List.filled(partition_count, Partition {}),
-    tails: List.filled(partition_count, Tail {}),
+    tails: List.filled(partition_count, Tail { batch: 0 }),
     latest_partition: 0,
     appended: proof_only(range_list(0, partition_count).map(_ => no_entries())),
   }
@@ -160,7 +160,12 @@ pub inline fn Pool.append(edit self, partition: Int, payload: [u8], links: [Ref]
   spec needed = 8 + 8 * links.size + payload.size + 4
   spec is_allowed = (old self).is_open(partition)
     and needed <= old @page_size
-    and every link in links { link.pool == old @id and link.partition == partition }
+    and every link in links {
+      link.pool == old @id
+        and link.partition == partition
+        and link.batch == (old self).batch(partition)
+    }
+
   spec must_spill = needed > (old @tails)[partition].room and (old @pager).free_pages() == 0
   spec spilling = (old @pager).victim() else partition
 
@@ -211,14 +216,14 @@ pub inline fn Pool.append(edit self, partition: Int, payload: [u8], links: [Ref]
 
   size = page.record_size(payload.size, links.size)
   fits = 0 <= partition < @tails.size and size + page.end_mark_size <= @tails[partition].room
-  if not (fits and links.all(link => link.is_in(@id, partition))) {
+  if not (fits and links.all(link => link.is_in(@id, partition, @tails[partition].batch))) {
     number = @next_page(partition, size, links)
     frame = @pager.add_page(partition)
-    @tails[partition] = Tail { frame, page: number, room: u32(@page_size) }
+    @tails[partition] = Tail { ..@tails[partition], frame, page: number, room: u32(@page_size) }
   }
 
-  Tail { frame, page: number, room } = @tails[partition]
-  ref = Ref(@id, partition, number, u32(@page_size - room))
+  Tail { batch, frame, page: number, room } = @tails[partition]
+  ref = Ref(@id, partition, batch, number, u32(@page_size - room))
   spec written_over = @pager.bytes(frame)
   @pager.edit_last_page(
     partition,
@@ -228,7 +233,7 @@ pub inline fn Pool.append(edit self, partition: Int, payload: [u8], links: [Ref]
   @tails[partition].room = u32(room - size)
 
   spec entry = Entry { ref, payload, links }
-  prove every link in links { link.is_in(@id, partition) }
+  prove every link in links { link.is_in(@id, partition, batch) }
   spec earlier = @appended[partition]
   @appended = proof_only(@appended.with_item_at(partition, earlier + [entry]))
   proof page.stays_laid_out(
@@ -392,6 +397,7 @@ pub fn Pool.finish<E>(edit self, partition: Int, visit: fn(Record, Pool) fails E
       upcoming,
       @id,
       number,
+      @tails[number].batch,
       edit unread,
       contents,
       record => visit(record, self),
@@ -423,7 +429,7 @@ pub fn Pool.drain<E>(edit self, partition: Int, visit: fn(Record) fails E) fails
     invariant unread.returned.size >= @partitions[number].unread.returned.size
 
     prove bytes == contents.pages[at]
-    visit_page(bytes, upcoming, @id, number, edit unread, contents, visit)
+    visit_page(bytes, upcoming, @id, number, @tails[number].batch, edit unread, contents, visit)
   }) catch e {
     proof pager.all_stay_intact(old @pager, @pager)
     @partitions[number].unread = unread
@@ -442,7 +448,7 @@ fn Pool.close(edit self, partition: Size, unread: Position) {
   claim pager.others_are_intact(old @pager, @pager, partition)
 
   @pager.release(partition)
-  @tails[partition] = Tail {}
+  @tails[partition] = Tail { batch: @tails[partition].batch }
   @partitions[partition] = Partition { unread, is_finished: true }
 }
 
@@ -453,11 +459,12 @@ fn visit_page<E>(
   upcoming: [u8],
   pool: PoolId,
   partition: Size,
+  batch: Batch,
   edit unread: Position,
   contents: ProofOnly<Contents>,
   visit: fn(Record) fails E,
 ) fails E {
-  spec is_right_page = (old unread).can_read(contents, pool, partition, bytes)
+  spec is_right_page = (old unread).can_read(contents, pool, partition, batch, bytes)
 
   claim if is_right_page { unread.is_next_in(contents) }
   claim unread.page == old unread.page + Int(succeeds)
@@ -467,7 +474,7 @@ fn visit_page<E>(
     invariant if is_right_page { unread.is_next_or_end_in(contents) }
 
     cache.prefetch(upcoming, unread.offset, 2 * cache.line_size)
-    ref = Ref(pool, partition, u32(unread.page), u32(unread.offset))
+    ref = Ref(pool, partition, batch, u32(unread.page), u32(unread.offset))
     record = page.read_record(bytes, ref)
 
     // The next record follows this one, or else the page ends with it.
@@ -512,7 +519,9 @@ spec fn Tail.is_last_page_of(self, pager: Pager, partition: Int) -> Bool {
 // A partition's pages hold exactly these records, and its tail is just after the last.
 spec fn holds(pager: Pager, partition: Int, tail: Tail, entries: [Entry]) -> Bool {
   page.is_laid_out(pager.pages(partition), entries)
-    and (every entry in entries { entry.ref.partition == partition })
+    and (every entry in entries {
+      entry.ref.partition == partition and entry.ref.batch == tail.batch
+    })
     and if entries.last() is some(last) { last.end() + tail.room == pager.page_size }
 }
 
@@ -521,6 +530,8 @@ spec fn no_entries() -> List<Entry> { [] }
 internal spec fn Pool.is_open(self, partition: Int) -> Bool {
   0 <= partition < @partitions.size and not @partitions[partition].is_finished
 }
+
+internal spec fn Pool.batch(self, partition: Int) -> Batch { @tails.get(partition)?.batch else 0 }
 
 internal spec fn Pool.returned(self, partition: Int) -> List<Entry> {
   @partitions.get(partition)?.unread.returned else []
@@ -580,10 +591,11 @@ spec fn Position.can_read(
   contents: Contents,
   pool: PoolId,
   partition: Size,
+  batch: Batch,
   bytes: [u8],
 ) -> Bool {
   page.is_laid_out(contents.pages, contents.entries)
-    and (every entry in contents.entries { entry.ref.is_in(pool, partition) })
+    and (every entry in contents.entries { entry.ref.is_in(pool, partition, batch) })
     and @is_next_in(contents)
     and @page < contents.pages.size
     and bytes == contents.pages[@page]

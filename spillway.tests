@@ -242,7 +242,7 @@ test "a write that would run a byte past its page panics, though another page fo
   expect tasks.isolated(() => {
     var pool = pool_with(2, [1, 1])
     pool.pager.edit_last_page(0, pool.tails[0].frame, (edit bytes) => {
-      page.write_record(edit bytes, Ref(pool.id, 0, 0, small_page - 15), "Ames", [])
+      page.write_record(edit bytes, Ref(pool.id, 0, 0, 0, small_page - 15), "Ames", [])
     })
   }) fails tasks.StopReport { .. }
 }

@@ -90,7 +90,9 @@ pub fn Walk.record(self) -> Record {
 // Brings a record within reach of `fetched`. One of another partition or pool is refused just as
 // `get` would refuse it, and that changes nothing.
 pub fn Walk.fetch(edit self, ref: Ref) fails Refusal {
-  spec is_own = ref.pool == old @pool.id and ref.partition == old @partition
+  spec is_own = ref.pool == old @pool.id
+    and ref.partition == old @partition
+    and ref.batch == (old @pool).batch(old @partition)
 
   claim succeeds == (is_own or (old @pool).can_get(ref))
   claim if fails { identical(self, old self) } else { @last_fetched?.ref == ref }
@@ -98,7 +100,12 @@ pub fn Walk.fetch(edit self, ref: Ref) fails Refusal {
   // Only a record of the walked partition is read from disk.
   claim is_own or identical(@pool, old @pool)
 
-  frame = if ref.is_in(@pool.id, @partition) { @load(ref.page) } else { @pool.frame_of(ref) }
+  frame = if ref.is_in(@pool.id, @partition, @batch()) {
+    @load(ref.page)
+  } else {
+    @pool.frame_of(ref)
+  }
+
   @last_fetched = Located { ref, frame }
 }
 
@@ -108,6 +115,8 @@ pub fn Walk.fetched(self) -> Record {
 
   @read(@last_fetched else panic("this visit hasn't fetched a record"))
 }
+
+fn Walk.batch(self) -> Batch { @pool.tails[@partition].batch }
 
 fn Walk.read(self, located: Located) -> Record {
   claim if @shows(located) { @pool.is_record_of(result, located.ref) }
@@ -124,7 +133,7 @@ fn Walk.new(take pool: Pool, partition: Size, pages: WalkPages) -> Walk {
   proved require pool.is_open(partition)
 
   copies = Copies(min(pages, pool.free_pages()))
-  visited = Located { ref: Ref(pool.id, partition, 0, 0), frame: 0 }
+  visited = Located { ref: Ref(pool.id, partition, 0, 0, 0), frame: 0 }
   Walk { pool, partition, copies, visited, last_fetched: none }
 }
 
@@ -150,7 +159,7 @@ fn Walk.visit_rest<E>(edit self, edit unread: Position, visit: fn(edit Walk) fai
 
       prove @pool.pager.bytes(frame) == contents.pages[at]
       prove unread.is_at_record(contents.entries)
-      ref = Ref(@pool.id, @partition, u32(at), u32(unread.offset))
+      ref = Ref(@pool.id, @partition, @batch(), u32(at), u32(unread.offset))
       @visited = Located { ref, frame }
       record = @record()
       next_offset = record.next_offset()
@@ -232,6 +241,7 @@ spec fn is_same_walk(before: Walk, after: Walk) -> Bool {
     and after.pool.id == before.pool.id
     and after.pool.page_count == before.pool.page_count
     and after.pool.partitions == before.pool.partitions
+    and after.pool.tails == before.pool.tails
     and after.pool.appended == before.pool.appended
     and pager.moved_nothing(before.pool.pager, after.pool.pager)
 }
