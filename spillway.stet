@@ -33,6 +33,8 @@ pub type Refusal =
   | spilled(Int)
   | not_pinned(Int)
   | other_pool(PoolId)
+  | not_finished(Int)
+  | earlier_batch(Int)
 
 // Both sizes are in bytes, and count the record's header and links.
 pub data TooLarge { record_size: Int, limit: Int }
@@ -48,6 +50,8 @@ Refusal is Shown {
       :spilled(number) => "the record is on disk, so pin partition {number} to read it"
       :not_pinned(number) => "partition {number} isn't pinned"
       :other_pool(id) => "the record belongs to pool {id}"
+      :not_finished(number) => "partition {number} isn't finished"
+      :earlier_batch(number) => "the record belongs to an earlier batch of partition {number}"
     }
   }
 }
@@ -63,7 +67,7 @@ pub unique type Pool {
   tails: List<Tail>,
   // Only decides when to prefetch.
   latest_partition: Int,
-  // Each partition's records, in the order that they were appended.
+  // The records of each partition's latest batch, in the order that they were appended.
   appended: ProofOnly<List<List<Entry>>>,
 }
   claim @pager.is_valid() and @pager.page_size == @page_size and @pager.frame_count() == @page_count
@@ -88,8 +92,11 @@ pub unique type Pool {
     }
   }
   claim every pub method { @id == old @id }
-  claim every pub method except [append] { @appended == old @appended }
-  claim every pub method except [finish, walk, drain] { @partitions == old @partitions }
+  claim every pub method except [append, reopen] { @appended == old @appended }
+  claim every pub method except [finish, walk, drain, reopen] { @partitions == old @partitions }
+  claim every pub method except [reopen] {
+    every partition in 0..@tails.size { @batch(partition) == (old self).batch(partition) }
+  }
   claim every pub method except [pin, unpin, finish, walk, drain] {
     every partition in 0..@tails.size { @pager.pins(partition) == (old @pager).pins(partition) }
   }
@@ -151,8 +158,9 @@ pub fn Pool.usage(self, partition: Int) -> Usage fails Refusal {
 // Returns the partition that would be spilled next, or none if no spill would release a page.
 pub fn Pool.victim(self) -> Size? { @pager.victim() }
 
-// Adds a record to the end of a partition. Its links have to be to records of that partition in
-// this pool, which may be on disk. If it needs a page and none is free, the victim is spilled.
+// Adds a record to the end of a partition. Its links have to be to records of the same pool,
+// partition and batch, which may be on disk. If it needs a page and none is free, the victim is
+// spilled.
 //
 // It's inline so that a caller's fixed payload size and number of links are folded in.
 pub inline fn Pool.append(edit self, partition: Int, payload: [u8], links: [Ref] = []) -> Ref
@@ -261,6 +269,7 @@ fn Pool.next_page(self, partition: Int, size: Int, links: [Ref]) -> u32 fails Re
   for link in links {
     if link.pool != @id { fail Refusal.other_pool(link.pool) }
     if link.partition != partition { fail Refusal.link_to_other_partition(link.partition) }
+    if link.batch != @tails[partition].batch { fail Refusal.earlier_batch(partition) }
   }
 
   if has_page { @tails[partition].page + 1 } else { 0 }
@@ -299,7 +308,8 @@ pub fn Pool.unpin(edit self, partition: Int) fails Refusal {
   @pager.unpin(number)
 }
 
-// Reads a record in place. It's refused if the record is another pool's, or its page is on disk.
+// Reads a record in place. It's refused if the record is another pool's, its batch is finished, or
+// its page is on disk.
 pub fn Pool.get(self, ref: Ref) -> Record fails Refusal {
   // A reference leads to the record that it was returned for, wherever its page has been.
   claim if succeeds {
@@ -314,11 +324,12 @@ pub fn Pool.get(self, ref: Ref) -> Record fails Refusal {
 fn Pool.frame_of(self, ref: Ref) -> Size fails Refusal {
   if ref.pool != @id { fail :other_pool(ref.pool) }
   partition = @unfinished(ref.partition)
+  if ref.batch != @tails[partition].batch { fail :earlier_batch(partition) }
   @pager.frame_of(partition, ref.page) else fail :spilled(partition)
 }
 
-// Returns a step for each unfinished partition. If they're taken in order, with no appends or pins
-// in between, none fails for lack of memory, and as many as possible are finishes.
+// Returns a step for each unfinished partition. If they're taken in order, with no append, pin or
+// reopen in between, none fails for lack of memory, and as many as possible are finishes.
 pub fn Pool.finishing_order(self) -> List<Step> {
   claim @can_follow(result)
 
@@ -349,8 +360,8 @@ pub fn Pool.finishing_order(self) -> List<Step> {
   steps
 }
 
-// Reloads a partition, gives each of its records to `visit` in order, and then frees its pages for
-// good. `visit` also gets the pool, so that it can follow links with `get`.
+// Reloads a partition, gives each of its records to `visit` in order, and then frees its pages.
+// `visit` also gets the pool, so that it can follow links with `get`.
 //
 // If `visit` fails, the partition stays unfinished, and the next try starts with that record.
 pub fn Pool.finish<E>(edit self, partition: Int, visit: fn(Record, Pool) fails E)
@@ -452,6 +463,17 @@ fn Pool.close(edit self, partition: Size, unread: Position) {
   @partitions[partition] = Partition { unread, is_finished: true }
 }
 
+// Makes a finished partition unfinished and empty, for a new batch of records. The Refs of its
+// earlier batches are still refused.
+pub fn Pool.reopen(edit self, partition: Int) fails Refusal {
+  if not 0 <= partition < @partitions.size { fail :no_such_partition(partition) }
+  if not @partitions[partition].is_finished { fail :not_finished(partition) }
+
+  @partitions[partition] = Partition {}
+  @tails[partition].batch += 1
+  @appended = proof_only(@appended.with_item_at(partition, no_entries()))
+}
+
 // Visits the rest of a page, and moves `unread` past each record that `visit` accepts.
 // Meanwhile it fetches the upcoming page at the same pace.
 fn visit_page<E>(
@@ -547,7 +569,10 @@ internal spec fn Pool.gave_out(self, ref: Ref) -> Bool {
 }
 
 spec fn Pool.can_get(self, ref: Ref) -> Bool {
-  ref.pool == @id and @is_open(ref.partition) and ref.page >= @held(ref.partition).on_disk
+  ref.pool == @id
+    and @is_open(ref.partition)
+    and ref.batch == @batch(ref.partition)
+    and ref.page >= @held(ref.partition).on_disk
 }
 
 // It has the payload and the links of the record that `ref` was made for.

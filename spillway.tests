@@ -235,6 +235,8 @@ test "a failure says what was wrong" {
   expect "{Refusal.too_large(TooLarge { record_size: 25, limit: 24 })}"
     == "a record needs 25 bytes, and a page holds 24"
   expect "{Refusal.other_pool(1)}" == "the record belongs to pool 1"
+  expect "{Refusal.not_finished(3)}" == "partition 3 isn't finished"
+  expect "{Refusal.earlier_batch(3)}" == "the record belongs to an earlier batch of partition 3"
 }
 
 test "a write that would run a byte past its page panics, though another page follows" {

@@ -28,8 +28,8 @@ pub unique type Walk {
 // A record, and the frame that has its page or a copy of it.
 type Located { ref: Ref, frame: Size }
 
-// Visits each of a partition's records in order, and then frees its pages for good. It works at any
-// size, and `visit` can fetch any record of the partition.
+// Visits each of a partition's records in order, and then frees its pages. It works at any size,
+// and `visit` can fetch any record of the batch.
 //
 // If some are on disk, it first spills until `pages` pages are free or no victim is left, and reads
 // through that many. It needs 2.
@@ -87,8 +87,8 @@ pub fn Walk.record(self) -> Record {
   @read(@visited)
 }
 
-// Brings a record within reach of `fetched`. One of another partition or pool is refused just as
-// `get` would refuse it, and that changes nothing.
+// Brings a record within reach of `fetched`. One of another pool, partition or batch is refused
+// just as `get` would refuse it, and that changes nothing.
 pub fn Walk.fetch(edit self, ref: Ref) fails Refusal {
   spec is_own = ref.pool == old @pool.id
     and ref.partition == old @partition
