@@ -13,6 +13,8 @@ data District {
   bytes_left: Int = 0,
   pins: Int = 0,
   is_finished: Bool = false,
+  // The Refs of every batch that it has finished.
+  retired: List<Ref> = [],
 }
 
 data Model {
@@ -124,12 +126,17 @@ fn Model.append_refusal(self, number: Int, payload_size: Int, links: [Issued]) -
   (record_size, limit) = (8 + 8 * links.size + payload_size, @page_size - 4)
   if record_size > limit { return Refusal.too_large(TooLarge { record_size, limit }) }
 
-  bad = try links.first_where(link => (link.pool, link.number) != (@id, number))
-  if bad.pool == @id {
-    Refusal.link_to_other_partition(bad.number)
-  } else {
-    Refusal.other_pool(bad.pool)
-  }
+  bad = try links.first_where(link => {
+    (link.pool, link.number) != (@id, number) or district.retired.has(link.ref)
+  })
+
+  if bad.pool != @id { return Refusal.other_pool(bad.pool) }
+  if bad.number != number { return Refusal.link_to_other_partition(bad.number) }
+  Refusal.earlier_batch(number)
+}
+
+fn District.retired_refusal(self, number: Int) -> Refusal {
+  if @is_finished { Refusal.finished(number) } else { Refusal.earlier_batch(number) }
 }
 
 type Number = Int where 0 <= it < 5
@@ -145,6 +152,7 @@ type Action =
   | finish(Number, u8)
   | walk(Number, Pages, u8)
   | drain(Number, u8)
+  | reopen(Number)
 
 data Stop {}
 
@@ -163,7 +171,7 @@ fn District.accept(edit self, record: Record, stop_at: Int) fails Stop {
 
 fn District.close(edit self) {
   expect @returned == @entries.size
-  self = District { is_finished: true }
+  self = District { is_finished: true, retired: @retired + @entries.map(entry => entry.ref) }
 }
 
 fn append(edit pool: Pool, edit model: Model, number: Int, payload: List<u8>, links: List<Ref>) {
@@ -176,7 +184,7 @@ fn append(edit pool: Pool, edit model: Model, number: Int, payload: List<u8>, li
   edit district = model.districts[number]
   district.bytes_left -= size
   ref = pool.append(number, payload, links)
-  expect district.entries.all(entry => entry.ref != ref)
+  expect district.entries.all(entry => entry.ref != ref) and not district.retired.has(ref)
   district.entries.push(Entry {
     payload,
     links,
@@ -241,6 +249,7 @@ fn walk(
       }
 
       other = rng.below(model.districts.size)
+      fetch_retired(edit reader, model.districts[other], other, edit rng)
       if other != number {
         fetch_elsewhere(edit reader, model.districts[other], other, edit rng)
       }
@@ -259,6 +268,11 @@ fn walk(
 fn targets(district: District, visited: Entry, edit rng: random.Rng) -> List<Entry> {
   linked = visited.links.flat_map(link => district.entries.filter(entry => entry.ref == link))
   linked + List.filled_by(rng.below(4), _ => district.entries[rng.below(district.entries.size)])
+}
+
+fn fetch_retired(edit reader: Walk, district: District, number: Int, edit rng: random.Rng) {
+  ref = rng.choice(district.retired) else return
+  expect reader.fetch(ref) fails Refusal(told) and told == district.retired_refusal(number)
 }
 
 fn fetch_elsewhere(edit reader: Walk, district: District, number: Int, edit rng: random.Rng) {
@@ -286,6 +300,15 @@ fn drain(edit pool: Pool, edit model: Model, number: Int, limit: Int) {
   district.close()
 }
 
+fn reopen(edit pool: Pool, edit model: Model, number: Int) {
+  if model.districts[number].is_finished {
+    pool.reopen(number)
+    model.districts[number].is_finished = false
+  } else {
+    expect pool.reopen(number) fails Refusal(told) and told == Refusal.not_finished(number)
+  }
+}
+
 fn any_bytes(edit rng: random.Rng, size: Int) -> List<u8> {
   List.filled_by(size, _ => u8(rng.below(256)))
 }
@@ -293,9 +316,10 @@ fn any_bytes(edit rng: random.Rng, size: Int) -> List<u8> {
 fn act(edit pool: Pool, edit model: Model, edit rng: random.Rng, action: Action) {
   number = match action {
     :append(n, _, _) | :pin(n) | :unpin(n) | :finish(n, _) | :walk(n, _, _) | :drain(n, _) => n
+    :reopen(n) => n
   }
 
-  if model.districts[number].is_finished {
+  if model.districts[number].is_finished and action is not :reopen(_) {
     expect pool.append(number, "late") fails Refusal.finished(number)
     return
   }
@@ -323,6 +347,7 @@ fn act(edit pool: Pool, edit model: Model, edit rng: random.Rng, action: Action)
     :finish(_, limit) => finish(edit pool, edit model, number, limit)
     :walk(_, pages, limit) => walk(edit pool, edit model, edit rng, number, pages, limit)
     :drain(_, limit) => drain(edit pool, edit model, number, limit)
+    :reopen(_) => reopen(edit pool, edit model, number)
   }
 
   expect_agreement(pool, model)
@@ -334,6 +359,10 @@ fn expect_agreement(pool: Pool, model: Model) {
   expect pool.traffic() == model.traffic
 
   for number, district in model.districts {
+    for ref in district.retired {
+      expect pool.get(ref) fails Refusal(told) and told == district.retired_refusal(number)
+    }
+
     if district.is_finished { continue }
     District { in_memory, on_disk, pins, .. } = district
     expect pool.usage(number) == Usage { in_memory, on_disk, is_pinned: pins > 0 }
@@ -389,12 +418,13 @@ test "a pool agrees with the model" (page_count: FewPages, actions: List<Action>
 
 fn usually_an_append(edit rng: random.Rng) -> Action {
   number = min(rng.below(5), rng.below(5))
-  match rng.below(42) {
+  match rng.below(45) {
     0 => Action.pin(number)
     1..=3 => Action.unpin(number)
     4 => Action.finish(number, u8(rng.below(6)))
     5 => Action.drain(number, u8(rng.below(6)))
     6 | 7 => Action.walk(number, 2 + rng.below(8), u8(rng.below(6)))
+    8..=10 => Action.reopen(number)
     else => Action.append(number, rng.below(21), rng.below(3))
   }
 }
@@ -418,6 +448,28 @@ test "it agrees on long walks, where many copies give way" (pages: Pages, seed: 
   }
 
   expect model.districts.all(district => district.is_finished)
+}
+
+test "it agrees over many batches" (page_count: FewPages, seed: u64) {
+  var (pool, model) = start(48, page_count, 3)
+  var rng = random.new(seed), issued = List<Issued>()
+  for _ in 0..12 {
+    for _ in 0..rng.below(12) {
+      act(edit pool, edit model, edit rng, :append(rng.below(3), rng.below(21), rng.below(3)))
+    }
+
+    (number, limit) = (rng.below(3), u8(rng.below(20)))
+    for entry in model.districts[number].entries {
+      issued.push(Issued { ref: entry.ref, pool: model.id, number })
+    }
+
+    endings: List<Action> = [:finish(number, limit), :walk(number, 2, limit), :drain(number, limit)]
+    act(edit pool, edit model, edit rng, endings[rng.below(endings.size)])
+    act(edit pool, edit model, edit rng, :reopen(number))
+    offer_refs(edit pool, edit model, edit rng, issued)
+  }
+
+  finish_all(edit pool, edit model, edit rng)
 }
 
 test "it agrees on a small census" {
