@@ -17,6 +17,9 @@ const huge_page_size = 2 << 20
 const runs_ahead = 6
 const bytes_ahead = 1024
 
+// A shorter list of vacant runs has too little spare memory to be worth moving.
+const min_runs_to_shrink = 8
+
 // Pages that are next to each other in a slab. In a file, `start` is the number of the first.
 type Run { slab: u32, first: u16, count: u16, start: Size = 0 }
 
@@ -213,6 +216,9 @@ fn Disk.reuse(edit self) -> Run? {
 
   edit runs = @vacant.last() else return none
   run = runs.pop() else panic("no vacant list is empty")
+
+  // The rest may stay under later lists for good, so give back the spare memory as it halves.
+  if runs.size >= min_runs_to_shrink and runs.size.is_power_of_two() { runs.shrink_to_fit() }
   if runs.is_empty() { @vacant.pop() }
   run
 }

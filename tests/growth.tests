@@ -42,12 +42,12 @@ type Shape = in_memory | pinned | among_many | on_disk
 const many_pages = 60_000
 const many_calls = 20_000
 
-// Returns the pool, and partition 0's last record.
+// Returns the pool, and partition 0's last record. Partition 1 is empty.
 fn large_pool(shape: Shape) -> (Pool, Ref) {
   others = if shape == :among_many { many_pages } else { 0 }
   page_count = if shape == :on_disk { 1 } else { others + many_pages + many_calls }
-  var pool = Pool(tiny_page, page_count, 1 + others, id: 1)
-  for other in 1..=others { _ = pool.append(other, "Judd") }
+  var pool = Pool(tiny_page, page_count, 2 + others, id: 1)
+  for other in 2..2 + others { _ = pool.append(other, "Judd") }
   for _ in 1..many_pages { _ = pool.append(0, "Ames") }
   last = pool.append(0, "Byrd")
   if shape == :pinned { pool.pin(0) }
@@ -55,7 +55,7 @@ fn large_pool(shape: Shape) -> (Pool, Ref) {
 }
 
 // Every call but `finishing_order`, which has to list each partition.
-type Call = append | get | pin_and_unpin | finish_one | walk_one | drain_one | ask
+type Call = append | get | pin_and_unpin | finish_one | walk_one | drain_one | reopen | ask
 
 data Stop {}
 
@@ -82,6 +82,10 @@ fn make_call(edit pool: Pool, call: Call, last: Ref) {
       panic("the visitor stops it")
     }
     :drain_one => expect pool.drain(0, _ => take_one(edit taken)) fails Stop {}
+    :reopen => {
+      pool.drain(1, _ => {})
+      pool.reopen(1)
+    }
     :ask =>
       _ = (pool.usage(0), pool.victim(), pool.free_pages(), pool.pages_on_disk(), pool.traffic())
   }
