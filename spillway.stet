@@ -63,6 +63,9 @@ pub unique type Pool {
   page_count: PageCount,
   pager: Pager,
   partitions: List<Partition>,
+  // Each partition's latest batch. They're all 0 until the pool has reopened one.
+  batches: List<Batch>,
+  has_reopened: Bool,
   // These are all that most appends read, so they're kept small and together.
   tails: List<Tail>,
   // Only decides when to prefetch.
@@ -72,12 +75,20 @@ pub unique type Pool {
 }
   claim @pager.is_valid() and @pager.page_size == @page_size and @pager.frame_count() == @page_count
   claim @partitions.size == @tails.size and @appended.size == @tails.size
-  claim @pager.partition_count() == @tails.size
+  claim @pager.partition_count() == @tails.size and @batches.size == @tails.size
+  claim @has_reopened or every batch in @batches { batch == 0 }
   claim every partition, tail in @tails { tail.is_last_page_of(@pager, partition) }
   // Every Ref that it gives out is its own, and no other pool's is stored as a link.
   claim every entries in @appended {
     every entry in entries {
       entry.ref.pool == @id and every link in entry.links { link.pool == @id }
+    }
+  }
+  // Nor is one of an earlier batch.
+  claim every partition, entries in @appended {
+    every entry in entries {
+      entry.ref.batch == @batches[partition]
+        and every link in entry.links { link.batch == @batches[partition] }
     }
   }
   // No record is lost. Either they've all been returned, or the pages hold them all.
@@ -94,9 +105,7 @@ pub unique type Pool {
   claim every pub method { @id == old @id }
   claim every pub method except [append, reopen] { @appended == old @appended }
   claim every pub method except [finish, walk, drain, reopen] { @partitions == old @partitions }
-  claim every pub method except [reopen] {
-    every partition in 0..@tails.size { @batch(partition) == (old self).batch(partition) }
-  }
+  claim every pub method except [reopen] { @batches == old @batches }
   claim every pub method except [pin, unpin, finish, walk, drain] {
     every partition in 0..@tails.size { @pager.pins(partition) == (old @pager).pins(partition) }
   }
@@ -107,10 +116,10 @@ type Partition {
   is_finished: Bool = false,
 }
 
-// Where a partition's next record goes: its batch, its last page's frame and number, and the bytes
-// left there, which include the end mark. A partition that's empty or finished has no page, and so
-// no room.
-type Tail { batch: Batch, frame: Size = 0, page: u32 = 0, room: u32 = 0 }
+// Where a partition's next record goes: its last page's frame and number, and the bytes left
+// there, which include the end mark. A partition that's empty or finished has no page, and so no
+// room.
+type Tail { frame: Size = 0, page: u32 = 0, room: u32 = 0 }
 
 fn Tail.has_page(self) -> Bool { @room > 0 }
 
@@ -137,7 +146,9 @@ pub fn Pool.new(
     page_count,
     pager: Pager.new(page_size, page_count, partition_count),
     partitions: List.filled(partition_count, Partition {}),
-    tails: List.filled(partition_count, Tail { batch: 0 }),
+    batches: List.filled(partition_count, u64(0)),
+    has_reopened: false,
+    tails: List.filled(partition_count, Tail {}),
     latest_partition: 0,
     appended: proof_only(range_list(0, partition_count).map(_ => no_entries())),
   }
@@ -224,14 +235,14 @@ pub inline fn Pool.append(edit self, partition: Int, payload: [u8], links: [Ref]
 
   size = page.record_size(payload.size, links.size)
   fits = 0 <= partition < @tails.size and size + page.end_mark_size <= @tails[partition].room
-  if not (fits and links.all(link => link.is_in(@id, partition, @tails[partition].batch))) {
+  if not (fits and links.all(link => link.is_in(@id, partition, @batch_of(partition)))) {
     number = @next_page(partition, size, links)
     frame = @pager.add_page(partition)
-    @tails[partition] = Tail { ..@tails[partition], frame, page: number, room: u32(@page_size) }
+    @tails[partition] = Tail { frame, page: number, room: u32(@page_size) }
   }
 
-  Tail { batch, frame, page: number, room } = @tails[partition]
-  ref = Ref(@id, partition, batch, number, u32(@page_size - room))
+  Tail { frame, page: number, room } = @tails[partition]
+  ref = Ref(@id, partition, @batch_of(partition), number, u32(@page_size - room))
   spec written_over = @pager.bytes(frame)
   @pager.edit_last_page(
     partition,
@@ -241,7 +252,7 @@ pub inline fn Pool.append(edit self, partition: Int, payload: [u8], links: [Ref]
   @tails[partition].room = u32(room - size)
 
   spec entry = Entry { ref, payload, links }
-  prove every link in links { link.is_in(@id, partition, batch) }
+  prove every link in links { link.is_in(@id, partition, ref.batch) }
   spec earlier = @appended[partition]
   @appended = proof_only(@appended.with_item_at(partition, earlier + [entry]))
   proof page.stays_laid_out(
@@ -269,7 +280,7 @@ fn Pool.next_page(self, partition: Int, size: Int, links: [Ref]) -> u32 fails Re
   for link in links {
     if link.pool != @id { fail Refusal.other_pool(link.pool) }
     if link.partition != partition { fail Refusal.link_to_other_partition(link.partition) }
-    if link.batch != @tails[partition].batch { fail Refusal.earlier_batch(partition) }
+    if link.batch != @batch_of(partition) { fail Refusal.earlier_batch(partition) }
   }
 
   if has_page { @tails[partition].page + 1 } else { 0 }
@@ -324,7 +335,7 @@ pub fn Pool.get(self, ref: Ref) -> Record fails Refusal {
 fn Pool.frame_of(self, ref: Ref) -> Size fails Refusal {
   if ref.pool != @id { fail :other_pool(ref.pool) }
   partition = @unfinished(ref.partition)
-  if ref.batch != @tails[partition].batch { fail :earlier_batch(partition) }
+  if ref.batch != @batch_of(partition) { fail :earlier_batch(partition) }
   @pager.frame_of(partition, ref.page) else fail :spilled(partition)
 }
 
@@ -408,7 +419,7 @@ pub fn Pool.finish<E>(edit self, partition: Int, visit: fn(Record, Pool) fails E
       upcoming,
       @id,
       number,
-      @tails[number].batch,
+      @batches[number],
       edit unread,
       contents,
       record => visit(record, self),
@@ -440,7 +451,7 @@ pub fn Pool.drain<E>(edit self, partition: Int, visit: fn(Record) fails E) fails
     invariant unread.returned.size >= @partitions[number].unread.returned.size
 
     prove bytes == contents.pages[at]
-    visit_page(bytes, upcoming, @id, number, @tails[number].batch, edit unread, contents, visit)
+    visit_page(bytes, upcoming, @id, number, @batches[number], edit unread, contents, visit)
   }) catch e {
     proof pager.all_stay_intact(old @pager, @pager)
     @partitions[number].unread = unread
@@ -459,7 +470,7 @@ fn Pool.close(edit self, partition: Size, unread: Position) {
   claim pager.others_are_intact(old @pager, @pager, partition)
 
   @pager.release(partition)
-  @tails[partition] = Tail { batch: @tails[partition].batch }
+  @tails[partition] = Tail {}
   @partitions[partition] = Partition { unread, is_finished: true }
 }
 
@@ -470,7 +481,8 @@ pub fn Pool.reopen(edit self, partition: Int) fails Refusal {
   if not @partitions[partition].is_finished { fail :not_finished(partition) }
 
   @partitions[partition] = Partition {}
-  @tails[partition].batch += 1
+  @batches[partition] += 1
+  @has_reopened = true
   @appended = proof_only(@appended.with_item_at(partition, no_entries()))
 }
 
@@ -520,6 +532,11 @@ fn visit_page<E>(
   unread = Position { ..unread, page: unread.page + 1, offset: 0 }
 }
 
+// A pool that never reopens is spared the cache miss.
+inline fn Pool.batch_of(self, partition: Int) -> Batch {
+  if @has_reopened { @batches[partition] } else { 0 }
+}
+
 // Checks a caller's number for a partition.
 fn Pool.unfinished(self, partition: Int) -> Size fails Refusal {
   if not 0 <= partition < @partitions.size { fail :no_such_partition(partition) }
@@ -541,9 +558,7 @@ spec fn Tail.is_last_page_of(self, pager: Pager, partition: Int) -> Bool {
 // A partition's pages hold exactly these records, and its tail is just after the last.
 spec fn holds(pager: Pager, partition: Int, tail: Tail, entries: [Entry]) -> Bool {
   page.is_laid_out(pager.pages(partition), entries)
-    and (every entry in entries {
-      entry.ref.partition == partition and entry.ref.batch == tail.batch
-    })
+    and (every entry in entries { entry.ref.partition == partition })
     and if entries.last() is some(last) { last.end() + tail.room == pager.page_size }
 }
 
@@ -553,7 +568,7 @@ internal spec fn Pool.is_open(self, partition: Int) -> Bool {
   0 <= partition < @partitions.size and not @partitions[partition].is_finished
 }
 
-internal spec fn Pool.batch(self, partition: Int) -> Batch { @tails.get(partition)?.batch else 0 }
+internal spec fn Pool.batch(self, partition: Int) -> Batch { @batches.get(partition) else 0 }
 
 internal spec fn Pool.returned(self, partition: Int) -> List<Entry> {
   @partitions.get(partition)?.unread.returned else []

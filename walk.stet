@@ -10,11 +10,13 @@ pub unique type Walk {
   // A fetch has to edit the pool, and the visitor mustn't. So it's kept here until the walk ends.
   pool: Pool,
   partition: Size,
+  batch: Batch,
   copies: Copies,
   visited: Located,
   last_fetched: Located?,
 }
   claim @pool.is_open(@partition) and @copies.slot_count <= @pool.pager.slots().size
+  claim @batch == @pool.batch(@partition)
   // No copy is stale.
   claim every slot, number in @copies.pages {
     @pool.pager.has_page(@pool.pager.slots()[slot], @partition, number)
@@ -90,9 +92,8 @@ pub fn Walk.record(self) -> Record {
 // Brings a record within reach of `fetched`. One of another pool, partition or batch is refused
 // just as `get` would refuse it, and that changes nothing.
 pub fn Walk.fetch(edit self, ref: Ref) fails Refusal {
-  spec is_own = ref.pool == old @pool.id
-    and ref.partition == old @partition
-    and ref.batch == (old @pool).batch(old @partition)
+  spec is_own =
+    ref.pool == old @pool.id and ref.partition == old @partition and ref.batch == old @batch
 
   claim succeeds == (is_own or (old @pool).can_get(ref))
   claim if fails { identical(self, old self) } else { @last_fetched?.ref == ref }
@@ -100,7 +101,7 @@ pub fn Walk.fetch(edit self, ref: Ref) fails Refusal {
   // Only a record of the walked partition is read from disk.
   claim is_own or identical(@pool, old @pool)
 
-  frame = if ref.is_in(@pool.id, @partition, @batch()) {
+  frame = if ref.is_in(@pool.id, @partition, @batch) {
     @load(ref.page)
   } else {
     @pool.frame_of(ref)
@@ -115,8 +116,6 @@ pub fn Walk.fetched(self) -> Record {
 
   @read(@last_fetched else panic("this visit hasn't fetched a record"))
 }
-
-fn Walk.batch(self) -> Batch { @pool.tails[@partition].batch }
 
 fn Walk.read(self, located: Located) -> Record {
   claim if @shows(located) { @pool.is_record_of(result, located.ref) }
@@ -133,8 +132,9 @@ fn Walk.new(take pool: Pool, partition: Size, pages: WalkPages) -> Walk {
   proved require pool.is_open(partition)
 
   copies = Copies(min(pages, pool.free_pages()))
-  visited = Located { ref: Ref(pool.id, partition, 0, 0, 0), frame: 0 }
-  Walk { pool, partition, copies, visited, last_fetched: none }
+  batch = pool.batch_of(partition)
+  visited = Located { ref: Ref(pool.id, partition, batch, 0, 0), frame: 0 }
+  Walk { pool, partition, batch, copies, visited, last_fetched: none }
 }
 
 fn Walk.visit_rest<E>(edit self, edit unread: Position, visit: fn(edit Walk) fails E) fails E {
@@ -159,7 +159,7 @@ fn Walk.visit_rest<E>(edit self, edit unread: Position, visit: fn(edit Walk) fai
 
       prove @pool.pager.bytes(frame) == contents.pages[at]
       prove unread.is_at_record(contents.entries)
-      ref = Ref(@pool.id, @partition, @batch(), u32(at), u32(unread.offset))
+      ref = Ref(@pool.id, @partition, @batch, u32(at), u32(unread.offset))
       @visited = Located { ref, frame }
       record = @record()
       next_offset = record.next_offset()
@@ -241,7 +241,7 @@ spec fn is_same_walk(before: Walk, after: Walk) -> Bool {
     and after.pool.id == before.pool.id
     and after.pool.page_count == before.pool.page_count
     and after.pool.partitions == before.pool.partitions
-    and after.pool.tails == before.pool.tails
+    and after.pool.batches == before.pool.batches
     and after.pool.appended == before.pool.appended
     and pager.moved_nothing(before.pool.pager, after.pool.pager)
 }
