@@ -124,9 +124,10 @@ internal fn read_record(page: [u8], ref: Ref) -> Record {
   }
 
   offset = Int(ref.offset)
-  next = Int(page.load_le32(offset))
   links_start = offset + record_header_size
-  payload_start = links_start + Int(page.load_le32(offset + 4)) * link_size
+  header = page[offset..links_start]
+  next = Int(header.load_le32(0))
+  payload_start = links_start + Int(header.load_le32(4)) * link_size
   Record { ref, payload: page[payload_start..next], links: page[links_start..payload_start] }
 }
 

@@ -197,7 +197,7 @@ fn Walk.turn_to(edit self, number: Size) -> Size {
 }
 
 // Returns a frame that has one of the partition's pages, and only reads the disk if none had.
-fn Walk.load(edit self, number: Size) -> Size {
+inline fn Walk.load(edit self, number: Size) -> Size {
   claim is_same_walk(old self, self) and @copies.held_slot() == (old @copies).held_slot()
   claim @pool.pager.has_page(result, @partition, number)
   claim every frame: Size {
