@@ -140,6 +140,48 @@ pub fn link_to_own(edit pool: Pool, partition: Int, payload: [u8], links: [Ref])
   _ = pool.append(partition, payload, links)
 }
 
+// Finishing a batch retires its Refs, and until then none is. So no Ref of a later batch equals
+// one.
+pub proof fn retired_when_finished(pool: Pool, ref: Ref) {
+  claim if pool.gave_out(ref) { pool.has_retired(ref) == not pool.is_open(ref.partition) }
+}
+
+// A finished batch's Ref never returns a record.
+pub fn get_retired(pool: Pool, ref: Ref) {
+  proved require pool.has_retired(ref)
+  claim if pool.is_open(ref.partition) {
+    fails Refusal.earlier_batch(number) and number == ref.partition
+  } else {
+    fails Refusal.finished(number) and number == ref.partition
+  }
+
+  claim never panics
+
+  _ = pool.get(ref)
+}
+
+// It's never accepted as a link, wherever it is among the links.
+pub fn link_to_retired(edit pool: Pool, partition: Int, payload: [u8], links: [Ref]) {
+  proved require any link in links { pool.has_retired(link) }
+  claim fails Refusal
+
+  // It's refused before anything is spilled or written.
+  claim Pager.add_page never called and Pager.edit_last_page never called
+
+  _ = pool.append(partition, payload, links)
+}
+
+// No walk can fetch it, whichever partition is walked. This visitor would stop if it could.
+pub fn fetch_retired(edit pool: Pool, partition: Int, pages: WalkPages, ref: Ref) {
+  proved require pool.has_retired(ref)
+  claim never fails Stop
+
+  pool.walk(partition, pages, (edit walk) => {
+    walk.fetch(ref) catch _ { return }
+    fail Stop {}
+  })
+}
+
 // From any state, the suggested order is never refused, and leaves every record returned.
 // Each walk may be given any number of pages.
 pub fn follow_the_order(edit pool: Pool, pages: [WalkPages]) {

@@ -63,9 +63,7 @@ pub unique type Pool {
   page_count: PageCount,
   pager: Pager,
   partitions: List<Partition>,
-  // Each partition's latest batch. They're all 0 until the pool has reopened one.
-  batches: List<Batch>,
-  has_reopened: Bool,
+  batches: Batches,
   // These are all that most appends read, so they're kept small and together.
   tails: List<Tail>,
   // Only decides when to prefetch.
@@ -75,8 +73,7 @@ pub unique type Pool {
 }
   claim @pager.is_valid() and @pager.page_size == @page_size and @pager.frame_count() == @page_count
   claim @partitions.size == @tails.size and @appended.size == @tails.size
-  claim @pager.partition_count() == @tails.size and @batches.size == @tails.size
-  claim @has_reopened or every batch in @batches { batch == 0 }
+  claim @pager.partition_count() == @tails.size and @batches.latest.size == @tails.size
   claim every partition, tail in @tails { tail.is_last_page_of(@pager, partition) }
   // Every Ref that it gives out is its own, and no other pool's is stored as a link.
   claim every entries in @appended {
@@ -87,8 +84,8 @@ pub unique type Pool {
   // Nor is one of an earlier batch.
   claim every partition, entries in @appended {
     every entry in entries {
-      entry.ref.batch == @batches[partition]
-        and every link in entry.links { link.batch == @batches[partition] }
+      entry.ref.batch == @batches.latest[partition]
+        and every link in entry.links { link.batch == @batches.latest[partition] }
     }
   }
   // No record is lost. Either they've all been returned, or the pages hold them all.
@@ -103,6 +100,12 @@ pub unique type Pool {
     }
   }
   claim every pub method { @id == old @id }
+  // No call brings a finished batch back.
+  claim every pub method {
+    every ref: Ref {
+      if (old self).has_retired(ref) { @has_retired(ref) }
+    }
+  }
   claim every pub method except [append, reopen] { @appended == old @appended }
   claim every pub method except [finish, walk, drain, reopen] { @partitions == old @partitions }
   claim every pub method except [reopen] { @batches == old @batches }
@@ -122,6 +125,19 @@ type Partition {
 type Tail { frame: Size = 0, page: u32 = 0, room: u32 = 0 }
 
 fn Tail.has_page(self) -> Bool { @room > 0 }
+
+// Each partition's latest batch. A pool that never reopens is spared the cache miss of reading one.
+type Batches { latest: List<Batch>, has_reopened: Bool }
+  claim @has_reopened or every batch in @latest { batch == 0 }
+
+inline fn Batches.of(self, partition: Int) -> Batch {
+  if @has_reopened { @latest[partition] } else { 0 }
+}
+
+fn Batches.start_next(edit self, partition: Size) {
+  @has_reopened = true
+  @latest[partition] += 1
+}
 
 // `returned` is the records that a visitor has accepted on the way here.
 type Position { page: Size, offset: Size, returned: ProofOnly<List<Entry>> = proof_only([]) }
@@ -146,8 +162,7 @@ pub fn Pool.new(
     page_count,
     pager: Pager.new(page_size, page_count, partition_count),
     partitions: List.filled(partition_count, Partition {}),
-    batches: List.filled(partition_count, u64(0)),
-    has_reopened: false,
+    batches: Batches { latest: List.filled(partition_count, u64(0)), has_reopened: false },
     tails: List.filled(partition_count, Tail {}),
     latest_partition: 0,
     appended: proof_only(range_list(0, partition_count).map(_ => no_entries())),
@@ -235,14 +250,14 @@ pub inline fn Pool.append(edit self, partition: Int, payload: [u8], links: [Ref]
 
   size = page.record_size(payload.size, links.size)
   fits = 0 <= partition < @tails.size and size + page.end_mark_size <= @tails[partition].room
-  if not (fits and links.all(link => link.is_in(@id, partition, @batch_of(partition)))) {
+  if not (fits and links.all(link => link.is_in(@id, partition, @batches.of(partition)))) {
     number = @next_page(partition, size, links)
     frame = @pager.add_page(partition)
     @tails[partition] = Tail { frame, page: number, room: u32(@page_size) }
   }
 
   Tail { frame, page: number, room } = @tails[partition]
-  ref = Ref(@id, partition, @batch_of(partition), number, u32(@page_size - room))
+  ref = Ref(@id, partition, @batches.of(partition), number, u32(@page_size - room))
   spec written_over = @pager.bytes(frame)
   @pager.edit_last_page(
     partition,
@@ -280,7 +295,7 @@ fn Pool.next_page(self, partition: Int, size: Int, links: [Ref]) -> u32 fails Re
   for link in links {
     if link.pool != @id { fail Refusal.other_pool(link.pool) }
     if link.partition != partition { fail Refusal.link_to_other_partition(link.partition) }
-    if link.batch != @batch_of(partition) { fail Refusal.earlier_batch(partition) }
+    if link.batch != @batches.of(partition) { fail Refusal.earlier_batch(partition) }
   }
 
   if has_page { @tails[partition].page + 1 } else { 0 }
@@ -335,7 +350,7 @@ pub fn Pool.get(self, ref: Ref) -> Record fails Refusal {
 fn Pool.frame_of(self, ref: Ref) -> Size fails Refusal {
   if ref.pool != @id { fail :other_pool(ref.pool) }
   partition = @unfinished(ref.partition)
-  if ref.batch != @batch_of(partition) { fail :earlier_batch(partition) }
+  if ref.batch != @batches.of(partition) { fail :earlier_batch(partition) }
   @pager.frame_of(partition, ref.page) else fail :spilled(partition)
 }
 
@@ -419,7 +434,7 @@ pub fn Pool.finish<E>(edit self, partition: Int, visit: fn(Record, Pool) fails E
       upcoming,
       @id,
       number,
-      @batches[number],
+      @batches.of(number),
       edit unread,
       contents,
       record => visit(record, self),
@@ -451,7 +466,7 @@ pub fn Pool.drain<E>(edit self, partition: Int, visit: fn(Record) fails E) fails
     invariant unread.returned.size >= @partitions[number].unread.returned.size
 
     prove bytes == contents.pages[at]
-    visit_page(bytes, upcoming, @id, number, @batches[number], edit unread, contents, visit)
+    visit_page(bytes, upcoming, @id, number, @batches.of(number), edit unread, contents, visit)
   }) catch e {
     proof pager.all_stay_intact(old @pager, @pager)
     @partitions[number].unread = unread
@@ -477,12 +492,44 @@ fn Pool.close(edit self, partition: Size, unread: Position) {
 // Makes a finished partition unfinished and empty, for a new batch of records. The Refs of its
 // earlier batches are still refused.
 pub fn Pool.reopen(edit self, partition: Int) fails Refusal {
+  spec exists = 0 <= partition < (old @partitions).size
+
+  claim succeeds == (exists and not (old self).is_open(partition))
+  claim if fails told {
+    identical(self, old self)
+      and told
+        == if exists {
+          Refusal.not_finished(partition)
+        } else {
+          Refusal.no_such_partition(partition)
+        }
+  }
+
+  claim if succeeds {
+    @is_open(partition)
+      and @records(partition).size == 0
+      and @returned(partition).size == 0
+      and @held(partition) == Usage { in_memory: 0, on_disk: 0, is_pinned: false }
+      and @batch(partition) == (old self).batch(partition) + 1
+  }
+
+  // It takes no page, doesn't touch the disk, and changes no other partition.
+  claim identical(@pager, old @pager) and @tails == old @tails
+  claim every other in 0..@tails.size {
+    if other != partition {
+      @partitions[other] == (old @partitions)[other]
+        and @batch(other) == (old self).batch(other)
+        and @records(other) == (old self).records(other)
+    }
+  }
+
+  claim never allocates
+
   if not 0 <= partition < @partitions.size { fail :no_such_partition(partition) }
   if not @partitions[partition].is_finished { fail :not_finished(partition) }
 
   @partitions[partition] = Partition {}
-  @batches[partition] += 1
-  @has_reopened = true
+  @batches.start_next(partition)
   @appended = proof_only(@appended.with_item_at(partition, no_entries()))
 }
 
@@ -532,11 +579,6 @@ fn visit_page<E>(
   unread = Position { ..unread, page: unread.page + 1, offset: 0 }
 }
 
-// A pool that never reopens is spared the cache miss.
-inline fn Pool.batch_of(self, partition: Int) -> Batch {
-  if @has_reopened { @batches[partition] } else { 0 }
-}
-
 // Checks a caller's number for a partition.
 fn Pool.unfinished(self, partition: Int) -> Size fails Refusal {
   if not 0 <= partition < @partitions.size { fail :no_such_partition(partition) }
@@ -568,7 +610,7 @@ internal spec fn Pool.is_open(self, partition: Int) -> Bool {
   0 <= partition < @partitions.size and not @partitions[partition].is_finished
 }
 
-internal spec fn Pool.batch(self, partition: Int) -> Batch { @batches.get(partition) else 0 }
+internal spec fn Pool.batch(self, partition: Int) -> Batch { @batches.latest.get(partition) else 0 }
 
 internal spec fn Pool.returned(self, partition: Int) -> List<Entry> {
   @partitions.get(partition)?.unread.returned else []
@@ -578,9 +620,17 @@ internal spec fn Pool.records(self, partition: Int) -> List<Entry> {
   @appended.get(partition) else []
 }
 
-// A caller can have this Ref from the pool: by `append`, or as a record's `ref` or `link`.
+// A caller can have this Ref from a latest batch: by `append`, or as a record's `ref` or `link`.
 internal spec fn Pool.gave_out(self, ref: Ref) -> Bool {
   any entry in @records(ref.partition) { entry.ref == ref or entry.links.has(ref) }
+}
+
+// The Ref is this pool's, and its batch has been finished.
+internal spec fn Pool.has_retired(self, ref: Ref) -> Bool {
+  latest = @batch(ref.partition)
+  ref.pool == @id
+    and ref.partition < @partitions.size
+    and if @is_open(ref.partition) { ref.batch < latest } else { ref.batch <= latest }
 }
 
 spec fn Pool.can_get(self, ref: Ref) -> Bool {

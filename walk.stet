@@ -132,7 +132,7 @@ fn Walk.new(take pool: Pool, partition: Size, pages: WalkPages) -> Walk {
   proved require pool.is_open(partition)
 
   copies = Copies(min(pages, pool.free_pages()))
-  batch = pool.batch_of(partition)
+  batch = pool.batches.of(partition)
   visited = Located { ref: Ref(pool.id, partition, batch, 0, 0), frame: 0 }
   Walk { pool, partition, batch, copies, visited, last_fetched: none }
 }
