@@ -134,7 +134,7 @@ pub fn get_own(pool: Pool, ref: Ref) {
 }
 
 pub fn link_to_own(edit pool: Pool, partition: Int, payload: [u8], links: [Ref]) {
-  proved require every link in links { pool.gave_out(link) }
+  proved require every link in links { pool.gave_out(link) or pool.has_retired(link) }
   claim never fails Refusal.other_pool(_)
 
   _ = pool.append(partition, payload, links)
