@@ -41,13 +41,14 @@ demo/main.stet is a longer program, with a district that's too large to reload.
 | Call | What it does |
 |-|-|
 | `Pool(page_size, page_count, partition_count, id)` | Allocates the region. Give each pool its own `id`, from 0 to 4,294,967,295. |
-| `append(partition, payload, links)` | Adds a record, and returns its `Ref`. Its links are `Ref`s of earlier records in that partition, even ones on disk. |
+| `append(partition, payload, links)` | Adds a record, and returns its `Ref`. Its links are `Ref`s of earlier records in that partition's current batch, even ones on disk. |
 | `get(ref)` | Reads a record in place, if its page is in memory. A `Record` has `payload`, `ref`, `link_count()` and `link(index)`. |
 | `pin(partition)`, `unpin(partition)` | Reloads all of a partition and keeps it in memory, or lets it spill again. Pins nest. |
 | `finish(partition, visit)` | Reloads a partition, visits its records in order, and frees it. `visit` can follow links. |
 | `walk(partition, pages, visit)` | The same at any size, through up to `pages` pages of the region. `pages` is at least 2. `visit` can fetch any record of the partition. |
 | `drain(partition, visit)` | The same, a page at a time. It needs no free page, but links can only be compared and not followed. |
-| `finishing_order()` | Suggests a `:finish`, a `:walk` or a `:drain` for each unfinished partition. They all fit if you take them in order, with no appends or pins in between. With 2 more pages than partitions, none is a drain. |
+| `reopen(partition)` | Makes a finished partition unfinished and empty, with no pages and no pins, for a new batch of records. An unfinished one is refused with `not_finished`. It never fails with `NoRoom`. |
+| `finishing_order()` | Suggests a `:finish`, a `:walk` or a `:drain` for each unfinished partition. They all fit if you take them in order, with no appends, pins or reopens in between. With 2 more pages than partitions, none is a drain. |
 | `victim()`, `usage(partition)`, `free_pages()`, `pages_on_disk()`, `traffic()` | Say who would spill next, where the pages are, and how many have been copied. |
 
 - A call fails with `NoRoom` if spilling can't free enough pages, and with a `Refusal` for anything else that it won't do. Neither changes anything.
@@ -55,6 +56,7 @@ demo/main.stet is a longer program, with a district that's too large to reload.
 - With at least as many pages as partitions, and nothing pinned, an append always has room.
 - A record has to fit in a page. It takes 8 bytes, 8 more for each link, and its payload, and a page keeps 4 for itself.
 - A `Ref` belongs to the pool that it came from. A pool with another id refuses it, in `get`, in `fetch` or as a link, with `other_pool` and the id of the `Ref`'s pool.
+- A `Ref` lasts until its batch is finished, and a reopen doesn't bring it back. `get`, `fetch` and `append` refuse it with `finished` while its partition is finished, and with `earlier_batch` while it's open again. So a late record can't link to one of an earlier batch.
 - Two pools with the same id can't be told apart. One's `append` accepts the other's `Ref` as a link, and its `get` may panic or return the wrong record.
 - To copy linked records to another pool, visit them in order, and keep a `Map<Ref, Ref>` from each record's `ref` to the one that the new pool's `append` returns. Look each link up in it before you pass it on.
 - The page tables are outside the region. So is the simulated disk, which is kept in the program's memory and never fails.
@@ -65,7 +67,7 @@ The visitor is given a `Walk`.
 | Call | What it does |
 |-|-|
 | `record()` | Reads the visited record in place. |
-| `fetch(ref)` | Fetches any record of the partition, earlier or later, from disk if need be. For any other `Ref` it answers as `get` would, and reads nothing from disk. |
+| `fetch(ref)` | Fetches any record of the batch, earlier or later, from disk if need be. For any other `Ref` it answers as `get` would, and reads nothing from disk. |
 | `fetched()` | Reads in place the record that this visit last fetched. It panics if this visit has fetched none. |
 
 - You can hold both records side by side, but the compiler won't let you keep either across a `fetch`. Ask for it again afterward, which copies nothing.
@@ -75,7 +77,7 @@ The visitor is given a `Walk`.
 - The table of those copies is outside the region, and lasts until the walk ends.
 
 ## Speed
-An append that fits in its page takes constant time and doesn't allocate. A new page takes time that's logarithmic in the number of partitions, plus any pages that it spills. It's cheap to pin a partition that's already in memory, and to carry on after a visitor has stopped, however large the partition is.
+An append that fits in its page takes constant time and doesn't allocate. A new page takes time that's logarithmic in the number of partitions, plus any pages that it spills. It's cheap to pin a partition that's already in memory, and to carry on after a visitor has stopped, however large the partition is. A reopen takes constant time, and the pool's memory doesn't grow with the number of batches.
 
 Apart from its spills, a walk starts in constant time. A visit or a fetch finds a copy in a hash table, which takes constant time on average, and a page on disk by binary search. A walk that follows each link of the census below takes two or three times as long as a drain, which follows none.
 
@@ -87,23 +89,23 @@ test/census.stet checks and times a census of 50 million records in a 64 MiB reg
 | 80,000 | 512 bytes | 3.6 s | 1.2 s | 2,864 MiB |
 | 50 | 4 KiB | 1.4 s | 0.9 s | 2,599 MiB |
 
-Over 90% of that memory is the pages on the simulated disk. The disk grows by up to 32 MiB at a time, and a call that grows it by more than 4 MiB briefly uses every core to touch the new memory. `STET_CORES=1` keeps it to one. test/scale.stet times three other loads, whose records arrive one at a time.
+Over 90% of that memory is the pages on the simulated disk. The disk grows by up to 32 MiB at a time, and a call that grows it by more than 4 MiB briefly uses every core to touch the new memory. `STET_CORES=1` keeps it to one. test/scale.stet times three other loads, whose records arrive one at a time, and test/rounds.stet times one batch after another.
 
 ## What's proved
-The numbers are those of the rules in NOTES.md. Unless it says otherwise, a proof is about calls that return or fail, so it doesn't rule out a panic, or show that a call ends.
+The numbers are those of the rules in NOTES.md. Unless it says otherwise, a proof is about calls that return or fail, so it doesn't rule out a panic, or show that a call ends. A partition's records are those of its latest batch.
 
 **Records and links (1, 2),** in spillway.stet, walk.stet and page.stet
 - An append adds one record to the end of its partition, under a new `Ref`, and changes no other. It writes only in the last page of that partition.
 - A partition's pages hold exactly its records. Old records in a reused page of the region are never returned.
 - `finish`, `walk` and `drain` read out each record once, in order, with the payload and links that it was appended with. After a visitor fails, the next try carries on where it stopped. A partition is finished only when none is left.
-- `get` returns the record that a `Ref` was made for. It's refused only if that page is on disk, the partition is finished or doesn't exist, or the `Ref` is another pool's. A visitor of `finish` can follow every link.
+- `get` returns the record that a `Ref` was made for. It's refused only if that page is on disk, the partition is finished or doesn't exist, or the `Ref` is another pool's or another batch's. A visitor of `finish` can follow every link.
 
 **Pins and victims (3, 4),** in spillway.stet and pager.stet
 - A pinned partition has no pages on disk, and its pages keep their places in memory. It gains a pin only by `pin`, and loses one only by being unpinned or finished.
 - The victim is the unpinned partition that releases the most pages, and the lowest number wins a tie. There's none only if no spill would release a page.
 - An append spills nothing if its record fits in its page, or a page is free. Otherwise only the victim spills, or with no victim the partition that asked, and it's left with one page. It fails with `NoRoom` just if neither can spill, which never happens with a page for each partition and nothing pinned.
 - A reload, by `pin` or `finish`, spills the best victims among the others, and none that it could do without. It fails with `NoRoom` just if spilling them all wouldn't free enough. A drain spills no other partition.
-- `append`, `pin`, `unpin`, `finish`, `walk` and `drain` fail with a `Refusal` just for a missing or finished partition, a record that's too large, a link to another partition or pool, or an `unpin` with no pin. A refused call changes nothing. That's apart from a failure of your visitor's.
+- `append`, `pin`, `unpin`, `finish`, `walk` and `drain` fail with a `Refusal` just for a missing or finished partition, a record that's too large, a link to another partition, pool or batch, or an `unpin` with no pin. A refused call changes nothing. That's apart from a failure of your visitor's.
 
 **Pages and the disk (5, 6),** in pager.stet and disk.stet
 - The region never grows. Each of its pages is always either free or held by exactly one partition.
@@ -129,6 +131,12 @@ The numbers are those of the rules in NOTES.md. Unless it says otherwise, a proo
 - The others that it spills are the best victims among them, and it spills none for a partition that's all in memory.
 - What's said above of pins, pages and the disk holds after a walk too, even if its visitor fails.
 
+**Reopening (12, 13),** in spillway.stet and proved.stet
+- `reopen` succeeds just for a finished partition, which is then unfinished, with no records, pages or pins. Otherwise it gives `no_such_partition` or `not_finished`, with that number, and changes nothing.
+- It allocates nothing, and leaves the region, the disk, the traffic and every other partition as they were.
+- Once a batch is finished, its `Ref`s are refused whatever calls follow, and no later batch gives out an equal one. `get` says `finished` or `earlier_batch`, and doesn't panic. `append` refuses such a link before it spills or writes anything, and no walk can fetch it.
+- All that's said above holds for every batch.
+
 ### Where the proofs stop
 - The claims count a record as returned by a note that `visit_page` or `visit_rest` makes just after your visitor accepts it. That the notes match the visitor's real calls is only tested.
 - `finish`, `walk` and `drain` are proved for the visitors in this project. For each, proved.stet has one that may fail at any record.
@@ -136,10 +144,11 @@ The numbers are those of the rules in NOTES.md. Unless it says otherwise, a proo
 - Two of the pager's claims assume that reading a page of the region doesn't panic.
 
 ## What's only tested
-- tests/model.tests compares a pool with a plain model after every call, and also on a small census, on pages of many sizes, and on two pools that are offered each other's `Ref`s. Beyond what's proved, that covers the calls that a visitor really gets, the numbers in a `NoRoom`, and what `victim`, `usage`, `free_pages`, `pages_on_disk` and `traffic` report.
+- tests/model.tests compares a pool with a plain model after every call, and also on a small census, on pages of many sizes, over many batches, and on two pools that are offered each other's `Ref`s. Beyond what's proved, that covers the calls that a visitor really gets, the numbers in a `NoRoom`, and what `victim`, `usage`, `free_pages`, `pages_on_disk` and `traffic` report.
 - That a walk spills and reads exactly the pages that it should, and which copy gives way. The model covers that, and so does tests/walk.tests.
-- Which reason a `Refusal` gives, beyond what's said of `other_pool` above.
-- That `append` doesn't panic on its way to refusing another pool's link.
+- Which reason a `Refusal` gives, beyond what's said above.
+- That `append` and `fetch` don't panic on their way to refusing a `Ref` of another pool or an earlier batch.
+- That memory doesn't grow with the number of batches, whether they're all of one size or get smaller (tests/reopen.tests).
 - That the suggested order is a cheap one. For up to four partitions it's compared with every other order: none has more finishes, and if one is all finishes with no spills, then so is the suggestion. For up to 400, it has only as many walks and drains together as any order would need.
 - That a call's work doesn't grow with the pages that it leaves alone, or a walk's with the pages that it borrows (tests/growth.tests).
 
