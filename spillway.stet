@@ -257,14 +257,14 @@ pub inline fn Pool.append(edit self, partition: Int, payload: [u8], links: [Ref]
   }
 
   Tail { frame, page: number, room } = @tails[partition]
-  ref = Ref(@id, partition, @batches.of(partition), number, u32(@page_size - room))
+  ref = Ref(@id, partition, @batches.of(partition), number, u32(@page_size) - room)
   spec written_over = @pager.bytes(frame)
   @pager.edit_last_page(
     partition,
     frame,
     (edit bytes) => page.write_record(edit bytes, ref, payload, links),
   )
-  @tails[partition].room = u32(room - size)
+  @tails[partition].room = room - u32(size)
 
   spec entry = Entry { ref, payload, links }
   prove every link in links { link.is_in(@id, partition, ref.batch) }
@@ -434,7 +434,7 @@ pub fn Pool.finish<E>(edit self, partition: Int, visit: fn(Record, Pool) fails E
       upcoming,
       @id,
       number,
-      @batches.of(number),
+      @batches.latest[number],
       edit unread,
       contents,
       record => visit(record, self),
@@ -466,7 +466,7 @@ pub fn Pool.drain<E>(edit self, partition: Int, visit: fn(Record) fails E) fails
     invariant unread.returned.size >= @partitions[number].unread.returned.size
 
     prove bytes == contents.pages[at]
-    visit_page(bytes, upcoming, @id, number, @batches.of(number), edit unread, contents, visit)
+    visit_page(bytes, upcoming, @id, number, @batches.latest[number], edit unread, contents, visit)
   }) catch e {
     proof pager.all_stay_intact(old @pager, @pager)
     @partitions[number].unread = unread
