@@ -97,26 +97,28 @@ The numbers are those of the rules in NOTES.md. Unless it says otherwise, a proo
 **Records and links (1, 2),** in spillway.stet, walk.stet and page.stet
 - An append adds one record to the end of its partition, under a new `Ref`, and changes no other. It writes only in the last page of that partition.
 - A partition's pages hold exactly its records. Old records in a reused page of the region are never returned.
-- `finish`, `walk` and `drain` read out each record once, in order, with the payload and links that it was appended with. After a visitor fails, the next try carries on where it stopped. A partition is finished only when none is left.
+- A `finish`, `walk` or `drain` reads out records once each and in order, with the payload and links that they were appended with. A partition is finished only when none is left.
+- After a visitor fails, the next try skips no record. That it repeats none that the visitor had accepted is only tested.
 - `get` returns the record that a `Ref` was made for. It's refused only if that page is on disk, the partition is finished or doesn't exist, or the `Ref` is another pool's or another batch's. A visitor of `finish` can follow every link.
 
 **Pins and victims (3, 4),** in spillway.stet and pager.stet
 - A pinned partition has no pages on disk, and its pages keep their places in memory. It gains a pin only by `pin`, and loses one only by being unpinned or finished.
 - The victim is the unpinned partition that releases the most pages, and the lowest number wins a tie. There's none only if no spill would release a page.
-- An append spills nothing if its record fits in its page, or a page is free. Otherwise only the victim spills, or with no victim the partition that asked, and it's left with one page. It fails with `NoRoom` just if neither can spill, which never happens with a page for each partition and nothing pinned.
+- An append spills nothing if its record fits in its page, or a page is free. Otherwise only the victim spills, or with no victim the partition that asked, and it's left with one page.
+- An append fails with `NoRoom` just if it needs a spill, there's no victim, and its own partition is pinned or has no page. That never happens with a page for each partition and nothing pinned.
 - A reload, by `pin` or `finish`, spills the best victims among the others, and none that it could do without. It fails with `NoRoom` just if spilling them all wouldn't free enough. A drain spills no other partition.
-- `append`, `pin`, `unpin`, `finish`, `walk` and `drain` fail with a `Refusal` just for a missing or finished partition, a record that's too large, a link to another partition, pool or batch, or an `unpin` with no pin. A refused call changes nothing. That's apart from a failure of your visitor's.
+- `append`, `pin`, `unpin`, `finish`, `walk` and `drain` fail with a `Refusal` just for a missing or finished partition, a record that's too large, a link to another partition, pool or batch, or an `unpin` with no pin. A refused call changes nothing.
 
 **Pages and the disk (5, 6),** in pager.stet and disk.stet
 - The region never grows. Each of its pages is always either free or held by exactly one partition.
-- Each place on the disk is either vacant or in exactly one run of one partition's file. A file's runs add up to its pages, and the files add up to the disk's count.
+- Each place on the disk is either vacant or holds one page of one partition. The disk's count of pages is the sum of what the partitions have there.
 - A page keeps its bytes through spills, reloads, walks and drains, even if it holds no valid records.
 - The spills and reloads of `append` and `pin` never call the code that reads a record. `finish` reloads by the same code as `pin`.
 
 **The suggested order (7),** in proved.stet and plan.stet
 - From any state of a pool, it has one step for each unfinished partition. If you take them in order, with no other changes and no visitor that fails, none is refused and every partition is finished, whatever `pages` each walk is given.
-- It only walks or drains a partition that wouldn't fit in memory at its turn, beside a page for each of those that are left.
-- Such a step is a walk just if the region has 2 pages beside one for each partition that's left, including its own. So with 2 more pages than partitions, there's no drain.
+- It only walks or drains a partition that wouldn't fit in memory at its turn, beside a page for each of the others that are left.
+- Such a step is a walk just if the region has 2 pages beside one for each partition that's left, including its own. So with 2 more pages than partitions, there's no drain. With fewer, it may drain a partition that another order could have walked.
 
 **Pools with different ids (8, 9),** in proved.stet and spillway.stet
 - They never give out equal `Ref`s, whether by `append`, or as a record's `ref` or `link`.
@@ -128,7 +130,7 @@ The numbers are those of the rules in NOTES.md. Unless it says otherwise, a proo
 - A fetch of the walked partition's record is never refused, and `fetched` is then the record that the `Ref` was made for. Any other `Ref` is refused just if `get` would refuse it, and reads nothing from disk.
 - A fetch leaves the visited record as it was. It moves no page and changes none, and only copies into a page of the region that no partition holds. A refused fetch changes nothing.
 - A walk fails with `NoRoom` just if the partition has pages on disk and spilling couldn't leave 2 free. It then reports 2 needed and as many available as could be free, and changes nothing.
-- The others that it spills are the best victims among them, and it spills none for a partition that's all in memory.
+- If a walk spills other partitions, it takes the best victims among them. It spills none if its own partition is all in memory.
 - What's said above of pins, pages and the disk holds after a walk too, even if its visitor fails.
 
 **Reopening (12, 13),** in spillway.stet and proved.stet
@@ -138,17 +140,18 @@ The numbers are those of the rules in NOTES.md. Unless it says otherwise, a proo
 - All that's said above holds for every batch.
 
 ### Where the proofs stop
-- The claims count a record as returned by a note that `visit_page` or `visit_rest` makes just after your visitor accepts it. That the notes match the visitor's real calls is only tested.
+- The proofs say which records are read out. That your visitor is called exactly once with each of those is only tested.
 - `finish`, `walk` and `drain` are proved for the visitors in this project. For each, proved.stet has one that may fail at any record.
+- What's said above of a `Refusal` or a `NoRoom` is about the call's own. If your visitor fails with one, pages may already have spilled, and records been returned.
 - Nothing is proved about a `Ref` from another pool with the same id.
-- Two of the pager's claims assume that reading a page of the region doesn't panic.
+- The proofs assume that reading a page of the region doesn't panic.
 
 ## What's only tested
-- tests/model.tests compares a pool with a plain model after every call, and also on a small census, on pages of many sizes, over many batches, and on two pools that are offered each other's `Ref`s. Beyond what's proved, that covers the calls that a visitor really gets, the numbers in a `NoRoom`, and what `victim`, `usage`, `free_pages`, `pages_on_disk` and `traffic` report.
+- tests/model.tests compares a pool with a plain model after every call, and also on a small census, on pages of many sizes, over many batches, and on two pools that are offered each other's `Ref`s. Beyond what's proved, that covers the calls that a visitor really gets, where the next try starts after one fails, the numbers in a `NoRoom`, and what `victim`, `usage`, `free_pages`, `pages_on_disk` and `traffic` report.
 - That a walk spills and reads exactly the pages that it should, and which copy gives way. The model covers that, and so does tests/walk.tests.
 - Which reason a `Refusal` gives, beyond what's said above.
 - That `append` and `fetch` don't panic on their way to refusing a `Ref` of another pool or an earlier batch.
-- That memory doesn't grow with the number of batches, whether they're all of one size or get smaller (tests/reopen.tests).
+- That memory doesn't grow with the number of batches, whether they're all of one size or get smaller (tests/reopen.tests). Those tests have one partition. With several it does grow, which is a bug in REVIEWS.md.
 - That the suggested order is a cheap one. For up to four partitions it's compared with every other order: none has more finishes, and if one is all finishes with no spills, then so is the suggestion. For up to 400, it has only as many walks and drains together as any order would need.
 - That a call's work doesn't grow with the pages that it leaves alone, or a walk's with the pages that it borrows (tests/growth.tests).
 
