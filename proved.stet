@@ -1,9 +1,9 @@
 // Callers of a Pool that are only here for their proofs. Each states a rule from a caller's side.
-// A method that takes a visitor is proved for the visitors that it's given, so the first three may
+// A method that takes a visitor is proved for the visitors that it's given, so the first four may
 // fail at any record.
 
 import ./pager { Pager }
-import ./spillway { Pool, Ref, Refusal, Step, WalkPages }
+import ./spillway { Pool, Ref, Refusal, Step, Walk, WalkPages }
 
 pub data Stop {}
 
@@ -76,6 +76,30 @@ pub fn walk_links(
     // The fetches haven't changed it.
     _again = walk.record()
     prove _again.entry() == visited
+  })
+}
+
+// A visitor that's inside a walk of another pool can swap the two Walks, and then return or fail.
+// No such walk ends, so the pool is never left with the other's records.
+pub fn swap_walks(
+  edit pool: Pool,
+  partition: Int,
+  pages: WalkPages,
+  edit other: Walk,
+  swap_at: Int,
+  stop_at: Int,
+) {
+  claim pool.id == old pool.id
+  claim every each: Int { pool.records(each) == (old pool).records(each) }
+
+  var count = 0
+  pool.walk(partition, pages, (edit walk) => {
+    if count == swap_at and walk.record().ref.pool != other.record().ref.pool {
+      swap(edit walk, edit other)
+    }
+
+    if count == stop_at { fail Stop {} }
+    count += 1
   })
 }
 

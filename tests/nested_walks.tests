@@ -1,6 +1,6 @@
 // Checks walks of several pools, each inside the visitor of another.
 import sim
-import spillway { Pool, PoolId }
+import spillway { Pool, PoolId, Refusal, Walk }
 import tasks
 
 data Stop {}
@@ -12,9 +12,13 @@ fn pool_of_three(id: PoolId) -> Pool {
   pool
 }
 
+// A finished pool has none left.
 fn drained(edit pool: Pool) -> List<Text> {
   var names = List<Text>()
-  pool.drain(0, record => names.push(record.payload.trim().utf8_lossy()))
+  pool.drain(
+    0,
+    record => names.push(record.payload.trim().utf8_lossy()),
+  ) catch Refusal.finished(_) {}
   names
 }
 
@@ -43,4 +47,80 @@ test "an inner visitor's failure passes through the outer walk, and each pool ke
 
   expect drained(edit a) == ["1:2"]
   expect drained(edit b) == ["2:0", "2:1", "2:2"]
+}
+
+// Three walks are nested, each at the depth that's its pool's id.
+type Depth = Int where 0 <= it < 3
+
+// A visitor acts at one record, and then returns or fails.
+data Visitor { acts_at: Number, does_fail: Bool }
+type Number = Int where 0 <= it < 3
+
+// The middle visitor may swap its Walk with the outer, before or after the inner walk. The inner
+// one makes any swaps among the three.
+data Swaps { before: Bool, within: List<Depth>, after: Bool }
+
+// Swaps the two that aren't at that depth.
+fn swap_others<T>(depth: Depth, edit outer: T, edit middle: T, edit inner: T) {
+  match depth {
+    0 => swap(edit middle, edit inner)
+    1 => swap(edit outer, edit inner)
+    else => swap(edit outer, edit middle)
+  }
+}
+
+// Whether each visit ends with the Walk that it began with.
+fn Swaps.are_undone(self) -> Bool {
+  var outer = 0, middle = 1, inner = 2
+  if @before { swap(edit outer, edit middle) }
+  for depth in @within { swap_others(depth, edit outer, edit middle, edit inner) }
+  if @after { swap(edit outer, edit middle) }
+  (outer, middle, inner) == (0, 1, 2)
+}
+
+fn Visitor.walk(self, edit pool: Pool, act: fn(edit Walk)) {
+  var number = 0
+  pool.walk(0, pages: 2, (edit walk) => {
+    if number == @acts_at {
+      act(edit walk)
+      if @does_fail { fail Stop {} }
+    }
+
+    number += 1
+  }) catch Stop {} {}
+}
+
+// Returns the records that are left in each pool.
+fn walk_nested(visitors: [Visitor; 3], swaps: Swaps) -> List<List<Text>> {
+  var a = pool_of_three(0), b = pool_of_three(1), c = pool_of_three(2)
+  visitors[0].walk(edit a, (edit outer) => visitors[1].walk(edit b, (edit middle) => {
+    if swaps.before { swap(edit outer, edit middle) }
+    visitors[2].walk(edit c, (edit inner) => {
+      for depth in swaps.within { swap_others(depth, edit outer, edit middle, edit inner) }
+    })
+
+    if swaps.after { swap(edit outer, edit middle) }
+  }))
+
+  [drained(edit a), drained(edit b), drained(edit c)]
+}
+
+test "however Walks are swapped and visits end, it panics or each pool has just its own records" (
+  visitors: [Visitor; 3],
+  swaps: Swaps,
+) {
+  if not swaps.are_undone() {
+    sim.allow_panics(1)
+    expect tasks.isolated(() => walk_nested(visitors, swaps)) fails tasks.StopReport {
+      reason: :panic,
+      ..,
+    }
+
+    return
+  }
+
+  for id, left in walk_nested(visitors, swaps) {
+    first = if visitors[id].does_fail { visitors[id].acts_at } else { 3 }
+    expect left == List.filled_by(3 - first, at => "{id}:{first + at}")
+  }
 }
