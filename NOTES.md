@@ -23,6 +23,7 @@ SPEC.md's districts are called partitions in the package.
 11. A walk keeps records only in the region, disturbs no pinned partition, and loses no page, even if my visitor fails.
 12. A reopen takes no page, doesn't touch the disk, and changes no other partition.
 13. A `Ref` of a finished batch is always refused, however often its partition is reopened. It never returns a record, is never stored as a link, never equals a later batch's `Ref`, and never causes a panic. The refusal changes nothing and spills nothing.
+14. No walk ends, even by a failure, with my pool holding the records of a pool with another id.
 
 ## Other rules
 - A spill leaves a partition its last, partly filled page. If its own append caused the spill, that page goes to disk too, and it's left with the new one.

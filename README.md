@@ -126,12 +126,13 @@ The numbers are those of the rules in NOTES.md. Unless it says otherwise, a proo
 - `append` refuses a record with such a link, before it spills or writes anything. No pool ever holds one.
 - Neither call gives `other_pool` for the pool's own `Ref`s.
 
-**Walks (10, 11),** in walk.stet, copies.stet and proved.stet
+**Walks (10, 11, 14),** in walk.stet, copies.stet and proved.stet
 - A fetch of the walked partition's record is never refused, and `fetched` is then the record that the `Ref` was made for. Any other `Ref` is refused just if `get` would refuse it, and reads nothing from disk.
 - A fetch leaves the visited record as it was. It moves no page and changes none, and only copies into a page of the region that no partition holds. A refused fetch changes nothing.
 - A walk fails with `NoRoom` just if the partition has pages on disk and spilling couldn't leave 2 free. It then reports 2 needed and as many available as could be free, and changes nothing.
 - If a walk spills other partitions, it takes the best victims among them. It spills none if its own partition is all in memory.
 - What's said above of pins, pages and the disk holds after a walk too, even if its visitor fails.
+- If a visitor swaps its `Walk` for one that's visiting another pool's record, the walk neither returns nor fails. That's because it's checked after every visit, and panics.
 
 **Reopening (12, 13),** in spillway.stet and proved.stet
 - `reopen` succeeds just for a finished partition, which is then unfinished, with no records, pages or pins. Otherwise it gives `no_such_partition` or `not_finished`, with that number, and changes nothing.
@@ -141,7 +142,7 @@ The numbers are those of the rules in NOTES.md. Unless it says otherwise, a proo
 
 ### Where the proofs stop
 - The proofs say which records are read out. That your visitor is called exactly once with each of those is only tested.
-- `finish`, `walk` and `drain` are proved for the visitors in this project. For each, proved.stet has one that may fail at any record.
+- `finish`, `walk` and `drain` are proved for the visitors in this project. For each, proved.stet has one that may fail at any record. For `walk` it also has one that may make a swap. Several swaps, among three nested walks, are only tested (tests/nested_walks.tests).
 - What's said above of a `Refusal` or a `NoRoom` is about the call's own. If your visitor fails with one, pages may already have spilled, and records been returned.
 - Nothing is proved about a `Ref` from another pool with the same id.
 - The proofs assume that reading a page of the region doesn't panic.
@@ -158,4 +159,4 @@ The numbers are those of the rules in NOTES.md. Unless it says otherwise, a proo
 Otherwise speed is only measured.
 
 ## What's checked at run time
-An append is lent only one page, and a write past its end panics. So does a visitor that swaps its `Walk` with that of a pool with another id. Other indexes and arithmetic that the compiler couldn't prove safe are checked too.
+An append is lent only one page, and a write past its end panics. So does a visitor that swaps its `Walk` with that of a pool with another id, whether it then returns or fails. Other indexes and arithmetic that the compiler couldn't prove safe are checked too.

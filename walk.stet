@@ -171,10 +171,12 @@ fn Walk.visit_rest<E>(edit self, edit unread: Position, visit: fn(edit Walk) fai
       prove entry == contents.entries[unread.returned.size] and next_offset == entry.end()
       prove @is_readable()
 
-      visit(edit self)
+      visit(edit self) catch e {
+        @check_still_at(ref)
+        fail e
+      }
 
-      // A visitor that starts a walk of another pool has two Walks, which it could swap.
-      if @visited.ref != ref { panic("a visitor replaced its Walk") }
+      @check_still_at(ref)
       @last_fetched = none
       unread.returned = proof_only(unread.returned + [entry])
       unread.offset = next_offset
@@ -183,6 +185,12 @@ fn Walk.visit_rest<E>(edit self, edit unread: Position, visit: fn(edit Walk) fai
     proof page.leads_on(contents.pages, contents.entries, unread.returned.size)
     unread = Position { ..unread, page: at + 1, offset: 0 }
   }
+}
+
+// A visitor that starts a walk of another pool has two Walks, which it could swap. So this follows
+// every visit, however it ends.
+inline fn Walk.check_still_at(self, ref: Ref) {
+  if @visited.ref != ref { panic("a visitor replaced its Walk") }
 }
 
 // Returns a frame that has the page, and keeps it there until the next is turned to.
