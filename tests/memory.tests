@@ -1,5 +1,6 @@
 // Checks that a pool's memory depends on the most that it has held, and not on its rounds.
 import random
+import runtime
 import spillway { Pool }
 import tasks
 
@@ -67,6 +68,60 @@ test "memory doesn't grow when batches of different sizes are drained" {
       for _ in 0..count { _ = pool.append(0, payload) }
       pool.drain(0, _ => {})
       pool.reopen(0)
+    }
+  })
+}
+
+type PageSize = Int where 32 <= it <= 300
+type Few = Int where 1 <= it <= 30
+
+// Which partitions are finished when the disk is full.
+type Choice = all | by_turns | at_random
+type Way = walk | drain
+
+data Load { page_size: PageSize, partitions: Few, spare_pages: Few, choice: Choice, way: Way }
+
+// Gives a page at a time to partitions at random, until the disk has that many bytes.
+fn fill_disk(edit pool: Pool, load: Load, edit rng: random.Rng, bytes: Int) {
+  whole_page = List.filled(load.page_size - 12, u8(1))
+  while pool.pages_on_disk() * load.page_size < bytes {
+    _ = pool.append(rng.below(load.partitions), whole_page)
+  }
+}
+
+fn renew(edit pool: Pool, way: Way, partition: Int) {
+  match way {
+    :walk => pool.walk(partition, pages: 2, (edit _) => {})
+    :drain => pool.drain(partition, _ => {})
+  }
+
+  pool.reopen(partition)
+}
+
+fn memory_left() -> Int { runtime.read(:memory_left) else panic("there's a limit") }
+
+test "whatever its rounds, a pool takes little more memory than when it held the most" (
+  load: Load,
+  seed: u64,
+) {
+  tasks.isolated(limits: tasks.Limits { memory: 16 << 20 }, () => {
+    at_start = memory_left()
+    page_count = load.partitions + 10 * load.spare_pages
+    var pool = Pool(load.page_size, page_count, load.partitions, id: 1), rng = random.new(seed)
+    fill_disk(edit pool, load, edit rng, 400 << 10)
+    for partition in 0..load.partitions { renew(edit pool, load.way, partition) }
+    for_the_most = at_start - memory_left()
+
+    // Each partition is finished about 50 times. The last spill of a round adds under 100 KiB.
+    for round in 0..if load.choice == :all { 50 } else { 50 * load.partitions } {
+      fill_disk(edit pool, load, edit rng, (150 << 10) + rng.below(130 << 10))
+      match load.choice {
+        :all => for partition in 0..load.partitions { renew(edit pool, load.way, partition) }
+        :by_turns => renew(edit pool, load.way, round % load.partitions)
+        :at_random => renew(edit pool, load.way, rng.below(load.partitions))
+      }
+
+      expect at_start - memory_left() <= for_the_most + for_the_most / 10
     }
   })
 }
