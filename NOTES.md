@@ -24,6 +24,8 @@ SPEC.md's districts are called partitions in the package.
 12. A reopen takes no page, doesn't touch the disk, and changes no other partition.
 13. A `Ref` of a finished batch is always refused, however often its partition is reopened. It never returns a record, is never stored as a link, never equals a later batch's `Ref`, and never causes a panic. The refusal changes nothing and spills nothing.
 14. No walk ends, even by a failure, with my pool holding the records of a pool with another id.
+15. A pool's memory depends on the most that it has held at once. It doesn't grow with the number of rounds, whether or not the disk is ever empty.
+16. Reusing the disk's space never changes a record that hasn't yet come back.
 
 ## Other rules
 - A spill leaves a partition its last, partly filled page. If its own append caused the spill, that page goes to disk too, and it's left with the new one.

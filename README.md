@@ -59,7 +59,7 @@ demo/main.stet is a longer program, with a district that's too large to reload.
 - A `Ref` lasts until its batch is finished, and a reopen doesn't bring it back. `get`, `fetch` and `append` refuse it with `finished` while its partition is finished, and with `earlier_batch` while it's open again. So a late record can't link to one of an earlier batch.
 - Two pools with the same id can't be told apart. One's `append` accepts the other's `Ref` as a link, and its `get` may panic or return the wrong record.
 - To copy linked records to another pool, visit them in order, and keep a `Map<Ref, Ref>` from each record's `ref` to the one that the new pool's `append` returns. Look each link up in it before you pass it on.
-- The page tables are outside the region. So is the simulated disk, which is kept in the program's memory and never fails.
+- The page tables are outside the region. So is the simulated disk, which is kept in the program's memory and never fails. It gives out space in blocks, each of the fewest pages that make 512 bytes, so with smaller pages a partition's last block may be partly empty. A block takes 8 bytes in its partition's table, and 8 in the list of vacant ones.
 
 ### In a walk
 The visitor is given a `Walk`.
@@ -77,9 +77,9 @@ The visitor is given a `Walk`.
 - The table of those copies is outside the region, and lasts until the walk ends.
 
 ## Speed
-An append that fits in its page takes constant time and doesn't allocate. A new page takes time that's logarithmic in the number of partitions, plus any pages that it spills. It's cheap to pin a partition that's already in memory, and to carry on after a visitor has stopped, however large the partition is. A reopen takes constant time, and the pool's memory doesn't grow with the number of batches.
+An append that fits in its page takes constant time and doesn't allocate. A new page takes time that's logarithmic in the number of partitions, plus any pages that it spills. It's cheap to pin a partition that's already in memory, and to carry on after a visitor has stopped, however large the partition is. A reopen takes constant time. The pool's memory depends on the most that it has held at once, and doesn't grow with the number of batches.
 
-Apart from its spills, a walk starts in constant time. A visit or a fetch finds a copy in a hash table, which takes constant time on average, and a page on disk by binary search. A walk that follows each link of the census below takes two or three times as long as a drain, which follows none.
+Apart from its spills, a walk starts in constant time. A visit or a fetch finds a copy in a hash table, which takes constant time on average, and a page on disk in constant time. A walk that follows each link of the census below takes two or three times as long as a drain, which follows none.
 
 test/census.stet checks and times a census of 50 million records in a 64 MiB region. They arrive a household at a time, and the largest districts have about ten times the mean. These times include making and checking the records, and following every link. With 50 districts, ten are walked. The times are from a shared machine with four cores, where they vary by a third or more.
 
@@ -109,10 +109,10 @@ The numbers are those of the rules in NOTES.md. Unless it says otherwise, a proo
 - A reload, by `pin` or `finish`, spills the best victims among the others, and none that it could do without. It fails with `NoRoom` just if spilling them all wouldn't free enough. A drain spills no other partition.
 - `append`, `pin`, `unpin`, `finish`, `walk` and `drain` fail with a `Refusal` just for a missing or finished partition, a record that's too large, a link to another partition, pool or batch, or an `unpin` with no pin. A refused call changes nothing.
 
-**Pages and the disk (5, 6),** in pager.stet and disk.stet
+**Pages and the disk (5, 6, 16),** in pager.stet and disk.stet
 - The region never grows. Each of its pages is always either free or held by exactly one partition.
-- Each place on the disk is either vacant or holds one page of one partition. The disk's count of pages is the sum of what the partitions have there.
-- A page keeps its bytes through spills, reloads, walks and drains, even if it holds no valid records.
+- Each block of the disk is either vacant or belongs to exactly one partition. The disk's count of pages is the sum of what the partitions have there.
+- A page keeps its bytes through spills, reloads, walks and drains, even if it holds no valid records, and however the disk's space is reused.
 - The spills and reloads of `append` and `pin` never call the code that reads a record. `finish` reloads by the same code as `pin`.
 
 **The suggested order (7),** in proved.stet and plan.stet
@@ -152,7 +152,7 @@ The numbers are those of the rules in NOTES.md. Unless it says otherwise, a proo
 - That a walk spills and reads exactly the pages that it should, and which copy gives way. The model covers that, and so does tests/walk.tests.
 - Which reason a `Refusal` gives, beyond what's said above.
 - That `append` and `fetch` don't panic on their way to refusing a `Ref` of another pool or an earlier batch.
-- That memory doesn't grow with the number of batches, whether they're all of one size or get smaller (tests/reopen.tests). Those tests have one partition. With several it does grow, which is a bug in REVIEWS.md.
+- That memory doesn't grow with the number of batches (15). tests/memory.tests tries up to 30 partitions, walked or drained all together, by turns or at random, and tests/reopen.tests tries batches of one size and ones that get smaller.
 - That the suggested order is a cheap one. For up to four partitions it's compared with every other order: none has more finishes, and if one is all finishes with no spills, then so is the suggestion. For up to 400, it has only as many walks and drains together as any order would need.
 - That a call's work doesn't grow with the pages that it leaves alone, or a walk's with the pages that it borrows (tests/growth.tests).
 

@@ -1,31 +1,40 @@
 // A simulated disk. It stores files of whole pages, never fails, and grows as needed.
 //
 // Pages are copied to and from a caller's `region`, which is a row of frames that each hold one.
+//
+// Space is given out in blocks that are all one size, and are never cut up. So a file's table
+// depends only on how many pages it has, however often its space has been reused.
 
 import ./cache
 import ./row { page_at }
 
 pub data Traffic { pages_written: Int = 0, pages_read: Int = 0 }
 
-// The disk grows a slab at a time. The slabs double up to this size, so a small disk stays small.
+// A block is the fewest pages that make this many bytes. A smaller one would need longer tables,
+// and a larger one would waste more at the end of each file.
+const min_block_size = 512
+
+// The disk grows a slab at a time. The slabs double up to these sizes, so a small disk stays small.
 const max_slab_size = 32 << 20
+const max_slab_pages = 1 << 16
 const os_page_size = 4096
 const huge_page_size = 2 << 20
 
-// A reload fetches this many runs ahead. Only the start of a run is fetched, since the processor
-// carries on from there.
-const runs_ahead = 6
+// A reload fetches this many blocks ahead. Only the start of a large one is fetched, since the
+// processor carries on from there.
+const blocks_ahead = 6
 const bytes_ahead = 1024
 
-// A shorter list of vacant runs has too little spare memory to be worth moving.
-const min_runs_to_shrink = 8
+// The list of vacant blocks is read too slowly for the processor to fetch ahead in it.
+const vacancies_ahead = 16
 
-// Pages that are next to each other in a slab. In a file, `start` is the number of the first.
-type Run { slab: u32, first: u16, count: u16, start: Size = 0 }
+type BlockPages = Int where 1 <= it <= min_block_size
 
-pub type File { runs: List<Run> = [], pub readonly pages: Size = 0 }
-  claim @pages == page_total(@runs)
-  claim every at, run in @runs { run.start == page_total(@runs[..at]) }
+// Where a block is: its slab, and its number there.
+pub data Place { slab: u32, block: u32 }
+
+// Every block but the last is full.
+pub type File { blocks: List<Place> = [], pub readonly pages: Size = 0 }
 
 pub fn File.empty() -> File {
   claim result.pages == 0 and every place: Place { result.uses(place) == 0 }
@@ -33,16 +42,18 @@ pub fn File.empty() -> File {
   File {}
 }
 
-// Starts fetching what the next append to a file will change.
-pub fn File.prefetch_end(self) { @runs.prefetch(@runs.size) }
+// Starts fetching the entries that the next append to a file will read and add.
+pub fn File.prefetch_end(self) {
+  @blocks.prefetch(@blocks.size - 1)
+  @blocks.prefetch(@blocks.size)
+}
 
 pub type Disk {
   pub readonly page_size: Size,
+  block_pages: BlockPages,
   slabs: List<List<u8>>,
-  // Where the next pages go.
-  next: Run,
-  // The runs of deleted files. None of the lists is empty.
-  vacant: List<List<Run>>,
+  // The blocks that no file has. The last is used first.
+  vacant: List<Place>,
   pub readonly pages_stored: Int,
   pub readonly traffic: Traffic,
 }
@@ -54,68 +65,95 @@ pub fn Disk.new(page_size: Size) -> Disk {
   claim result.page_size == page_size and result.pages_stored == 0
   claim every place: Place { result.owners(place) == 0 }
 
-  next = Run { slab: 0, first: 0, count: 0 }
-  Disk { page_size, slabs: [], next, vacant: [], pages_stored: 0, traffic: Traffic {} }
+  block_pages = min_block_size.ceil_div(page_size)
+  Disk { page_size, block_pages, slabs: [], vacant: [], pages_stored: 0, traffic: Traffic {} }
 }
 
 // Copies pages to the end of a file.
+// allow(slow-guard): it goes through the frames anyway.
 pub fn Disk.append(edit self, edit file: File, region: [u8], frames: [Size]) {
   require frames.all(frame => (frame + 1) * @page_size <= region.size)
   proved require @holds(file)
   claim was_appended(old self, old file, self, file, region, frames)
 
-  var done = 0
-  while done < frames.size { done += @append_run(edit file, region, frames[done..]) }
+  first = file.pages
+  @lengthen(edit file, frames.size)
+  @write(file, first, region, frames)
+  @pages_stored += frames.size
+  @traffic.pages_written += frames.size
 }
 
-// Appends as many of the pages as go in one run, and returns how many that is.
-inline fn Disk.append_run(edit self, edit file: File, region: [u8], frames: [Size]) -> Size {
+// Adds pages to a file, and the blocks that they need, without writing them.
+inline fn Disk.lengthen(edit self, edit file: File, pages: Size) {
+  require file.pages <= file.blocks.size * @block_pages
   proved require @holds(file)
-  claim result <= frames.size
-    and was_appended(old self, old file, self, file, region, frames[..result])
-
-  run = @allocate(frames.size)
-  fill_run(edit @slabs[run.slab], run, region, frames, @page_size)
-  file.push(run)
-  @pages_stored += run.count
-  @traffic.pages_written += run.count
-  run.count
-}
-
-inline fn File.push(edit self, run: Run) {
-  claim @pages == old @pages + run.count
-  claim every place: Place { @uses(place) == (old self).uses(place) + Int(run.has(place)) }
-  claim every number in 0..old @pages { @place(number) == (old self).place(number) }
-  claim every number in old @pages..@pages { @place(number) == run.place(number - old @pages) }
-
-  @runs.push(Run { ..run, start: @pages })
-  @pages += run.count
-}
-
-inline fn fill_run(edit slab: [u8], run: Run, region: [u8], frames: [Size], page_size: Size) {
-  proved require run.count <= frames.size
-  claim every at: Int {
-    page_at(slab, at, page_size)
-      == if run.first <= at < run.first + run.count {
-        page_at(region, frames[at - run.first], page_size)
-      } else {
-        page_at(old slab, at, page_size)
-      }
+  claim file.pages == old file.pages + pages and @pages_stored == old @pages_stored
+  claim pages_kept(old self, self) and took_blocks(old self, old file, self, file)
+  claim every number in 0..old file.pages {
+    @page(file, number) == (old self).page(old file, number)
   }
 
-  for index, frame in frames[..run.count] {
+  file.pages += pages
+  while file.blocks.size * @block_pages < file.pages {
+    invariant file.blocks.starts_with(old file.blocks)
+    invariant pages_kept(old self, self) and took_blocks(old self, old file, self, file)
+
+    file.blocks.push(@allocate())
+  }
+}
+
+// Copies frames over a file's pages from `first` on.
+inline fn Disk.write(edit self, file: File, first: Size, region: [u8], frames: [Size]) {
+  proved require @holds(file)
+  claim only_wrote_to(old self, self, file)
+  claim was_written(old self, self, file, first, region, frames, frames.size)
+
+  // This is the page's block in the file, and its number in that block.
+  var at = first / @block_pages, within = first % @block_pages
+  for index, frame in frames {
+    invariant at * @block_pages + within == first + index and 0 <= at and 0 <= within < @block_pages
+    invariant only_wrote_to(old self, self, file)
+    invariant was_written(old self, self, file, first, region, frames, index)
+
     // The pager has already fetched small pages.
-    if page_size > bytes_ahead and frames.get(index + 1) is some(next) {
-      cache.prefetch(region, next * page_size, min(page_size, os_page_size))
+    if @page_size > bytes_ahead and frames.get(index + 1) is some(next) {
+      cache.prefetch(region, next * @page_size, min(@page_size, os_page_size))
     }
 
-    row.copy_page(edit slab, run.first + index, region, frame, page_size)
+    @write_page(file, at, within, region, frame)
+    prove @page(file, first + index) == page_at(region, frame, @page_size)
+    within += 1
+    if within == @block_pages {
+      at += 1
+      within = 0
+    }
   }
+}
+
+inline fn Disk.write_page(
+  edit self,
+  file: File,
+  at: Size,
+  within: Size,
+  region: [u8],
+  frame: Size,
+) {
+  spec written = at * old @block_pages + within
+
+  proved require @holds(file) and within < @block_pages
+  claim only_wrote_to(old self, self, file)
+  claim @page(file, written) == page_at(region, frame, @page_size)
+  claim every number: Size {
+    number == written or @page(file, number) == (old self).page(file, number)
+  }
+
+  place = file.blocks[at]
+  row.copy_page(edit @slabs[place.slab], @page_in_slab(place, within), region, frame, @page_size)
 }
 
 // Copies all of a file's pages, and deletes it.
 pub fn Disk.move_to(edit self, take file: File, edit region: [u8], frames: [Size]) {
-  require frames.size == file.pages
+  require frames.size == file.pages <= file.blocks.size * @block_pages
   proved require @holds(file)
   proved require every later in 0..frames.size {
     every earlier in 0..later { frames[earlier] != frames[later] }
@@ -124,16 +162,23 @@ pub fn Disk.move_to(edit self, take file: File, edit region: [u8], frames: [Size
   claim was_loaded(old self, file, old region, region, frames, frames.size)
   claim was_deleted(old self, self, file)
 
-  for number, run in file.runs {
-    invariant was_loaded(self, file, old region, region, frames, page_total(file.runs[..number]))
+  for at, place in file.blocks {
+    invariant was_loaded(
+      self,
+      file,
+      old region,
+      region,
+      frames,
+      min(at * @block_pages, frames.size),
+    )
 
-    if file.runs.get(number + runs_ahead) is some(later) { @prefetch(later) }
-    slab = @slabs[run.slab]
-    for index, frame in frames[run.start..run.start + run.count] {
-      invariant was_loaded(self, file, old region, region, frames, run.start + index)
+    if file.blocks.get(at + blocks_ahead) is some(later) { @prefetch(later) }
+    (slab, start) = (@slabs[place.slab][..], at * @block_pages)
+    for within, frame in frames[start..].first_items(@block_pages) {
+      invariant was_loaded(self, file, old region, region, frames, start + within)
 
-      proof place_in_run(file.runs, number, run.start + index)
-      row.copy_page(edit region, frame, slab, run.first + index, @page_size)
+      proof page_in_block(self, file, at, within)
+      row.copy_page(edit region, frame, slab, @page_in_slab(place, within), @page_size)
     }
   }
 
@@ -153,25 +198,13 @@ pub fn Disk.scan<E>(
 ) fails E {
   claim files_kept(old self, self)
 
-  // The run that has the page. A caller may stop and carry on at every page, so it's searched for.
-  var at = file.runs.partition_point(run => run.start <= first) - 1
   for number in first..file.pages {
-    invariant number >= file.pages or (0 <= at < file.runs.size and file.runs[at].start <= number)
-
-    while number >= file.runs[at].start + file.runs[at].count {
-      invariant 0 <= at < file.runs.size and file.runs[at].start <= number
-
-      at += 1
-    }
-
-    run = file.runs[at]
-    (slab, start) = (@slabs[run.slab][..], (run.first + number - run.start) * @page_size)
-    window.copy_from(slab[start..start + @page_size])
+    window.copy_from(@stored(file, number))
     @traffic.pages_read += 1
 
     // It's the right page.
-    prove window == (old self).page(file, number) by { place_in_run(file.runs, at, number) }
-    visit(number, window, slab[start + @page_size..])
+    prove window == (old self).page(file, number)
+    visit(number, window, if number + 1 < file.pages { @stored(file, number + 1) } else { [] })
   }
 }
 
@@ -182,53 +215,55 @@ pub fn Disk.copy_to(edit self, file: File, number: Size, edit region: [u8], fram
   claim page_at(region, frame, @page_size) == (old self).page(file, number)
   claim row.only_changed(old region, region, frame, @page_size)
 
-  at = file.runs.partition_point(run => run.start <= number) - 1
-  run = file.runs[at]
-  proof place_in_run(file.runs, at, number)
-  row.copy_page(edit region, frame, @slabs[run.slab], run.first + number - run.start, @page_size)
+  (at, within) = (number / @block_pages, number % @block_pages)
+  place = file.blocks[at]
+  proof page_in_block(self, file, at, within)
+  row.copy_page(edit region, frame, @slabs[place.slab], @page_in_slab(place, within), @page_size)
   @traffic.pages_read += 1
 }
 
-// Lets later writes reuse a file's space.
+// Lets later writes reuse a file's space, in the same order.
 pub fn Disk.delete(edit self, take file: File) {
   proved require @holds(file)
   claim was_deleted(old self, self, file)
 
   @pages_stored -= file.pages
-  if not file.runs.is_empty() { @vacant.push(take file.runs) }
+  file.blocks.reverse()
+  @vacant.extend(file.blocks)
 }
 
-// Returns room for at least one page, and for no more than are wanted.
-fn Disk.allocate(edit self, wanted: Int) -> Run {
-  claim result.count <= wanted
-  claim was_taken(old self, self, result)
+inline fn Disk.stored(self, file: File, number: Size) -> [u8] {
+  claim result == @page(file, number)
 
-  if @next.count == 0 { @next = @reuse() else @add_slab() }
-
-  run = Run { ..@next, count: u16(min(wanted, @next.count)) }
-  @next.first += run.count
-  @next.count -= run.count
-  run
+  (at, within) = (number / @block_pages, number % @block_pages)
+  place = file.blocks[at]
+  proof page_in_block(self, file, at, within)
+  @slabs[place.slab].chunk(@page_in_slab(place, within), @page_size)
 }
 
-fn Disk.reuse(edit self) -> Run? {
-  claim if result is some(run) { was_taken(old self, self, run) } else { identical(self, old self) }
-
-  edit runs = @vacant.last() else return none
-  run = runs.pop() else panic("no vacant list is empty")
-
-  // The rest may stay under later lists for good, so give back the spare memory as it halves.
-  if runs.size >= min_runs_to_shrink and runs.size.is_power_of_two() { runs.shrink_to_fit() }
-  if runs.is_empty() { @vacant.pop() }
-  run
+inline fn Disk.page_in_slab(self, place: Place, within: Size) -> Size {
+  place.block * @block_pages + within
 }
 
-fn Disk.add_slab(edit self) -> Run {
-  claim was_taken(old self, self, result)
+fn Disk.block_size(self) -> Int { @block_pages * @page_size }
 
-  size = min(2 * (@slabs.last()?.size else 0), max_slab_size)
-  count = u16((size / @page_size).clamp(1, u16.max_value()))
-  var slab = List.filled(count * @page_size, u8(0))
+inline fn Disk.allocate(edit self) -> Place {
+  claim pages_kept(old self, self) and @pages_stored == old @pages_stored
+  claim every place: Place {
+    @owners(place) == (old self).owners(place) + Int(place == result)
+  }
+
+  if @vacant.is_empty() { @add_slab() }
+  @vacant.prefetch(@vacant.size - vacancies_ahead)
+  @vacant.pop() else panic("a slab has a block")
+}
+
+fn Disk.add_slab(edit self) {
+  claim files_kept(old self, self)
+
+  size = min(2 * (@slabs.last()?.size else 0), min(max_slab_size, max_slab_pages * @page_size))
+  count = max(size / @block_size(), 1)
+  var slab = List.filled(count * @block_size(), u8(0))
 
   // The system only finds memory for a page when it's first written to. That can take longer than
   // appending the records did, so have every core do some of it now.
@@ -238,118 +273,158 @@ fn Disk.add_slab(edit self) -> Run {
     })
   }
 
+  number = u32(@slabs.size)
+  for block in reverse 0..count {
+    invariant every place: Place {
+      uses_in(@vacant, place)
+        == uses_in(old @vacant, place) + Int(place.slab == number and block <= place.block < count)
+    }
+
+    @vacant.push(Place { slab: number, block: u32(block) })
+  }
+
   @slabs.push(slab)
-  Run { slab: u32(@slabs.size - 1), first: 0, count }
 }
 
-fn Disk.prefetch(self, run: Run) {
-  cache.prefetch(@slabs[run.slab], run.first * @page_size, min(run.count * @page_size, bytes_ahead))
+inline fn Disk.prefetch(self, place: Place) {
+  cache.prefetch(@slabs[place.slab], place.block * @block_size(), min(@block_size(), bytes_ahead))
 }
 
 // The rest is only for the proofs.
 
-// Room for one page in a slab.
-pub spec data Place { slab: Int, page: Int }
+spec fn uses_in(blocks: [Place], place: Place) -> Int { blocks.count(each => each == place) }
 
-spec fn Run.place(self, index: Int) -> Place { Place { slab: @slab, page: @first + index } }
-
-spec fn Run.has(self, place: Place) -> Bool {
-  place.slab == @slab and @first <= place.page < @first + @count
-}
-
-spec fn page_total(runs: [Run]) -> Int { runs.sum(run => Int(run.count)) }
-
-spec fn uses_in(runs: [Run], place: Place) -> Int { runs.count(run => run.has(place)) }
-
-spec fn place_in(runs: [Run], number: Int) -> Place {
-  claim if 0 <= number < page_total(runs) {
-    uses_in(runs, result) > 0 and 0 <= result.page < 1 << 17
-  }
-
-  last = runs.last() else return Place { slab: 0, page: 0 }
-  earlier = runs[..runs.size - 1]
-  start = page_total(earlier)
-  if number >= start { last.place(number - start) } else { place_in(earlier, number) }
-}
-
-// Where one of a file's pages is.
-pub spec fn File.place(self, number: Int) -> Place {
-  opaque
-
-  claim if 0 <= number < @pages { @uses(result) > 0 }
-
-  place_in(@runs, number)
-}
-
-// How many of a file's runs have a place.
+// How often a file lists a place.
 pub spec fn File.uses(self, place: Place) -> Int {
   opaque
 
   claim result >= 0
 
-  uses_in(@runs, place)
+  uses_in(@blocks, place)
 }
 
-// How many runs of files may have a place: 1 if it exists, less 1 for each time that it's vacant.
+// How often files may list a place: 1 if it exists, less 1 for each time that it's vacant.
 pub spec fn Disk.owners(self, place: Place) -> Int {
-  Int(exists(@slabs, place, @page_size)) - vacancies(@next, @vacant, place)
+  Int(exists(@slabs, place, @block_pages, @page_size)) - vacancies(@vacant, place)
 }
 
-spec fn exists(slabs: [List<u8>], place: Place, page_size: Int) -> Bool {
-  0 <= place.slab < slabs.size and 0 <= place.page < capacity(slabs[place.slab].size, page_size)
+spec fn exists(slabs: [List<u8>], place: Place, block_pages: Int, page_size: Int) -> Bool {
+  place.slab < slabs.size and place.block < capacity(slabs[place.slab].size, block_pages, page_size)
 }
 
-spec fn capacity(slab_size: Int, page_size: Int) -> Int {
+spec fn capacity(slab_size: Int, block_pages: Int, page_size: Int) -> Int {
   opaque
-
-  claim result <= max(slab_size, 0)
-
-  if page_size > 0 and slab_size > 0 { slab_size / page_size } else { 0 }
+  if block_pages * page_size > 0 { slab_size / (block_pages * page_size) } else { 0 }
 }
 
-spec fn vacancies(next: Run, vacant: [List<Run>], place: Place) -> Int {
+spec fn vacancies(vacant: [Place], place: Place) -> Int {
   opaque
 
   claim result >= 0
 
-  Int(next.has(place)) + vacant.sum(runs => uses_in(runs, place))
+  uses_in(vacant, place)
 }
 
-pub spec fn Disk.bytes_at(self, place: Place) -> [u8] {
-  if 0 <= place.slab < @slabs.size {
-    page_at(@slabs[place.slab], place.page, @page_size)
+// One of a block's pages.
+spec fn Disk.bytes_at(self, place: Place, within: Int) -> [u8] {
+  if place.slab < @slabs.size {
+    page_at(@slabs[place.slab], position(place.block, within, @block_pages), @page_size)
   } else {
     []
   }
 }
 
-pub spec fn Disk.page(self, file: File, number: Int) -> [u8] { @bytes_at(file.place(number)) }
+spec fn position(block: Int, within: Int, block_pages: Int) -> Int {
+  opaque
+  block * block_pages + within
+}
 
-// The file's runs exist, don't overlap, and aren't vacant.
+// Where one of a file's pages is: its block's place, and its number in that block.
+spec fn File.locate(self, number: Int, block_pages: Int) -> (Place, Int)? {
+  opaque
+
+  claim if result is some((place, within)) { @uses(place) > 0 and 0 <= within < block_pages }
+
+  if number < 0 or block_pages <= 0 { return none }
+  (try @blocks.get(number / block_pages), number % block_pages)
+}
+
+pub spec fn Disk.page(self, file: File, number: Int) -> [u8] {
+  if file.locate(number, @block_pages) is some((place, within)) {
+    @bytes_at(place, within)
+  } else {
+    []
+  }
+}
+
+// The file's blocks exist, are all different, and aren't vacant.
 pub spec fn Disk.holds(self, file: File) -> Bool {
   every place: Place { file.uses(place) <= @owners(place) }
 }
 
-// No page that was in use has changed.
+spec fn has_same_sizes(before: Disk, after: Disk) -> Bool {
+  after.page_size == before.page_size and after.block_pages == before.block_pages
+}
+
+spec fn block_kept(before: Disk, after: Disk, place: Place) -> Bool {
+  every within in 0..before.block_pages {
+    after.bytes_at(place, within) == before.bytes_at(place, within)
+  }
+}
+
+// No block that was in use has changed.
 pub spec fn pages_kept(before: Disk, after: Disk) -> Bool {
-  after.page_size == before.page_size and every place: Place {
-    if before.owners(place) > 0 { after.bytes_at(place) == before.bytes_at(place) }
+  has_same_sizes(before, after) and every place: Place {
+    if before.owners(place) > 0 { block_kept(before, after, place) }
+  }
+}
+
+// The same, apart from this file's blocks.
+pub spec fn others_kept(before: Disk, after: Disk, file: File) -> Bool {
+  has_same_sizes(before, after) and every place: Place {
+    if before.owners(place) > file.uses(place) { block_kept(before, after, place) }
   }
 }
 
 pub spec fn files_kept(before: Disk, after: Disk) -> Bool {
-  pages_kept(before, after)
-    and after.pages_stored == before.pages_stored
+  pages_kept(before, after) and has_same_owners(before, after)
+}
+
+spec fn only_wrote_to(before: Disk, after: Disk, file: File) -> Bool {
+  others_kept(before, after, file) and has_same_owners(before, after)
+}
+
+spec fn has_same_owners(before: Disk, after: Disk) -> Bool {
+  after.pages_stored == before.pages_stored
     and every place: Place { after.owners(place) == before.owners(place) }
 }
 
-spec fn was_taken(before: Disk, after: Disk, run: Run) -> Bool {
-  pages_kept(before, after) and after.pages_stored == before.pages_stored and every place: Place {
-    after.owners(place) == before.owners(place) + Int(run.has(place))
+// Any blocks that the file has gained are ones that no file had.
+spec fn took_blocks(before: Disk, shorter: File, after: Disk, file: File) -> Bool {
+  every place: Place {
+    after.owners(place) - before.owners(place) == file.uses(place) - shorter.uses(place)
+      and file.uses(place) >= shorter.uses(place)
   }
 }
 
-// The file has gained copies of those frames, in space that no file had.
+// The file's pages before `first` are as they were, and copies of the first `count` frames follow.
+spec fn was_written(
+  before: Disk,
+  after: Disk,
+  file: File,
+  first: Int,
+  region: [u8],
+  frames: [Size],
+  count: Int,
+) -> Bool {
+  count <= frames.size
+    and (every number in 0..first { after.page(file, number) == before.page(file, number) })
+    and (every number in first..first + count {
+      after.page(file, number) == page_at(region, frames[number - first], after.page_size)
+    })
+}
+
+// The file has gained copies of those frames, and no file's earlier pages have changed.
 pub spec fn was_appended(
   before: Disk,
   shorter: File,
@@ -358,14 +433,13 @@ pub spec fn was_appended(
   region: [u8],
   frames: [Size],
 ) -> Bool {
-  pages_kept(before, after)
+  others_kept(before, after, shorter)
     and file.pages == shorter.pages + frames.size
     and after.pages_stored == before.pages_stored + frames.size
-    and (every place: Place {
-      after.owners(place) - before.owners(place) == file.uses(place) - shorter.uses(place)
-        and file.uses(place) >= shorter.uses(place)
+    and took_blocks(before, shorter, after, file)
+    and (every number in 0..shorter.pages {
+      after.page(file, number) == before.page(shorter, number)
     })
-    and (every number in 0..shorter.pages { file.place(number) == shorter.place(number) })
     and (every number in shorter.pages..file.pages {
       after.page(file, number) == page_at(region, frames[number - shorter.pages], after.page_size)
     })
@@ -399,11 +473,11 @@ pub spec fn was_loaded(
     })
 }
 
-proof fn place_in_run(runs: [Run], at: Int, number: Int) {
-  require 0 <= at < runs.size, 0 <= number - page_total(runs[..at]) < runs[at].count
-  decreases runs.size
-  claim number < page_total(runs)
-  claim place_in(runs, number) == runs[at].place(number - page_total(runs[..at]))
+proof fn page_in_block(disk: Disk, file: File, at: Int, within: Int) {
+  require 0 <= at < file.blocks.size, 0 <= within < disk.block_pages
 
-  if at < runs.size - 1 { place_in_run(runs[..runs.size - 1], at, number) }
+  spec place = file.blocks[at]
+
+  claim disk.page(file, at * disk.block_pages + within) == disk.bytes_at(place, within)
+  claim position(place.block, within, disk.block_pages) == place.block * disk.block_pages + within
 }

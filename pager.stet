@@ -6,7 +6,7 @@
 part proofs/pager
 
 import ./cache
-import ./disk { Disk, File, Place, Traffic, files_kept, pages_kept }
+import ./disk { Disk, File, Place, Traffic, files_kept, others_kept, pages_kept }
 import ./frames { Frames }
 import ./ranking { Ranking }
 import ./row { page_at }
@@ -26,7 +26,7 @@ pub type Pager {
 }
   claim is_ranked(@ranking, @arenas)
   claim every frame: Size { @owners(frame) <= 1 }
-  // Each place on the disk is either vacant, or in exactly one run of one partition's file.
+  // Each place on the disk is either vacant, or listed exactly once in one partition's file.
   claim every place: Place {
     @arenas.sum(arena => arena.file.uses(place)) == @disk.owners(place)
   }

@@ -25,16 +25,26 @@ proof fn owns_its_pages(pager: Pager, partition: Int) {
   }
 }
 
-proof fn shares_no_frame(pager: Pager, partition: Int, other: Int) {
+proof fn shares_no_space(pager: Pager, partition: Int, other: Int) {
   require 0 <= partition < pager.arenas.size, 0 <= other < pager.arenas.size, partition != other
   claim every frame in pager.arenas[other].frames.items() {
     not pager.arenas[partition].frames.items().has(frame)
+  }
+
+  claim every place: Place {
+    pager.arenas[partition].file.uses(place) + pager.arenas[other].file.uses(place)
+      <= pager.disk.owners(place)
   }
 }
 
 proof fn stays_intact(before: Pager, after: Pager, partition: Int) {
   require 0 <= partition < before.arenas.size, before.arenas.size == after.arenas.size
-  require after.arenas[partition] == before.arenas[partition], pages_kept(before.disk, after.disk)
+  require after.arenas[partition] == before.arenas[partition], after.page_size == before.page_size
+  require every number in 0..before.arenas[partition].file.pages {
+    after.disk.page(before.arenas[partition].file, number)
+      == before.disk.page(before.arenas[partition].file, number)
+  }
+
   require every frame in before.arenas[partition].frames.items() {
     page_at(after.region, frame, before.page_size)
       == page_at(before.region, frame, before.page_size)
@@ -48,7 +58,7 @@ proof fn stays_intact(before: Pager, after: Pager, partition: Int) {
 // A change to one partition's frames, and to free ones, can't harm another partition.
 proof fn others_stay_intact(before: Pager, after: Pager, partition: Size) {
   require partition < before.arenas.size, others_unchanged(before.arenas, after.arenas, partition)
-  require pages_kept(before.disk, after.disk)
+  require others_kept(before.disk, after.disk, before.arenas[partition].file)
   require every frame: Size {
     before.free_frames.has(frame)
       or before.arenas[partition].frames.items().has(frame)
@@ -62,7 +72,7 @@ proof fn others_stay_intact(before: Pager, after: Pager, partition: Size) {
     if other != partition { is_intact(before, after, other) }
   } by {
     owns_its_pages(before, other)
-    shares_no_frame(before, partition, other)
+    shares_no_space(before, partition, other)
     stays_intact(before, after, other)
   }
 }
@@ -73,6 +83,7 @@ pub proof fn all_stay_intact(before: Pager, after: Pager) {
   claim all_are_intact(before, after)
 
   prove every partition in 0..before.arenas.size { is_intact(before, after, partition) } by {
+    owns_its_pages(before, partition)
     stays_intact(before, after, partition)
   }
 }

@@ -25,6 +25,7 @@ test "memory doesn't grow when four partitions are all walked in each round" {
     for _ in 0..rounds {
       scatter(edit pool, edit rng)
       for partition in 0..4 { walk_and_reopen(edit pool, partition) }
+      expect pool.pages_on_disk() == 0
     }
   })
 }
@@ -66,7 +67,9 @@ test "memory doesn't grow when batches of different sizes are drained" {
     for round in 0..rounds {
       count = if round == 0 { 8000 } else { 4000 + rng.below(4000) }
       for _ in 0..count { _ = pool.append(0, payload) }
-      pool.drain(0, _ => {})
+      var returned = 0
+      pool.drain(0, _ => returned += 1)
+      expect returned == count
       pool.reopen(0)
     }
   })
