@@ -1,6 +1,7 @@
 // Checks that a pool's memory depends on the most that it has held, and not on its rounds.
 import random
 import runtime
+import sim
 import spillway { Pool }
 import tasks
 
@@ -127,4 +128,21 @@ test "whatever its rounds, a pool takes little more memory than when it held the
       expect at_start - memory_left() <= for_the_most + for_the_most / 10
     }
   })
+}
+
+// A test counts CPU time in steps, so this is too little to list the pages of such a region.
+const promptly = tasks.Limits { cpu: :total(50ms), memory: 1 << 30 }
+
+fn make_pool(page_size: Int, page_count: Int) {
+  _ = tasks.isolated(limits: promptly, () => Pool(page_size, page_count, 1, id: 1).free_pages())
+}
+
+test "a region that's far too large stops the program at once, as out of memory" {
+  sim.allow_panics(1)
+  page_count = each(1_073_741_824, 99_999_999_999_999)
+  expect make_pool(4096, page_count) fails tasks.StopReport { reason: :memory, .. }
+}
+
+test "a region that fits is made, with all of its pages free" {
+  expect Pool(4096, 16_384, 1, id: 1).free_pages() == 16_384
 }
