@@ -40,7 +40,7 @@ demo/main.stet is a longer program, with a district that's too large to reload.
 ## Calls
 | Call | What it does |
 |-|-|
-| `Pool(page_size, page_count, partition_count, id)` | Allocates the region. Give each pool its own `id`, from 0 to 4,294,967,295. |
+| `Pool(page_size, page_count, partition_count, id)` | Allocates the region, or if it can't, stops the program at once as out of memory. Give each pool its own `id`, from 0 to 4,294,967,295. |
 | `append(partition, payload, links)` | Adds a record, and returns its `Ref`. Its links are `Ref`s of earlier records in that partition's current batch, even ones on disk. |
 | `get(ref)` | Reads a record in place, if its page is in memory. A `Record` has `payload`, `ref`, `link_count()` and `link(index)`. |
 | `pin(partition)`, `unpin(partition)` | Reloads all of a partition and keeps it in memory, or lets it spill again. Pins nest. |
@@ -153,6 +153,7 @@ The numbers are those of the rules in NOTES.md. Unless it says otherwise, a proo
 - Which reason a `Refusal` gives, beyond what's said above.
 - That `append` and `fetch` don't panic on their way to refusing a `Ref` of another pool or an earlier batch.
 - That memory doesn't grow with the number of batches (15). tests/memory.tests tries up to 30 partitions, walked or drained all together, by turns or at random, and tests/reopen.tests tries batches of one size and ones that get smaller.
+- That a region that can't be allocated stops the program at once (test/too_large.stet).
 - That the suggested order is a cheap one. For up to four partitions it's compared with every other order: none has more finishes, and if one is all finishes with no spills, then so is the suggestion. For up to 400, it has only as many walks and drains together as any order would need.
 - That a call's work doesn't grow with the pages that it leaves alone, or a walk's with the pages that it borrows (tests/growth.tests).
 

@@ -82,7 +82,10 @@ pub fn Pager.new(page_size: Size, frame_count: Size, partition_count: Size) -> P
 
   claim every frame: Size { result.owners(frame) == Int(frame < frame_count) }
 
+  // Both are allocated before the list is filled, so a size that's too large stops at once.
   var free_frames = List<Size>()
+  free_frames.reserve_exact(frame_count)
+  region = List.filled(frame_count.checked_mul(page_size) else out_of_memory(), u8(0))
   for next in reverse 0..frame_count {
     invariant free_frames.size == frame_count - next
     invariant every frame: Size {
@@ -94,7 +97,7 @@ pub fn Pager.new(page_size: Size, frame_count: Size, partition_count: Size) -> P
 
   Pager {
     page_size,
-    region: List.filled(frame_count * page_size, u8(0)),
+    region,
     free_frames,
     disk: Disk(page_size),
     arenas: List.filled(partition_count, Arena {}),

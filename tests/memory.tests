@@ -1,4 +1,5 @@
-// Checks that a pool's memory depends on the most that it has held, and not on its rounds.
+// Checks that a pool's memory depends on the most that it has held, and not on its rounds, and
+// that a region that's too large is quick to say so.
 import random
 import runtime
 import sim
