@@ -77,7 +77,9 @@ The visitor is given a `Walk`.
 - The table of those copies is outside the region, and lasts until the walk ends.
 
 ## Speed
-An append that fits in its page takes constant time and doesn't allocate. A new page takes time that's logarithmic in the number of partitions, plus any pages that it spills. It's cheap to pin a partition that's already in memory, and to carry on after a visitor has stopped, however large the partition is. A reopen takes constant time. The pool's memory depends on the most that it has held at once, and doesn't grow with the number of batches.
+An append that fits in its page takes constant time and doesn't allocate. A new page takes time that's logarithmic in the number of partitions, plus any pages that it spills. It's cheap to pin a partition that's already in memory, however large it is. A reopen takes constant time. The pool's memory depends on the most that it has held at once, and doesn't grow with the number of batches.
+
+Carrying on after a visitor has stopped isn't always cheap. Each `finish` reloads whatever of the partition has spilled since the last try, even records that it has already returned. So if another `finish` or some appends spill it between tries, every try can copy nearly all of it. To avoid that, pin the partition, or walk or drain it, which carries on from the page where it stopped.
 
 Apart from its spills, a walk starts in constant time. A visit or a fetch finds a copy in a hash table, which takes constant time on average, and a page on disk in constant time. A walk that follows each link of the census below takes two or three times as long as a drain, which follows none.
 
@@ -154,6 +156,7 @@ The numbers are those of the rules in NOTES.md. Unless it says otherwise, a proo
 - That `append` and `fetch` don't panic on their way to refusing a `Ref` of another pool or an earlier batch.
 - That memory doesn't grow with the number of batches (15). tests/memory.tests tries up to 30 partitions, walked or drained all together, by turns or at random, and tests/reopen.tests tries batches of one size and ones that get smaller.
 - That a region that can't be allocated stops the program at once (test/too_large.stet).
+- What it costs to carry on after a visitor has stopped (tests/stops.tests).
 - That the suggested order is a cheap one. For up to four partitions it's compared with every other order: none has more finishes, and if one is all finishes with no spills, then so is the suggestion. For up to 400, it has only as many walks and drains together as any order would need.
 - That a call's work doesn't grow with the pages that it leaves alone, or a walk's with the pages that it borrows (tests/growth.tests).
 

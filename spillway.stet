@@ -390,6 +390,7 @@ pub fn Pool.finishing_order(self) -> List<Step> {
 // `visit` also gets the pool, so that it can follow links with `get`.
 //
 // If `visit` fails, the partition stays unfinished, and the next try starts with that record.
+// That try reloads whatever has spilled since, which a pin, a walk or a drain would avoid.
 pub fn Pool.finish<E>(edit self, partition: Int, visit: fn(Record, Pool) fails E)
     fails Refusal | NoRoom | E {
   spec freed = (old @pager).pages(partition).size
