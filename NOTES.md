@@ -33,6 +33,7 @@ SPEC.md's districts are called partitions in the package.
 - A partition takes no page until its first append.
 - A pinned partition can be appended to, but is refused a page if no other can spill.
 - A pinned partition can be finished, walked or drained, which ends all of its pins.
+- `finish` holds a pin of its own while it visits, which `usage` and `victim` show to its visitor. A failed visitor leaves my pins as they were.
 - Until a finished partition is reopened, other calls that name it, or a record of any of its batches, are refused with `finished`.
 - `get` gives `other_pool` ahead of any other reason, and `earlier_batch` ahead of `spilled`.
 - `append` refuses a missing or finished partition first, then a record that's too large, and then the first bad link. A link of another pool is `other_pool` whatever its partition, and one of another partition is `link_to_other_partition` whatever its batch. All of these come before `NoRoom`.

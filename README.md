@@ -53,6 +53,7 @@ demo/main.stet is a longer program, with a district that's too large to reload.
 
 - A call fails with `NoRoom` if spilling can't free enough pages, and with a `Refusal` for anything else that it won't do. Neither changes anything.
 - If `visit` fails, the partition stays unfinished, and the next `finish`, `walk` or `drain` starts with the record that it failed on. Its failure is passed on even if it's a `NoRoom` or a `Refusal`, say from a fetch or another pool, and then the records before it have been returned.
+- `finish` holds a pin of its own while it visits. So its visitor is told by `usage` that the partition is pinned, and `victim` passes over it. A failed visitor leaves your pins as they were.
 - With at least as many pages as partitions, and nothing pinned, an append always has room.
 - A record has to fit in a page. It takes 8 bytes, 8 more for each link, and its payload, and a page keeps 4 for itself.
 - A `Ref` belongs to the pool that it came from. A pool with another id refuses it, in `get`, in `fetch` or as a link, with `other_pool` and the id of the `Ref`'s pool.
@@ -104,7 +105,7 @@ The numbers are those of the rules in NOTES.md. Unless it says otherwise, a proo
 - `get` returns the record that a `Ref` was made for. It's refused only if that page is on disk, the partition is finished or doesn't exist, or the `Ref` is another pool's or another batch's. A visitor of `finish` can follow every link.
 
 **Pins and victims (3, 4),** in spillway.stet and pager.stet
-- A pinned partition has no pages on disk, and its pages keep their places in memory. It gains a pin only by `pin`, and loses one only by being unpinned or finished.
+- A pinned partition has no pages on disk, and its pages keep their places in memory. Apart from the one that `finish` holds while it visits, it gains a pin only by `pin`, and loses one only by being unpinned or finished.
 - The victim is the unpinned partition that releases the most pages, and the lowest number wins a tie. There's none only if no spill would release a page.
 - An append spills nothing if its record fits in its page, or a page is free. Otherwise only the victim spills, or with no victim the partition that asked, and it's left with one page.
 - An append fails with `NoRoom` just if it needs a spill, there's no victim, and its own partition is pinned or has no page. That never happens with a page for each partition and nothing pinned.
@@ -156,7 +157,7 @@ The numbers are those of the rules in NOTES.md. Unless it says otherwise, a proo
 - That `append` and `fetch` don't panic on their way to refusing a `Ref` of another pool or an earlier batch.
 - That memory doesn't grow with the number of batches (15). tests/memory.tests tries up to 30 partitions, walked or drained all together, by turns or at random, and tests/reopen.tests tries batches of one size and ones that get smaller.
 - That a region that can't be allocated stops the program at once (test/too_large.stet).
-- What it costs to carry on after a visitor has stopped (tests/stops.tests).
+- What it costs to carry on after a visitor has stopped, and what a visitor of `finish` is told of its pin (tests/stops.tests).
 - That the suggested order is a cheap one. For up to four partitions it's compared with every other order: none has more finishes, and if one is all finishes with no spills, then so is the suggestion. For up to 400, it has only as many walks and drains together as any order would need.
 - That a call's work doesn't grow with the pages that it leaves alone, or a walk's with the pages that it borrows (tests/growth.tests).
 

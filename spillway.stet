@@ -387,7 +387,8 @@ pub fn Pool.finishing_order(self) -> List<Step> {
 }
 
 // Reloads a partition, gives each of its records to `visit` in order, and then frees its pages.
-// `visit` also gets the pool, so that it can follow links with `get`.
+// `visit` also gets the pool, so that it can follow links with `get`. The partition has a pin of
+// this call's own until it ends.
 //
 // If `visit` fails, the partition stays unfinished, and the next try starts with that record.
 // That try reloads whatever has spilled since, which a pin, a walk or a drain would avoid.

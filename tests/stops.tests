@@ -62,3 +62,18 @@ test "a pin, a walk or a drain avoids those reloads, whatever is appended betwee
     for _ in 0..44 { _ = pool.append(1, "x".repeat(22)) }
   }
 }
+
+test "finish holds a pin of its own while it visits, and a failed visitor leaves the caller's" {
+  pins = each(0, 1, 2)
+  var pool = pool_with(5, [6, 4])
+  expect pool.victim() == 0
+  for _ in 0..pins { pool.pin(0) }
+  expect pool.finish(0, (_, loaded) => {
+    expect loaded.usage(0).is_pinned and loaded.victim() == 1
+    fail Stop {}
+  }) fails Stop {}
+
+  for _ in 0..pins { expect pool.unpin(0) succeeds }
+  expect not pool.usage(0).is_pinned and pool.victim() == 0
+  expect pool.unpin(0) fails Refusal.not_pinned(0)
+}
