@@ -3,11 +3,9 @@
 SPEC.md's districts are called partitions in the package.
 
 ## Open questions
-- **What becomes of a `Ref` from before a reopen?** Here it stays refused, since it would otherwise lead to a record of the new batch, against rule 2. While the partition is open the reason is a new one, `earlier_batch`, because `finished` would be untrue.
 - **What is a link?** Here a record may carry any number of links to earlier records of its own partition, and can't be changed once it's appended. So there are no forward links and no cycles.
 - **May a record be larger than a page?** Here it's refused, so that every record can be read in place. The caller chooses the page size.
 - **How long can a fetched record be read?** Here until the next fetch that succeeds, or the end of that visit. It can't outlast the visit, since its page may have to give way to the next visited one.
-- **May there be more partitions than pages?** Yes, but a spill always leaves a page behind, so only as many as there are pages can hold records at once. The first append to one more is refused.
 
 ## Rules that must always hold
 1. Every record that I append comes back exactly once, unchanged, and in its partition's order, when I finish its batch. A batch is what a partition is given between being opened and being finished.
@@ -31,6 +29,7 @@ SPEC.md's districts are called partitions in the package.
 - A spill leaves a partition its last, partly filled page. If its own append caused the spill, that page goes to disk too, and it's left with the new one.
 - A partition with one page releases nothing, so it's never the victim. If there's no victim, an unpinned partition that needs a page writes out its own and reuses it.
 - A partition takes no page until its first append.
+- There may be more partitions than pages. But a spill always leaves a page behind, so only as many as there are pages can hold records at once, and the first append to one more is refused.
 - A pinned partition can be appended to, but is refused a page if no other can spill.
 - A pinned partition can be finished, walked or drained, which ends all of its pins.
 - `finish` holds a pin of its own while it visits, which `usage` and `victim` show to its visitor. A failed visitor leaves my pins as they were.

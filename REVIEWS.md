@@ -1,4 +1,5 @@
 # Reviews
+Each review describes the commit that it names. The bugs in the two below have since been dealt with, and the owner has settled the unneeded drain, the pin that `finish` holds and the two named gaps.
 
 ## 2027-01-08, at 9e72172
 One bug, in memory use. With pools of different ids, no record was lost, repeated or changed, and no link went astray.
