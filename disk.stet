@@ -217,7 +217,6 @@ pub fn Disk.copy_to(edit self, file: File, number: Size, edit region: [u8], fram
 
   (at, within) = (number / @block_pages, number % @block_pages)
   place = file.blocks[at]
-  proof page_in_block(self, file, at, within)
   row.copy_page(edit region, frame, @slabs[place.slab], @page_in_slab(place, within), @page_size)
   @traffic.pages_read += 1
 }
@@ -237,7 +236,6 @@ inline fn Disk.stored(self, file: File, number: Size) -> [u8] {
 
   (at, within) = (number / @block_pages, number % @block_pages)
   place = file.blocks[at]
-  proof page_in_block(self, file, at, within)
   @slabs[place.slab].chunk(@page_in_slab(place, within), @page_size)
 }
 

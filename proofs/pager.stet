@@ -51,8 +51,6 @@ proof fn stays_intact(before: Pager, after: Pager, partition: Int) {
   }
 
   claim is_intact(before, after, partition)
-
-  owns_its_pages(before, partition)
 }
 
 // A change to one partition's frames, and to free ones, can't harm another partition.
@@ -84,6 +82,5 @@ pub proof fn all_stay_intact(before: Pager, after: Pager) {
 
   prove every partition in 0..before.arenas.size { is_intact(before, after, partition) } by {
     owns_its_pages(before, partition)
-    stays_intact(before, after, partition)
   }
 }
