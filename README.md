@@ -88,9 +88,9 @@ test/census.stet checks and times a census of 50 million records in a 64 MiB reg
 
 | Districts | Page size | Appending | Finishing | Peak memory |
 |-|-|-|-|-|
-| 3,000 | 4 KiB | 1.5 s | 0.8 s | 2,601 MiB |
-| 80,000 | 512 bytes | 3.6 s | 1.2 s | 2,864 MiB |
-| 50 | 4 KiB | 1.4 s | 0.9 s | 2,599 MiB |
+| 3,000 | 4 KiB | 1.5 s | 0.8 s | 2,615 MiB |
+| 80,000 | 512 bytes | 3.6 s | 1.2 s | 2,888 MiB |
+| 50 | 4 KiB | 1.4 s | 0.9 s | 2,611 MiB |
 
 Over 90% of that memory is the pages on the simulated disk. The disk grows by up to 32 MiB at a time, and a call that grows it by more than 4 MiB briefly uses every core to touch the new memory. `STET_CORES=1` keeps it to one. test/scale.stet times three other loads, whose records arrive one at a time, and test/rounds.stet times one batch after another.
 

@@ -20,8 +20,8 @@ const max_slab_pages = 1 << 16
 const os_page_size = 4096
 const huge_page_size = 2 << 20
 
-// A reload fetches this many blocks ahead. Only the start of a large one is fetched, since the
-// processor carries on from there.
+// A reload or an append fetches this many blocks ahead. Only the start of a large one is fetched,
+// since the processor carries on from there.
 const blocks_ahead = 6
 const bytes_ahead = 1024
 
@@ -253,6 +253,7 @@ inline fn Disk.allocate(edit self) -> Place {
 
   if @vacant.is_empty() { @add_slab() }
   @vacant.prefetch(@vacant.size - vacancies_ahead)
+  if @vacant.get(@vacant.size - blocks_ahead) is some(later) { @prefetch(later) }
   @vacant.pop() else panic("a slab has a block")
 }
 
