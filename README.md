@@ -40,7 +40,7 @@ demo/main.stet is a longer program, with a district that's too large to reload.
 ## Calls
 | Call | What it does |
 |-|-|
-| `Pool(page_size, page_count, partition_count, id)` | Allocates the region, or if it can't, stops the program at once as out of memory. Give each pool its own `id`, from 0 to 4,294,967,295. |
+| `Pool(page_size, page_count, partition_count, id)` | Allocates the region, or if it can't, stops the program at once. Give each pool its own `id`, from 0 to 4,294,967,295. |
 | `append(partition, payload, links)` | Adds a record, and returns its `Ref`. Its links are `Ref`s of earlier records in that partition's current batch, even ones on disk. |
 | `get(ref)` | Reads a record in place, if its page is in memory. A `Record` has `payload`, `ref`, `link_count()` and `link(index)`. |
 | `pin(partition)`, `unpin(partition)` | Reloads all of a partition and keeps it in memory, or lets it spill again. Pins nest. |

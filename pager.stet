@@ -85,7 +85,7 @@ pub fn Pager.new(page_size: Size, frame_count: Size, partition_count: Size) -> P
   // Both are allocated before the list is filled, so a size that's too large stops at once.
   var free_frames = List<Size>()
   free_frames.reserve_exact(frame_count)
-  region = List.filled(frame_count.checked_mul(page_size) else out_of_memory(), u8(0))
+  region = List.filled(frame_count * page_size, u8(0))
   for next in reverse 0..frame_count {
     invariant free_frames.size == frame_count - next
     invariant every frame: Size {
