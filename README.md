@@ -135,7 +135,7 @@ The numbers are those of the rules in NOTES.md. Unless it says otherwise, a proo
 - A walk fails with `NoRoom` just if the partition has pages on disk and spilling couldn't leave 2 free. It then reports 2 needed and as many available as could be free, and changes nothing.
 - If a walk spills other partitions, it takes the best victims among them. It spills none if its own partition is all in memory.
 - What's said above of pins, pages and the disk holds after a walk too, even if its visitor fails.
-- If a visitor swaps its `Walk` for one that's visiting another pool's record, the walk neither returns nor fails. That's because it's checked after every visit, and panics.
+- A walk that returns or fails leaves its pool with its own id and records, even if its visitor might swap its `Walk` for that of a pool with another id. That holds because it's checked after every visit, and a swap panics.
 
 **Reopening (12, 13),** in spillway.stet and proved.stet
 - `reopen` succeeds just for a finished partition, which is then unfinished, with no records, pages or pins. Otherwise it gives `no_such_partition` or `not_finished`, with that number, and changes nothing.
