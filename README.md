@@ -55,6 +55,8 @@ demo/main.stet is a longer program, with a district that's too large to reload.
 - If `visit` fails, the partition stays unfinished, and the next `finish`, `walk` or `drain` starts with the record that it failed on. Its failure is passed on even if it's a `NoRoom` or a `Refusal`, say from a fetch or another pool, and then the records before it have been returned.
 - `finish` holds a pin of its own while it visits. So its visitor is told by `usage` that the partition is pinned, and `victim` passes over it. A failed visitor leaves your pins as they were.
 - With at least as many pages as partitions, and nothing pinned, an append always has room.
+- A record can't be changed once it's appended, so links only lead back and never form a cycle.
+- There may be more partitions than pages. But a spill always leaves a page behind, so only as many as there are pages can hold records at once, and the first append to one more fails with `NoRoom`.
 - A record has to fit in a page. It takes 8 bytes, 8 more for each link, and its payload, and a page keeps 4 for itself.
 - A `Ref` belongs to the pool that it came from. A pool with another id refuses it, in `get`, in `fetch` or as a link, with `other_pool` and the id of the `Ref`'s pool.
 - A `Ref` lasts until its batch is finished, and a reopen doesn't bring it back. `get`, `fetch` and `append` refuse it with `finished` while its partition is finished, and with `earlier_batch` while it's open again. So a late record can't link to one of an earlier batch.
@@ -71,6 +73,7 @@ The visitor is given a `Walk`.
 | `fetch(ref)` | Fetches any record of the batch, earlier or later, from disk if need be. For any other `Ref` it answers as `get` would, and reads nothing from disk. |
 | `fetched()` | Reads in place the record that this visit last fetched. It panics if this visit has fetched none. |
 
+- A fetched record can be read until the next fetch that succeeds, or the end of that visit.
 - You can hold both records side by side, but the compiler won't let you keep either across a `fetch`. Ask for it again afterward, which copies nothing.
 - A partition that's all in memory needs no free page, and nothing is copied.
 - Otherwise the walk first spills victims until `pages` pages are free or none is left, and fails with `NoRoom` if 2 couldn't be. So a large `pages` can spill every unpinned partition, including the walked one.
@@ -112,7 +115,7 @@ The numbers are those of the rules in NOTES.md. Unless it says otherwise, a proo
 - A reload, by `pin` or `finish`, spills the best victims among the others, and none that it could do without. It fails with `NoRoom` just if spilling them all wouldn't free enough. A drain spills no other partition.
 - `append`, `pin`, `unpin`, `finish`, `walk` and `drain` fail with a `Refusal` just for a missing or finished partition, a record that's too large, a link to another partition, pool or batch, or an `unpin` with no pin. A refused call changes nothing.
 
-**Pages and the disk (5, 6, 16),** in pager.stet and disk.stet
+**Pages and the disk (1, 5, 6),** in pager.stet and disk.stet
 - The region never grows. Each of its pages is always either free or held by exactly one partition.
 - Each block of the disk is either vacant or belongs to exactly one partition. The disk's count of pages is the sum of what the partitions have there.
 - A page keeps its bytes through spills, reloads, walks and drains, even if it holds no valid records, and however the disk's space is reused.
@@ -129,7 +132,7 @@ The numbers are those of the rules in NOTES.md. Unless it says otherwise, a proo
 - `append` refuses a record with such a link, before it spills or writes anything. No pool ever holds one.
 - Neither call gives `other_pool` for the pool's own `Ref`s.
 
-**Walks (10, 11, 14),** in walk.stet, copies.stet and proved.stet
+**Walks (1, 2, 3, 5, 10),** in walk.stet, copies.stet and proved.stet
 - A fetch of the walked partition's record is never refused, and `fetched` is then the record that the `Ref` was made for. Any other `Ref` is refused just if `get` would refuse it, and reads nothing from disk.
 - A fetch leaves the visited record as it was. It moves no page and changes none, and only copies into a page of the region that no partition holds. A refused fetch changes nothing.
 - A walk fails with `NoRoom` just if the partition has pages on disk and spilling couldn't leave 2 free. It then reports 2 needed and as many available as could be free, and changes nothing.
@@ -137,7 +140,7 @@ The numbers are those of the rules in NOTES.md. Unless it says otherwise, a proo
 - What's said above of pins, pages and the disk holds after a walk too, even if its visitor fails.
 - A walk that returns or fails leaves its pool with its own id and records, even if its visitor might swap its `Walk` for that of a pool with another id. That holds because it's checked after every visit, and a swap panics.
 
-**Reopening (12, 13),** in spillway.stet and proved.stet
+**Reopening (8, 11),** in spillway.stet and proved.stet
 - `reopen` succeeds just for a finished partition, which is then unfinished, with no records, pages or pins. Otherwise it gives `no_such_partition` or `not_finished`, with that number, and changes nothing.
 - It allocates nothing, and leaves the region, the disk, the traffic and every other partition as they were.
 - Once a batch is finished, its `Ref`s are refused whatever calls follow, and no later batch gives out an equal one. `get` says `finished` or `earlier_batch`, and doesn't panic. `append` refuses such a link before it spills or writes anything, and no walk can fetch it.
@@ -155,7 +158,7 @@ The numbers are those of the rules in NOTES.md. Unless it says otherwise, a proo
 - That a walk spills and reads exactly the pages that it should, and which copy gives way. The model covers that, and so does tests/walk.tests.
 - Which reason a `Refusal` gives, beyond what's said above.
 - That `append` and `fetch` don't panic on their way to refusing a `Ref` of another pool or an earlier batch.
-- That memory doesn't grow with the number of batches (15). tests/memory.tests tries up to 30 partitions, walked or drained all together, by turns or at random, and tests/reopen.tests tries batches of one size and ones that get smaller.
+- That memory doesn't grow with the number of batches (12). tests/memory.tests tries up to 30 partitions, walked or drained all together, by turns or at random, and tests/reopen.tests tries batches of one size and ones that get smaller.
 - That a region that can't be allocated stops the program at once (test/too_large.stet).
 - What it costs to carry on after a visitor has stopped, and what a visitor of `finish` is told of its pin (tests/stops.tests).
 - That the suggested order is a cheap one. For up to four partitions it's compared with every other order: none has more finishes, and if one is all finishes with no spills, then so is the suggestion. For up to 400, it has only as many walks and drains together as any order would need.
