@@ -2,6 +2,7 @@
 // time in steps, so these limits don't depend on the machine.
 import spillway { NoRoom, Pool, Ref }
 import tasks
+import ./helpers { Stop }
 
 // A page of this size holds one record of four bytes.
 const tiny_page = 16
@@ -56,8 +57,6 @@ fn large_pool(shape: Shape) -> (Pool, Ref) {
 
 // Every call but `finishing_order`, which has to list each partition.
 type Call = append | get | pin_and_unpin | finish_one | walk_one | drain_one | reopen | ask
-
-data Stop {}
 
 fn take_one(edit taken: Int) {
   if taken == 1 { fail Stop {} }

@@ -5,6 +5,7 @@ import runtime
 import sim
 import spillway { Pool }
 import tasks
+import ./helpers { Way, new_pool, visit_by }
 
 // Two of these fill a page.
 const payload = "0123456789012345678901"
@@ -12,8 +13,8 @@ const payload = "0123456789012345678901"
 // Each test's limit is a tenth more than its ticket measured for 10 rounds.
 const rounds = 2000
 
-fn walk_and_reopen(edit pool: Pool, partition: Int) {
-  pool.walk(partition, pages: 2, (edit _) => {})
+fn renew(edit pool: Pool, way: Way, partition: Int) {
+  visit_by(edit pool, way, partition, _ => {})
   pool.reopen(partition)
 }
 
@@ -23,10 +24,10 @@ fn scatter(edit pool: Pool, edit rng: random.Rng) {
 
 test "memory doesn't grow when four partitions are all walked in each round" {
   tasks.isolated(limits: tasks.Limits { memory: 343 << 10 }, () => {
-    var pool = Pool(64, 100, 4, id: 1), rng = random.new(1)
+    var pool = new_pool(100, 4), rng = random.new(1)
     for _ in 0..rounds {
       scatter(edit pool, edit rng)
-      for partition in 0..4 { walk_and_reopen(edit pool, partition) }
+      for partition in 0..4 { renew(edit pool, :walk, partition) }
       expect pool.pages_on_disk() == 0
     }
   })
@@ -34,11 +35,11 @@ test "memory doesn't grow when four partitions are all walked in each round" {
 
 test "memory doesn't grow beside a partition that stays on disk, and that keeps its records" {
   tasks.isolated(limits: tasks.Limits { memory: 616 << 10 }, () => {
-    var pool = Pool(64, 100, 5, id: 1), rng = random.new(1)
+    var pool = new_pool(100, 5), rng = random.new(1)
     for number in 0..400 { _ = pool.append(4, number.zero_pad(payload.size)) }
     for _ in 0..rounds {
       scatter(edit pool, edit rng)
-      for partition in 0..4 { walk_and_reopen(edit pool, partition) }
+      for partition in 0..4 { renew(edit pool, :walk, partition) }
       expect pool.pages_on_disk() > 0
     }
 
@@ -54,10 +55,10 @@ test "memory doesn't grow beside a partition that stays on disk, and that keeps 
 
 test "memory doesn't grow when four partitions are walked by turns" {
   tasks.isolated(limits: tasks.Limits { memory: 1183 << 10 }, () => {
-    var pool = Pool(64, 100, 4, id: 1), rng = random.new(1)
+    var pool = new_pool(100, 4), rng = random.new(1)
     for round in 0..rounds {
       scatter(edit pool, edit rng)
-      walk_and_reopen(edit pool, round % 4)
+      renew(edit pool, :walk, round % 4)
       expect pool.pages_on_disk() > 0
     }
   })
@@ -65,7 +66,7 @@ test "memory doesn't grow when four partitions are walked by turns" {
 
 test "memory doesn't grow when batches of different sizes are drained" {
   tasks.isolated(limits: tasks.Limits { memory: 316 << 10 }, () => {
-    var pool = Pool(64, 100, 1, id: 1), rng = random.new(1)
+    var pool = new_pool(100, 1), rng = random.new(1)
     for round in 0..rounds {
       count = if round == 0 { 8000 } else { 4000 + rng.below(4000) }
       for _ in 0..count { _ = pool.append(0, payload) }
@@ -82,9 +83,17 @@ type Few = Int where 1 <= it <= 30
 
 // Which partitions are finished when the disk is full.
 type Choice = all | by_turns | at_random
-type Way = walk | drain
 
-data Load { page_size: PageSize, partitions: Few, spare_pages: Few, choice: Choice, way: Way }
+// These partitions can be too large to reload.
+type PageByPage = Way where it != :finish
+
+data Load {
+  page_size: PageSize,
+  partitions: Few,
+  spare_pages: Few,
+  choice: Choice,
+  way: PageByPage,
+}
 
 // Gives a page at a time to partitions at random, until the disk has that many bytes.
 fn fill_disk(edit pool: Pool, load: Load, edit rng: random.Rng, bytes: Int) {
@@ -92,15 +101,6 @@ fn fill_disk(edit pool: Pool, load: Load, edit rng: random.Rng, bytes: Int) {
   while pool.pages_on_disk() * load.page_size < bytes {
     _ = pool.append(rng.below(load.partitions), whole_page)
   }
-}
-
-fn renew(edit pool: Pool, way: Way, partition: Int) {
-  match way {
-    :walk => pool.walk(partition, pages: 2, (edit _) => {})
-    :drain => pool.drain(partition, _ => {})
-  }
-
-  pool.reopen(partition)
 }
 
 fn memory_left() -> Int { runtime.read(:memory_left) else panic("there's a limit") }

@@ -2,6 +2,7 @@
 // is written from SPEC.md and NOTES.md, and calls nothing of the package's.
 import random
 import spillway { NoRoom, Pool, Record, Ref, Refusal, TooLarge, Traffic, Usage, Walk }
+import ./helpers { Stop }
 
 data Entry { payload: List<u8>, links: List<Ref>, ref: Ref, page: Int }
 
@@ -153,8 +154,6 @@ type Action =
   | walk(Number, Pages, u8)
   | drain(Number, u8)
   | reopen(Number)
-
-data Stop {}
 
 fn expect_entry(record: Record, entry: Entry) {
   expect record.ref == entry.ref and record.payload == entry.payload

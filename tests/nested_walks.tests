@@ -2,24 +2,17 @@
 import sim
 import spillway { Pool, PoolId, Refusal, Walk }
 import tasks
+import ./helpers { Stop, fill, finish_by, name_of, names, new_pool }
 
-data Stop {}
-
-// Two records fill a page. Each is named for its pool and its number, as in "1:2".
+// Its records' label is its id, as in "1:2", so that they can be told from another pool's.
 fn pool_of_three(id: PoolId) -> Pool {
-  var pool = Pool(page_size: 64, page_count: 4, partition_count: 1, id)
-  for number in 0..3 { _ = pool.append(0, "{id}:{number}".pad_end(22)) }
+  var pool = new_pool(4, 1, id)
+  fill(edit pool, 0, "{id}", 3)
   pool
 }
 
-// A finished pool has none left.
-fn drained(edit pool: Pool) -> List<Text> {
-  var names = List<Text>()
-  pool.drain(
-    0,
-    record => names.push(record.payload.trim().utf8_lossy()),
-  ) catch Refusal.finished(_) {}
-  names
+fn records_left(edit pool: Pool) -> List<Text> {
+  finish_by(edit pool, :drain, 0) catch Refusal.finished(_) { [] }
 }
 
 test "an inner visitor that swaps the Walks panics, before the outer one can catch its failure" {
@@ -27,7 +20,7 @@ test "an inner visitor that swaps the Walks panics, before the outer one can cat
   sim.allow_panics(1)
   expect tasks.isolated(() => {
     var a = pool_of_three(1), b = pool_of_three(2)
-    a.walk(0, pages: 2, (edit outer) => if outer.record().payload.starts_with("1:2") {
+    a.walk(0, pages: 2, (edit outer) => if name_of(outer.record()) == "1:2" {
       b.walk(0, pages: 2, (edit inner) => {
         swap(edit outer, edit inner)
         if does_fail { fail Stop {} }
@@ -41,12 +34,12 @@ test "an inner visitor that swaps the Walks panics, before the outer one can cat
 
 test "an inner visitor's failure passes through the outer walk, and each pool keeps its records" {
   var a = pool_of_three(1), b = pool_of_three(2)
-  expect a.walk(0, pages: 2, (edit outer) => if outer.record().payload.starts_with("1:2") {
+  expect a.walk(0, pages: 2, (edit outer) => if name_of(outer.record()) == "1:2" {
     b.walk(0, pages: 2, (edit _) => fail Stop {})
   }) fails Stop {}
 
-  expect drained(edit a) == ["1:2"]
-  expect drained(edit b) == ["2:0", "2:1", "2:2"]
+  expect records_left(edit a) == ["1:2"]
+  expect records_left(edit b) == ["2:0", "2:1", "2:2"]
 }
 
 // Three walks are nested, each at the depth that's its pool's id.
@@ -102,7 +95,7 @@ fn walk_nested(visitors: [Visitor; 3], swaps: Swaps) -> List<List<Text>> {
     if swaps.after { swap(edit outer, edit middle) }
   }))
 
-  [drained(edit a), drained(edit b), drained(edit c)]
+  [records_left(edit a), records_left(edit b), records_left(edit c)]
 }
 
 test "however Walks are swapped and visits end, it panics or each pool has just its own records" (
@@ -121,6 +114,6 @@ test "however Walks are swapped and visits end, it panics or each pool has just 
 
   for id, left in walk_nested(visitors, swaps) {
     first = if visitors[id].does_fail { visitors[id].acts_at } else { 3 }
-    expect left == List.filled_by(3 - first, at => "{id}:{first + at}")
+    expect left == names("{id}", 3)[first..]
   }
 }

@@ -1,58 +1,9 @@
 // Checks that a finished partition can take one batch after another.
-import spillway { NoRoom, Pool, Record, Ref, Refusal, Step, Traffic, Usage }
+import spillway { NoRoom, Refusal, Step, Traffic, Usage }
 import tasks
-
-// Two records fill a page.
-const page_size = 64
-const record_size = 30
+import ./helpers { Way, fill, finish_by, name_of, names, new_pool, stop_at }
 
 const no_pages = Usage { in_memory: 0, on_disk: 0 }
-
-fn new_pool(page_count: Int, partition_count: Int) -> Pool {
-  Pool(page_size, page_count, partition_count, id: 1)
-}
-
-// A record is named for its batch and its number, as in "late:2".
-fn names(batch: Str, count: Int) -> List<Text> { List.filled_by(count, at => "{batch}:{at}") }
-
-fn name_of(record: Record) -> Text { record.payload.trim().utf8_lossy() }
-
-// Appends records that each link to the one before.
-fn fill(edit pool: Pool, partition: Int, batch: Str, count: Int) -> ignorable List<Ref> {
-  var refs = List<Ref>()
-  for name in names(batch, count) {
-    links = refs.last_items(1)
-    ref = pool.append(partition, name.pad_end(record_size - 8 - 8 * links.size), links)
-    refs.push(ref)
-  }
-
-  refs
-}
-
-type Way = finish | walk | drain
-
-data Stop {}
-
-fn visit_by(edit pool: Pool, way: Way, partition: Int, visit: fn(Record) fails Stop) {
-  match way {
-    :finish => pool.finish(partition, (record, _) => visit(record))
-    :walk => pool.walk(partition, pages: 2, (edit walk) => visit(walk.record()))
-    :drain => pool.drain(partition, visit)
-  }
-}
-
-// Finishes a partition, and returns the names of the records that came back.
-fn finish_by(edit pool: Pool, way: Way, partition: Int) -> ignorable List<Text> {
-  var returned = List<Text>()
-  visit_by(edit pool, way, partition, record => returned.push(name_of(record)))
-  returned
-}
-
-fn stop_at(edit pool: Pool, way: Way, partition: Int, name: Str) {
-  expect visit_by(edit pool, way, partition, record => {
-    if name_of(record) == name { fail Stop {} }
-  }) fails Stop {}
-}
 
 test "a reopened partition is empty, and returns just its new batch" {
   var pool = new_pool(4, 1)

@@ -1,45 +1,11 @@
 // Checks what it costs to carry on after a visitor has stopped, and the pin that `finish` holds.
-import spillway { Pool, Record, Refusal, Traffic }
-
-data Stop {}
-
-// Two records fill a page. Each is named for its partition and its number, as in "1:2".
-fn pool_with(page_count: Int, counts: [Int]) -> Pool {
-  var pool = Pool(64, page_count, counts.size, id: 1)
-  for partition, count in counts {
-    for number in 0..count {
-      _ = pool.append(partition, "{partition}:{number}".pad_end(22))
-    }
-  }
-
-  pool
-}
-
-type Way = finish | walk | drain
-
-// Tries to finish a partition, with a visitor that accepts two records and fails at a third.
-fn take_two(edit pool: Pool, way: Way, partition: Int) -> List<Text> {
-  var names = List<Text>()
-  {
-    match way {
-      :finish => pool.finish(partition, (record, _) => accept(edit names, record))
-      :walk => pool.walk(partition, pages: 2, (edit walk) => accept(edit names, walk.record()))
-      :drain => pool.drain(partition, record => accept(edit names, record))
-    }
-  } catch Stop {} {}
-
-  names
-}
-
-fn accept(edit names: List<Text>, record: Record) {
-  if names.size == 2 { fail Stop {} }
-  names.push(record.payload.trim().utf8_lossy())
-}
+import spillway { Refusal, Traffic }
+import ./helpers { Stop, Way, accept_up_to, add, pool_with }
 
 test "each finish reloads what has spilled since the last try, and a walk reads what it visits" {
   (way, pages_written, pages_read) = each((Way.finish, 12, 12), (Way.walk, 4, 6))
   var pool = pool_with(4, [6, 6]), names = List<Text>()
-  for turn in 0..6 { names += take_two(edit pool, way, turn % 2) }
+  for turn in 0..6 { names += accept_up_to(edit pool, way, turn % 2, 2) }
 
   expect names.join(" ") == "0:0 0:1 1:0 1:1 0:2 0:3 1:2 1:3 0:4 0:5 1:4 1:5"
   for partition in 0..2 {
@@ -55,11 +21,11 @@ test "a pin, a walk or a drain avoids those reloads, whatever is appended betwee
   if is_pinned { pool.pin(0) }
   for turn in 0..20 {
     reads = pool.traffic().pages_read
-    expect take_two(edit pool, way, 0) == ["0:{2 * turn}", "0:{2 * turn + 1}"]
+    expect accept_up_to(edit pool, way, 0, 2) == ["0:{2 * turn}", "0:{2 * turn + 1}"]
 
     // A try visits two pages, and a drain also reads back the one that it borrowed.
     expect pool.traffic().pages_read - reads <= if is_pinned { 0 } else { 2 + Int(way == :drain) }
-    for _ in 0..44 { _ = pool.append(1, "x".repeat(22)) }
+    for _ in 0..44 { add(edit pool, 1, "Judd") }
   }
 }
 
