@@ -158,7 +158,7 @@ The numbers are those of the rules in NOTES.md. Unless it says otherwise, a proo
 - That a walk spills and reads exactly the pages that it should, and which copy gives way. The model covers that, and so does tests/walk.tests.
 - Which reason a `Refusal` gives, beyond what's said above.
 - That `append` and `fetch` don't panic on their way to refusing a `Ref` of another pool or an earlier batch.
-- That memory doesn't grow with the number of batches (12). tests/memory.tests tries up to 30 partitions, walked or drained all together, by turns or at random, and tests/reopen.tests tries batches of one size and ones that get smaller.
+- That memory doesn't grow with the number of batches (12). tests/memory.tests tries up to 30 partitions, walked or drained all together, by turns or at random. It also tries batches of one size, and ones that get smaller.
 - That a region that can't be allocated stops the program at once (test/too_large.stet).
 - What it costs to carry on after a visitor has stopped, and what a visitor of `finish` is told of its pin (tests/stops.tests).
 - That the suggested order is a cheap one. For up to four partitions it's compared with every other order: none has more finishes, and if one is all finishes with no spills, then so is the suggestion. For up to 400, it has only as many walks and drains together as any order would need.

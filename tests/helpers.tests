@@ -1,5 +1,5 @@
 // What the tests of a Pool share: pools of named records, and ways to get the records back.
-import spillway { Pool, PoolId, Record, Ref }
+import spillway { Pool, PoolId, Record, Ref, Walk }
 
 // Two records exactly fill a page.
 pub const page_size = 64
@@ -82,4 +82,46 @@ pub fn stop_at(edit pool: Pool, way: Way, partition: Int, name: Str) {
   expect visit_by(edit pool, way, partition, record => {
     if name_of(record) == name { fail Stop {} }
   }) fails Stop {}
+}
+
+// Expects a fetch to give the record with that name, and to leave the visited one as it was.
+pub fn expect_fetch(edit walk: Walk, ref: Ref, expected: Str) {
+  visited = name_of(walk.record())
+  walk.fetch(ref) catch _ { panic("{expected} was refused") }
+  (record, fetched) = (walk.record(), walk.fetched())
+  expect name_of(record) == visited and name_of(fetched) == expected and fetched.ref == ref
+}
+
+// Fetches each of the links that `fill` gave the visited record, whose label is its partition.
+pub fn follow_links(edit walk: Walk) {
+  partition = walk.record().ref.partition
+  number = name_of(walk.record())[2..].to_int() else panic("a record is numbered")
+  for index, target in [number - 1, 0] {
+    if walk.record().link(index) is some(link) {
+      expect_fetch(edit walk, link, "{partition}:{target}")
+    }
+  }
+}
+
+// The records that a walk's visitor accepted, and that walk's own traffic.
+pub data Outcome { returned: List<Text>, writes: Int, reads: Int }
+
+pub fn walked(
+  edit pool: Pool,
+  partition: Int,
+  pages: Int,
+  visit: fn(edit Walk) fails Stop,
+) -> Outcome {
+  before = pool.traffic()
+  var returned = List<Text>()
+  pool.walk(partition, pages, (edit walk) => {
+    visit(edit walk)
+    returned.push(name_of(walk.record()))
+  }) catch Stop {} {}
+
+  Outcome {
+    returned,
+    writes: pool.traffic().pages_written - before.pages_written,
+    reads: pool.traffic().pages_read - before.pages_read,
+  }
 }

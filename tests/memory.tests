@@ -3,15 +3,19 @@
 import random
 import runtime
 import sim
-import spillway { Pool }
+import spillway { Pool, Traffic }
 import tasks
-import ./helpers { Way, new_pool, visit_by }
+import ./helpers { Way, fill, finish_by, names, new_pool, visit_by }
 
 // Two of these fill a page.
 const payload = "0123456789012345678901"
 
-// Each test's limit is a tenth more than its ticket measured for 10 rounds.
 const rounds = 2000
+
+// Each of the next four loads has to run all of its rounds in a tenth more memory than 10 of them
+// were measured to need. That was with a disk whose tables grew with the rounds, which took at
+// least a fifth more for 2,000.
+fn a_tenth_over(kib: Int) -> tasks.Limits { tasks.Limits { memory: (kib + kib / 10) << 10 } }
 
 fn renew(edit pool: Pool, way: Way, partition: Int) {
   visit_by(edit pool, way, partition, _ => {})
@@ -23,7 +27,7 @@ fn scatter(edit pool: Pool, edit rng: random.Rng) {
 }
 
 test "memory doesn't grow when four partitions are all walked in each round" {
-  tasks.isolated(limits: tasks.Limits { memory: 343 << 10 }, () => {
+  tasks.isolated(limits: a_tenth_over(kib: 312), () => {
     var pool = new_pool(100, 4), rng = random.new(1)
     for _ in 0..rounds {
       scatter(edit pool, edit rng)
@@ -34,7 +38,7 @@ test "memory doesn't grow when four partitions are all walked in each round" {
 }
 
 test "memory doesn't grow beside a partition that stays on disk, and that keeps its records" {
-  tasks.isolated(limits: tasks.Limits { memory: 616 << 10 }, () => {
+  tasks.isolated(limits: a_tenth_over(kib: 560), () => {
     var pool = new_pool(100, 5), rng = random.new(1)
     for number in 0..400 { _ = pool.append(4, number.zero_pad(payload.size)) }
     for _ in 0..rounds {
@@ -54,7 +58,7 @@ test "memory doesn't grow beside a partition that stays on disk, and that keeps 
 }
 
 test "memory doesn't grow when four partitions are walked by turns" {
-  tasks.isolated(limits: tasks.Limits { memory: 1183 << 10 }, () => {
+  tasks.isolated(limits: a_tenth_over(kib: 1076), () => {
     var pool = new_pool(100, 4), rng = random.new(1)
     for round in 0..rounds {
       scatter(edit pool, edit rng)
@@ -65,7 +69,7 @@ test "memory doesn't grow when four partitions are walked by turns" {
 }
 
 test "memory doesn't grow when batches of different sizes are drained" {
-  tasks.isolated(limits: tasks.Limits { memory: 316 << 10 }, () => {
+  tasks.isolated(limits: a_tenth_over(kib: 288), () => {
     var pool = new_pool(100, 1), rng = random.new(1)
     for round in 0..rounds {
       count = if round == 0 { 8000 } else { 4000 + rng.below(4000) }
@@ -73,6 +77,33 @@ test "memory doesn't grow when batches of different sizes are drained" {
       var returned = 0
       pool.drain(0, _ => returned += 1)
       expect returned == count
+      pool.reopen(0)
+    }
+  })
+}
+
+test "a partition takes 100,000 batches, in less than a byte of memory for each" {
+  tasks.isolated(limits: tasks.Limits { memory: 64 << 10 }, () => {
+    var pool = new_pool(4, 1)
+    for round in 0..100_000 {
+      fill(edit pool, 0, "{round}", 10)
+      expect finish_by(edit pool, :walk, 0) == names("{round}", 10)
+      pool.reopen(0)
+    }
+
+    expect pool.free_pages() == 4 and pool.pages_on_disk() == 0
+    expect pool.traffic() == Traffic { pages_written: 400_000, pages_read: 400_000 }
+  })
+}
+
+// Each reuses all but a little of the last one's space on the disk.
+test "memory doesn't grow over batches that get smaller" {
+  tasks.isolated(limits: tasks.Limits { memory: 512 << 10 }, () => {
+    var pool = new_pool(1, 1)
+    for round in 0..250 {
+      count = 1000 - 4 * round
+      fill(edit pool, 0, "late", count)
+      expect finish_by(edit pool, :drain, 0).size == count
       pool.reopen(0)
     }
   })

@@ -1,4 +1,4 @@
-// Checks walks of several pools, each inside the visitor of another.
+// Checks walks of several pools, each inside the visitor of another, and swaps of their Walks.
 import sim
 import spillway { Pool, PoolId, Refusal, Walk }
 import tasks
@@ -13,6 +13,17 @@ fn pool_of_three(id: PoolId) -> Pool {
 
 fn records_left(edit pool: Pool) -> List<Text> {
   finish_by(edit pool, :drain, 0) catch Refusal.finished(_) { [] }
+}
+
+test "a visitor that swaps two pools' Walks panics" {
+  sim.allow_panics(1)
+  expect tasks.isolated(() => {
+    var a = new_pool(1, 1, id: 1), b = new_pool(1, 1, id: 2)
+    _ = (a.append(0, "Ames"), b.append(0, "Byrd"))
+    a.walk(0, 2, (edit outer) => {
+      b.walk(0, 2, (edit inner) => swap(edit outer, edit inner)) catch _ {}
+    })
+  }) fails tasks.StopReport { .. }
 }
 
 test "an inner visitor that swaps the Walks panics, before the outer one can catch its failure" {

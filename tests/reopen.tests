@@ -1,6 +1,5 @@
 // Checks that a finished partition can take one batch after another.
 import spillway { NoRoom, Refusal, Step, Traffic, Usage }
-import tasks
 import ./helpers { Way, fill, finish_by, name_of, names, new_pool, stop_at }
 
 const no_pages = Usage { in_memory: 0, on_disk: 0 }
@@ -147,31 +146,4 @@ test "a walk follows the new batch's links, and reads nothing for an earlier bat
   })
 
   expect visits == 20 and pool.traffic().pages_read == reads + 8
-}
-
-test "a partition takes 100,000 batches, in less than a byte of memory for each" {
-  tasks.isolated(limits: tasks.Limits { memory: 64 << 10 }, () => {
-    var pool = new_pool(4, 1)
-    for round in 0..100_000 {
-      fill(edit pool, 0, "{round}", 10)
-      expect finish_by(edit pool, :walk, 0) == names("{round}", 10)
-      pool.reopen(0)
-    }
-
-    expect pool.free_pages() == 4 and pool.pages_on_disk() == 0
-    expect pool.traffic() == Traffic { pages_written: 400_000, pages_read: 400_000 }
-  })
-}
-
-// Each reuses all but a little of the last one's space on the disk.
-test "memory doesn't grow over batches that get smaller" {
-  tasks.isolated(limits: tasks.Limits { memory: 512 << 10 }, () => {
-    var pool = new_pool(1, 1)
-    for round in 0..250 {
-      count = 1000 - 4 * round
-      fill(edit pool, 0, "late", count)
-      expect finish_by(edit pool, :drain, 0).size == count
-      pool.reopen(0)
-    }
-  })
 }

@@ -1,6 +1,81 @@
-// Checks what it costs to carry on after a visitor has stopped, and the pin that `finish` holds.
-import spillway { Refusal, Traffic }
-import ./helpers { Stop, Way, accept_up_to, add, pool_with }
+// Checks what follows a visitor's failure: where the next try starts, what it costs, and the pins.
+import spillway { Pool, Refusal, Traffic, Usage }
+import ./helpers {
+  Outcome, Stop, Way, accept_up_to, add, fill, finish_by, follow_links, name_of, names, new_pool,
+  pool_with, stop_at, visit_by, walked,
+}
+
+test "after a visitor fails, the next try starts with the record that it failed on" {
+  failed = each(0..5)
+  var pool = pool_with(4, [5])
+  stop_at(edit pool, :finish, 0, "0:{failed}")
+  add(edit pool, 0, "0:5")
+  expect finish_by(edit pool, :finish, 0) == names("0", 6)[failed..]
+}
+
+test "a drain that stops puts back the page that it read through" {
+  failed = each(0..8)
+  var pool = pool_with(2, [8])
+  expect accept_up_to(edit pool, :drain, 0, failed) == names("0", failed)
+  add(edit pool, 0, "0:8")
+  expect finish_by(edit pool, :drain, 0) == names("0", 9)[failed..]
+}
+
+test "after a visitor fails, its pages are free again, and the next walk starts with that record" {
+  var pool = new_pool(4, 1)
+  refs = fill(edit pool, 0, "0", 20)
+  stopped = walked(edit pool, 0, 2, (edit walk) => {
+    if name_of(walk.record()) == "0:6" { fail Stop {} }
+    follow_links(edit walk)
+  })
+
+  expect stopped == Outcome { returned: names("0", 6), writes: 0, reads: 4 }
+  expect pool.usage(0) == Usage { in_memory: 2, on_disk: 8 } and pool.free_pages() == 2
+  expect pool.get(refs[6]) fails Refusal.spilled(0)
+
+  var last = refs[19]
+  for number in 20..24 { last = add(edit pool, 0, "0:{number}", [last]) }
+
+  expect pool.free_pages() == 0
+  expect walked(edit pool, 0, 2, follow_links)
+    == Outcome { returned: names("0", 24)[6..], writes: 3, reads: 9 }
+}
+
+// Tries to finish partition 0, with a visitor that only accepts a record at its second offer.
+fn take_second_offers(edit pool: Pool, way: Way, edit offered: List<Text>) {
+  visit_by(edit pool, way, 0, record => {
+    offered.push(name_of(record))
+    if offered.size % 2 == 1 { fail Stop {} }
+  }) catch Stop {} {}
+}
+
+// The claims go by a note that's made beside the call of the visitor, so this counts real calls.
+test "a visitor that fails at every other call gets each record twice, as pages come and go" {
+  drain_every = each(1, 2, 3, 100)
+  var pool = pool_with(5, [8, 0]), offered = List<Text>()
+  for attempt in 1..=9 {
+    for _ in 0..8 { add(edit pool, 1, "Judd") }
+    way: Way = if attempt % drain_every == 0 { :drain } else { :finish }
+    take_second_offers(edit pool, way, edit offered)
+  }
+
+  expect offered == List.filled_by(16, call => "0:{call / 2}")
+  expect pool.usage(0) fails Refusal.finished(0)
+}
+
+test "walks, finishes and drains each carry on where another stopped, and keep the pins" {
+  (first, stride, is_pinned) = (each(0..3), each(0..3), each(false, true))
+  var pool = pool_with(5, [8, 0]), offered = List<Text>()
+  if is_pinned { pool.pin(0) }
+  for attempt in 0..9 {
+    for _ in 0..8 { add(edit pool, 1, "Judd") }
+    expect pool.usage(0).is_pinned == is_pinned
+    take_second_offers(edit pool, Way.all[(first + attempt * stride) % 3], edit offered)
+  }
+
+  expect offered == List.filled_by(16, call => "0:{call / 2}")
+  expect pool.usage(0) fails Refusal.finished(0)
+}
 
 test "each finish reloads what has spilled since the last try, and a walk reads what it visits" {
   (way, pages_written, pages_read) = each((Way.finish, 12, 12), (Way.walk, 4, 6))
@@ -27,6 +102,14 @@ test "a pin, a walk or a drain avoids those reloads, whatever is appended betwee
     expect pool.traffic().pages_read - reads <= if is_pinned { 0 } else { 2 + Int(way == :drain) }
     for _ in 0..44 { add(edit pool, 1, "Judd") }
   }
+}
+
+test "a visitor's failure leaves the pins as they were" {
+  is_pinned = each(false, true)
+  var pool = pool_with(4, [4])
+  if is_pinned { pool.pin(0) }
+  expect pool.finish(0, (_, _) => fail Stop {}) fails Stop {}
+  expect pool.usage(0).is_pinned == is_pinned
 }
 
 test "finish holds a pin of its own while it visits, and a failed visitor leaves the caller's" {
