@@ -3,6 +3,12 @@ import sim
 import tasks
 import ./tests/helpers { Way, add, finish_by, name_of, names, new_pool, page_size, pool_with }
 
+test "a pool may have no partitions" {
+  var pool = new_pool(3, 0)
+  expect pool.finishing_order() == [] and pool.victim() is none and pool.free_pages() == 3
+  expect add(edit pool, 0, "Ames") fails Refusal.no_such_partition(0)
+}
+
 test "partitions share the region, and each keeps its own order" {
   var pool = new_pool(4, 3)
   for name in ["Ames", "Byrd", "Cole", "Dunn", "Eddy"] {
@@ -42,6 +48,23 @@ test "a record may be empty or fill a page, but no more" {
     and refusal == too_large
 }
 
+test "the smallest page holds one empty record" {
+  var pool = Pool(page_size: 12, page_count: 1, partition_count: 1, id: 1)
+  refs = List.filled_by(3, _ => pool.append(0, ""))
+  expect refs[0] != refs[1] and refs[1] != refs[2] and refs[0] != refs[2]
+  expect pool.append(0, "x") fails Refusal.too_large(sizes)
+    and sizes == TooLarge { record_size: 9, limit: 8 }
+  expect pool.usage(0) == Usage { in_memory: 1, on_disk: 2 }
+
+  var returned = List<Ref>()
+  pool.drain(0, record => {
+    expect record.payload.is_empty()
+    returned.push(record.ref)
+  })
+
+  expect returned == refs and pool.traffic() == Traffic { pages_written: 3, pages_read: 3 }
+}
+
 test "a wrong partition is refused" {
   var pool = new_pool(4, 2)
   head = add(edit pool, 1, "Ames")
@@ -79,6 +102,13 @@ test "a partition that's larger than the region is drained with its links intact
 
 test "a failure says what was wrong" {
   expect "{NoRoom { needed: 3, available: 2 }}" == "needed 3 pages of memory, but could only free 2"
+  expect "{NoRoom { needed: 1, available: 0 }}" == "needed 1 page of memory, but could only free 0"
+  expect "{Refusal.no_such_partition(7)}" == "there is no partition 7"
+  expect "{Refusal.finished(1)}" == "partition 1 is finished"
+  expect "{Refusal.link_to_other_partition(1)}"
+    == "a link leads out of its partition, to partition 1"
+  expect "{Refusal.spilled(0)}" == "the record is on disk, so pin partition 0 to read it"
+  expect "{Refusal.not_pinned(0)}" == "partition 0 isn't pinned"
   expect "{Refusal.too_large(TooLarge { record_size: 25, limit: 24 })}"
     == "a record needs 25 bytes, and a page holds 24"
   expect "{Refusal.other_pool(1)}" == "the record belongs to pool 1"

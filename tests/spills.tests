@@ -1,6 +1,6 @@
-// Checks which partition spills, and what a pin changes about that.
-import spillway { NoRoom, Refusal, Traffic, Usage }
-import ./helpers { add, finish_by, name_of, names, new_pool, pool_with }
+// Checks which partition spills, what a pin changes about that, and that the pages come back.
+import spillway { NoRoom, Pool, Refusal, Traffic, Usage }
+import ./helpers { Way, add, finish_by, name_of, names, new_pool, pool_with }
 
 test "the largest partition spills, and goes on appending to the page that it keeps" {
   var pool = new_pool(4, 2)
@@ -69,6 +69,16 @@ test "a pinned partition is refused a page rather than spilled, and loses nothin
   expect finish_by(edit pool, :finish, 0).starts_with(names("0", 2))
 }
 
+test "an empty partition can be pinned and finished, though no page is free and none can spill" {
+  var pool = pool_with(2, [4, 0])
+  pool.pin(0)
+  expect pool.free_pages() == 0 and pool.victim() is none
+  expect pool.pin(1) succeeds
+  expect finish_by(edit pool, each(Way.all), 1) == []
+  expect pool.usage(1) fails Refusal.finished(1)
+  expect pool.free_pages() == 0 and pool.traffic() == Traffic {}
+}
+
 test "a partition stays pinned until each pin is undone" {
   var pool = pool_with(4, [6])
   pool.pin(0)
@@ -91,4 +101,27 @@ test "a link that was made to a record on disk works once the partition is pinne
   member = add(edit pool, 0, "Eddy", [head])
   pool.pin(0)
   expect name_of(pool.get(try pool.get(member).link(0))) == "Ames"
+}
+
+// A block of the disk has three of these pages, two or one.
+test "pages come back unchanged from reused space, at sizes on each side of a block's" {
+  page_size = each(255, 256, 511, 512, 513)
+  payloads = List.filled_by(21, seed => List.filled_by(page_size - 12, at => u8((seed + at) % 251)))
+  var pool = Pool(page_size, page_count: 2, partition_count: 2, id: 1)
+  for turn in 0..7 {
+    for partition in 0..2 { _ = pool.append(partition, payloads[7 * partition + turn]) }
+  }
+
+  expect pool.pages_on_disk() == 12
+
+  var returned = List<List<u8>>()
+  pool.drain(0, record => returned.push(record.payload))
+  expect returned == payloads[..7]
+  pool.reopen(0)
+  for payload in payloads[14..] { _ = pool.append(0, payload) }
+  pool.drain(1, record => returned.push(record.payload))
+  expect returned == payloads[..14]
+  pool.drain(0, record => returned.push(record.payload))
+  expect returned == payloads
+  expect pool.traffic() == Traffic { pages_written: 21, pages_read: 21 }
 }

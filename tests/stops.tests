@@ -1,8 +1,8 @@
 // Checks what follows a visitor's failure: where the next try starts, what it costs, and the pins.
-import spillway { Pool, Refusal, Traffic, Usage }
+import spillway { NoRoom, Pool, Refusal, Traffic, Usage }
 import ./helpers {
-  Outcome, Stop, Way, accept_up_to, add, fill, finish_by, follow_links, name_of, names, new_pool,
-  pool_with, stop_at, visit_by, walked,
+  Outcome, Stop, Way, accept_up_to, add, expect_fetch, fill, finish_by, follow_links, name_of,
+  names, new_pool, pool_with, stop_at, visit_by, walked,
 }
 
 test "after a visitor fails, the next try starts with the record that it failed on" {
@@ -39,6 +39,42 @@ test "after a visitor fails, its pages are free again, and the next walk starts 
   expect pool.free_pages() == 0
   expect walked(edit pool, 0, 2, follow_links)
     == Outcome { returned: names("0", 24)[6..], writes: 3, reads: 9 }
+}
+
+test "a record that has come back can still be read and linked to, until its batch is finished" {
+  var pool = new_pool(4, 1)
+  first = fill(edit pool, 0, "0", 4)[0]
+  stop_at(edit pool, :finish, 0, "0:2")
+  expect name_of(pool.get(first)) == "0:0"
+
+  add(edit pool, 0, "0:4", [first, first])
+  outcome = walked(edit pool, 0, 2, (edit walk) => if name_of(walk.record()) == "0:4" {
+    expect walk.record().link_count() == 2
+    for index in 0..2 {
+      expect_fetch(edit walk, walk.record().link(index) else panic("a lost link"), "0:0")
+    }
+  })
+
+  expect outcome.returned == ["0:2", "0:3", "0:4"] and pool.traffic() == Traffic {}
+}
+
+fn copy_payloads(edit from: Pool, edit to: Pool) {
+  from.finish(0, (record, _) => _ = to.append(0, record.payload))
+}
+
+test "a visitor passes on another pool's NoRoom, and the copy carries on once there's room" {
+  var from = new_pool(4, 1), to = new_pool(1, 1, id: 2)
+  for name in names("0", 5) { add(edit from, 0, name) }
+  to.pin(0)
+  expect copy_payloads(edit from, edit to) fails NoRoom { needed: 1, available: 0 }
+  expect from.usage(0) == Usage { in_memory: 3, on_disk: 0, is_pinned: false }
+
+  // Two records have filled the other's page, so it was the third that failed.
+  expect to.usage(0) == Usage { in_memory: 1, on_disk: 0, is_pinned: true }
+
+  to.unpin(0)
+  expect copy_payloads(edit from, edit to) succeeds
+  expect finish_by(edit to, :drain, 0) == names("0", 5)
 }
 
 // Tries to finish partition 0, with a visitor that only accepts a record at its second offer.
