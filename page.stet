@@ -25,6 +25,9 @@ pub type PoolId = Int where 0 <= it <= 0xffff_ffff
 // How often a partition had been reopened. It's wide enough that no number is ever used twice.
 pub type Batch = u64
 
+// Which batch of which partition of which pool. A record's links all have the same one as it does.
+internal data BatchId { pool: PoolId, partition: Size, batch: Batch }
+
 // Names a record for as long as its batch is unfinished, wherever its page is. It belongs to
 // the pool that it came from, and a pool with another id refuses it.
 pub type Ref {
@@ -37,12 +40,12 @@ pub type Ref {
 
 Ref is Equal
 
-internal fn Ref.new(pool: PoolId, partition: Size, batch: Batch, page: u32, offset: u32) -> Ref {
-  Ref { pool, partition, batch, page, offset }
+internal inline fn Ref.new(batch_id: BatchId, page: u32, offset: u32) -> Ref {
+  Ref { pool: batch_id.pool, partition: batch_id.partition, batch: batch_id.batch, page, offset }
 }
 
-internal fn Ref.is_in(self, pool: PoolId, partition: Int, batch: Batch) -> Bool {
-  @pool == pool and @partition == partition and @batch == batch
+internal inline fn Ref.is_in(self, batch_id: BatchId) -> Bool {
+  @pool == batch_id.pool and @partition == batch_id.partition and @batch == batch_id.batch
 }
 
 // A record as it lies in its page. It borrows the page, and copies nothing.
@@ -76,7 +79,7 @@ pub fn record_size(payload_size: Size, link_count: Size) -> Int {
 
 // Writes a page's new last record, and the end mark after it.
 internal inline fn write_record(edit page: [u8], ref: Ref, payload: [u8], links: [Ref]) {
-  claim if every link in links { link.is_in(ref.pool, ref.partition, ref.batch) } {
+  claim if every link in links { link.is_in(ref.batch_id()) } {
     was_written(old page, page, Entry { ref, payload, links })
   }
 
@@ -138,6 +141,10 @@ internal fn is_end(page: [u8], offset: Int) -> Bool {
 }
 
 // The rest is only for the proofs.
+
+spec fn Ref.batch_id(self) -> BatchId {
+  BatchId { pool: @pool, partition: @partition, batch: @batch }
+}
 
 // A record as its caller sees it.
 pub spec data Entry { ref: Ref, payload: List<u8>, links: List<Ref> }

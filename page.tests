@@ -1,6 +1,6 @@
 test "a record is laid out as the format says" {
   var page = List.filled(24, u8(0xee))
-  write_record(edit page, Ref(7, 9, 5, 3, 0), "hi", [
+  write_record(edit page, Ref(BatchId { pool: 7, partition: 9, batch: 5 }, 3, 0), "hi", [
     Ref { pool: 7, partition: 9, batch: 5, page: 2, offset: 300 },
   ])
 
@@ -17,7 +17,12 @@ test "a record reads back as it was written" (
   links = places.map(((page, offset)) => Ref { pool: 7, partition: 3, batch: 5, page, offset })
   offset = Int(gap)
   var page = List.filled(offset + record_size(payload.size, links.size) + end_mark_size, u8(0xee))
-  write_record(edit page, Ref(7, 3, 5, 0, u32(offset)), payload, links)
+  write_record(
+    edit page,
+    Ref(BatchId { pool: 7, partition: 3, batch: 5 }, 0, u32(offset)),
+    payload,
+    links,
+  )
 
   record = read_record(page, Ref { pool: 7, partition: 3, batch: 5, page: 0, offset: u32(offset) })
   expect record.payload == payload

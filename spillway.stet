@@ -9,7 +9,7 @@ part visit, walk, terms, proofs/spillway
 import ./cache
 import ./copies { Copies, min_walk_pages }
 import ./disk
-import ./page { Batch }
+import ./page { Batch, BatchId }
 import ./pager { Pager, has_pins, made_room }
 import ./plan
 
@@ -136,6 +136,10 @@ inline fn Batches.of(self, partition: Int) -> Batch {
   if @has_reopened { @latest[partition] } else { 0 }
 }
 
+inline fn Batches.id_of(self, pool: PoolId, partition: Size) -> BatchId {
+  BatchId { pool, partition, batch: @of(partition) }
+}
+
 fn Batches.start_next(edit self, partition: Size) {
   @has_reopened = true
   @latest[partition] += 1
@@ -249,14 +253,15 @@ pub inline fn Pool.append(edit self, partition: Int, payload: [u8], links: [Ref]
 
   size = page.record_size(payload.size, links.size)
   fits = 0 <= partition < @tails.size and size + page.end_mark_size <= @tails[partition].room
-  if not (fits and links.all(link => link.is_in(@id, partition, @batches.of(partition)))) {
+  if not (fits and links.all(link => link.is_in(@batches.id_of(@id, partition)))) {
     number = @next_page(partition, size, links)
     frame = @pager.add_page(partition)
     @tails[partition] = Tail { frame, page: number, room: u32(@page_size) }
   }
 
   Tail { frame, page: number, room } = @tails[partition]
-  ref = Ref(@id, partition, @batches.of(partition), number, u32(@page_size) - room)
+  batch_id = @batches.id_of(@id, partition)
+  ref = Ref(batch_id, number, u32(@page_size) - room)
   spec written_over = @pager.bytes(frame)
   @pager.edit_last_page(
     partition,
@@ -266,7 +271,7 @@ pub inline fn Pool.append(edit self, partition: Int, payload: [u8], links: [Ref]
   @tails[partition].room = room - u32(size)
 
   spec entry = Entry { ref, payload, links }
-  prove every link in links { link.is_in(@id, partition, ref.batch) }
+  prove every link in links { link.is_in(batch_id) }
   spec earlier = @appended[partition]
   @appended = proof_only(@appended.with_item_at(partition, earlier + [entry]))
   proof page.stays_laid_out(

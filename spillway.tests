@@ -120,8 +120,9 @@ test "a write that would run a byte past its page panics, though another page fo
   sim.allow_panics(1)
   expect tasks.isolated(() => {
     var pool = pool_with(2, [2, 2])
+    ref = Ref(pool.batches.id_of(pool.id, 0), 0, page_size - 15)
     pool.pager.edit_last_page(0, pool.tails[0].frame, (edit bytes) => {
-      page.write_record(edit bytes, Ref(pool.id, 0, 0, 0, page_size - 15), "Ames", [])
+      page.write_record(edit bytes, ref, "Ames", [])
     })
   }) fails tasks.StopReport { .. }
 }

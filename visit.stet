@@ -43,6 +43,7 @@ pub fn Pool.finish<E>(edit self, partition: Int, visit: fn(Record, Pool) fails E
   number = @unfinished(partition)
   @pager.pin(number)
 
+  batch_id = @batch_to_visit(number)
   contents: ProofOnly<Contents> = proof_only(@contents(number))
   var unread = @partitions[number].unread
   spec loaded = self
@@ -55,9 +56,7 @@ pub fn Pool.finish<E>(edit self, partition: Int, visit: fn(Record, Pool) fails E
     visit_page(
       bytes,
       upcoming,
-      @id,
-      number,
-      @batches.latest[number],
+      batch_id,
       edit unread,
       contents,
       record => visit(record, self),
@@ -82,6 +81,7 @@ pub fn Pool.drain<E>(edit self, partition: Int, visit: fn(Record) fails E) fails
 
   number = @unfinished(partition)
 
+  batch_id = @batch_to_visit(number)
   contents: ProofOnly<Contents> = proof_only(@contents(number))
   var unread = @partitions[number].unread
   @pager.scan(number, unread.page, (at, bytes, upcoming) => {
@@ -89,7 +89,7 @@ pub fn Pool.drain<E>(edit self, partition: Int, visit: fn(Record) fails E) fails
     invariant unread.returned.size >= @partitions[number].unread.returned.size
 
     prove bytes == contents.pages[at]
-    visit_page(bytes, upcoming, @id, number, @batches.latest[number], edit unread, contents, visit)
+    visit_page(bytes, upcoming, batch_id, edit unread, contents, visit)
   }) catch e {
     proof pager.all_stay_intact(old @pager, @pager)
     @partitions[number].unread = unread
@@ -100,19 +100,24 @@ pub fn Pool.drain<E>(edit self, partition: Int, visit: fn(Record) fails E) fails
   @close(number, unread)
 }
 
+// This reads `latest` itself, since the one cache miss that `Batches.of` might save is nothing to a
+// whole partition. And with that call's branch ahead of it, the loop over the records compiles to
+// more instructions, by about 1% of test/census.stet's.
+inline fn Pool.batch_to_visit(self, partition: Size) -> BatchId {
+  BatchId { pool: @id, partition, batch: @batches.latest[partition] }
+}
+
 // Visits the rest of a page, and moves `unread` past each record that `visit` accepts.
 // Meanwhile it fetches the upcoming page at the same pace.
 fn visit_page<E>(
   bytes: [u8],
   upcoming: [u8],
-  pool: PoolId,
-  partition: Size,
-  batch: Batch,
+  batch_id: BatchId,
   edit unread: Position,
   contents: ProofOnly<Contents>,
   visit: fn(Record) fails E,
 ) fails E {
-  spec is_right_page = (old unread).can_read(contents, pool, partition, batch, bytes)
+  spec is_right_page = (old unread).can_read(contents, batch_id, bytes)
 
   claim if is_right_page { unread.is_next_in(contents) }
   claim unread.page == old unread.page + Int(succeeds)
@@ -122,7 +127,7 @@ fn visit_page<E>(
     invariant if is_right_page { unread.is_next_or_end_in(contents) }
 
     cache.prefetch(upcoming, unread.offset, 2 * cache.line_size)
-    ref = Ref(pool, partition, batch, u32(unread.page), u32(unread.offset))
+    ref = Ref(batch_id, u32(unread.page), u32(unread.offset))
     record = page.read_record(bytes, ref)
 
     // The next record follows this one, or else the page ends with it.
@@ -191,16 +196,9 @@ spec fn Position.is_next_or_end_in(self, contents: Contents) -> Bool {
       and page.ends_before(contents.pages, @page, @offset, contents.entries.get(@returned.size)))
 }
 
-spec fn Position.can_read(
-  self,
-  contents: Contents,
-  pool: PoolId,
-  partition: Size,
-  batch: Batch,
-  bytes: [u8],
-) -> Bool {
+spec fn Position.can_read(self, contents: Contents, batch_id: BatchId, bytes: [u8]) -> Bool {
   page.is_laid_out(contents.pages, contents.entries)
-    and (every entry in contents.entries { entry.ref.is_in(pool, partition, batch) })
+    and (every entry in contents.entries { entry.ref.is_in(batch_id) })
     and @is_next_in(contents)
     and @page < contents.pages.size
     and bytes == contents.pages[@page]

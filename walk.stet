@@ -101,11 +101,7 @@ pub fn Walk.fetch(edit self, ref: Ref) fails Refusal {
   // Only a record of the walked partition is read from disk.
   claim is_own or identical(@pool, old @pool)
 
-  frame = if ref.is_in(@pool.id, @partition, @batch) {
-    @load(ref.page)
-  } else {
-    @pool.frame_of(ref)
-  }
+  frame = if ref.is_in(@batch_id()) { @load(ref.page) } else { @pool.frame_of(ref) }
 
   @last_fetched = Located { ref, frame }
 }
@@ -115,6 +111,10 @@ pub fn Walk.fetched(self) -> Record {
   claim if @is_readable() and @last_fetched is some(last) { @pool.is_record_of(result, last.ref) }
 
   @read(@last_fetched else panic("this visit hasn't fetched a record"))
+}
+
+inline fn Walk.batch_id(self) -> BatchId {
+  BatchId { pool: @pool.id, partition: @partition, batch: @batch }
 }
 
 fn Walk.read(self, located: Located) -> Record {
@@ -132,11 +132,14 @@ fn Walk.new(take pool: Pool, partition: Size, pages: WalkPages) -> Walk {
   proved require pool.is_open(partition)
 
   copies = Copies(min(pages, pool.free_pages()))
-  batch = pool.batches.of(partition)
-  visited = Located { ref: Ref(pool.id, partition, batch, 0, 0), frame: 0 }
-  Walk { pool, partition, batch, copies, visited, last_fetched: none }
+  batch_id = pool.batches.id_of(pool.id, partition)
+  visited = Located { ref: Ref(batch_id, 0, 0), frame: 0 }
+  Walk { pool, partition, batch: batch_id.batch, copies, visited, last_fetched: none }
 }
 
+// Steps through each page as `visit_page` does, but can't call it. That borrows a page's bytes for
+// all of its visits, while this visitor edits the Walk, which owns those bytes. So they have to be
+// looked up again after each visit.
 fn Walk.visit_rest<E>(edit self, edit unread: Position, visit: fn(edit Walk) fails E) fails E {
   spec contents = (old @pool).contents(old @partition)
 
@@ -159,7 +162,7 @@ fn Walk.visit_rest<E>(edit self, edit unread: Position, visit: fn(edit Walk) fai
 
       prove @pool.pager.bytes(frame) == contents.pages[at]
       prove unread.is_at_record(contents.entries)
-      ref = Ref(@pool.id, @partition, @batch, u32(at), u32(unread.offset))
+      ref = Ref(@batch_id(), u32(at), u32(unread.offset))
       @visited = Located { ref, frame }
       record = @record()
       next_offset = record.next_offset()
