@@ -174,9 +174,9 @@ pub proof fn retired_when_finished(pool: Pool, ref: Ref) {
 pub fn get_retired(pool: Pool, ref: Ref) {
   proved require pool.has_retired(ref)
   claim if pool.is_open(ref.partition) {
-    fails Refusal.earlier_batch(number) and number == ref.partition
+    fails Refusal.earlier_batch(told) and told == ref.partition
   } else {
-    fails Refusal.finished(number) and number == ref.partition
+    fails Refusal.finished(told) and told == ref.partition
   }
 
   claim never panics

@@ -44,16 +44,17 @@ pub data TooLarge { record_size: Int, limit: Int }
 Refusal is Shown {
   fn text(self) -> Text {
     match self {
-      :no_such_partition(number) => "there is no partition {number}"
-      :finished(number) => "partition {number} is finished"
+      :no_such_partition(partition) => "there is no partition {partition}"
+      :finished(partition) => "partition {partition} is finished"
       :too_large(sizes) =>
         "a record needs {sizes.record_size} bytes, and a page holds {sizes.limit}"
-      :link_to_other_partition(number) => "a link leads out of its partition, to partition {number}"
-      :spilled(number) => "the record is on disk, so pin partition {number} to read it"
-      :not_pinned(number) => "partition {number} isn't pinned"
+      :link_to_other_partition(partition) =>
+        "a link leads out of its partition, to partition {partition}"
+      :spilled(partition) => "the record is on disk, so pin partition {partition} to read it"
+      :not_pinned(partition) => "partition {partition} isn't pinned"
       :other_pool(id) => "the record belongs to pool {id}"
-      :not_finished(number) => "partition {number} isn't finished"
-      :earlier_batch(number) => "the record belongs to an earlier batch of partition {number}"
+      :not_finished(partition) => "partition {partition} isn't finished"
+      :earlier_batch(partition) => "the record belongs to an earlier batch of partition {partition}"
     }
   }
 }
@@ -128,6 +129,10 @@ type Tail { frame: Size = 0, page: u32 = 0, room: u32 = 0 }
 
 fn Tail.has_page(self) -> Bool { @room > 0 }
 
+fn Tail.next_page(self) -> u32 {
+  if @has_page() { @page + 1 } else { 0 }
+}
+
 // Each partition's latest batch. A pool that never reopens is spared the cache miss of reading one.
 type Batches { latest: List<Batch>, has_reopened: Bool }
   claim @has_reopened or every batch in @latest { batch == 0 }
@@ -181,7 +186,8 @@ pub fn Pool.pages_on_disk(self) -> Int { @pager.pages_on_disk() }
 pub fn Pool.traffic(self) -> Traffic { @pager.traffic() }
 
 pub fn Pool.usage(self, partition: Int) -> Usage fails Refusal {
-  @pager.usage(@unfinished(partition))
+  @check_open(partition)
+  @pager.usage(partition)
 }
 
 // Returns the partition that would be spilled next, or none if no spill would release a page.
@@ -254,14 +260,14 @@ pub inline fn Pool.append(edit self, partition: Int, payload: [u8], links: [Ref]
   size = page.record_size(payload.size, links.size)
   fits = 0 <= partition < @tails.size and size + page.end_mark_size <= @tails[partition].room
   if not (fits and links.all(link => link.is_in(@batches.id_of(@id, partition)))) {
-    number = @next_page(partition, size, links)
+    @check_append(partition, size, links)
     frame = @pager.add_page(partition)
-    @tails[partition] = Tail { frame, page: number, room: u32(@page_size) }
+    @tails[partition] = Tail { frame, page: @tails[partition].next_page(), room: u32(@page_size) }
   }
 
-  Tail { frame, page: number, room } = @tails[partition]
+  Tail { frame, page: page_number, room } = @tails[partition]
   batch_id = @batches.id_of(@id, partition)
-  ref = Ref(batch_id, number, u32(@page_size) - room)
+  ref = Ref(batch_id, page_number, u32(@page_size) - room)
   spec written_over = @pager.bytes(frame)
   @pager.edit_last_page(
     partition,
@@ -284,12 +290,12 @@ pub inline fn Pool.append(edit self, partition: Int, payload: [u8], links: [Ref]
   ref
 }
 
-// For a record that can't just go in its partition's last page, either refuses it or returns the
-// number of the page to add.
-fn Pool.next_page(self, partition: Int, size: Int, links: [Ref]) -> u32 fails Refusal {
+// Makes all of `append`'s Refusals. It's skipped for a record with good links that fits in its
+// page.
+fn Pool.check_append(self, partition: Int, size: Int, links: [Ref]) fails Refusal {
   // A partition with a page is unfinished, which saves a cache miss.
   has_page = @tails.get(partition) is some(tail) and tail.has_page()
-  if not has_page { _ = @unfinished(partition) }
+  if not has_page { @check_open(partition) }
 
   limit = @page_size - page.end_mark_size
   if size > limit {
@@ -301,8 +307,6 @@ fn Pool.next_page(self, partition: Int, size: Int, links: [Ref]) -> u32 fails Re
     if link.partition != partition { fail Refusal.link_to_other_partition(link.partition) }
     if link.batch != @batches.of(partition) { fail Refusal.earlier_batch(partition) }
   }
-
-  if has_page { @tails[partition].page + 1 } else { 0 }
 }
 
 // Brings all of a partition into memory, spilling others if need be. It stays there, with any
@@ -321,7 +325,8 @@ pub fn Pool.pin(edit self, partition: Int) fails Refusal | NoRoom {
   claim never uses page.read_record
   claim never uses page.is_end
 
-  @pager.pin(@unfinished(partition))
+  @check_open(partition)
+  @pager.pin(partition)
 }
 
 pub fn Pool.unpin(edit self, partition: Int) fails Refusal {
@@ -333,9 +338,9 @@ pub fn Pool.unpin(edit self, partition: Int) fails Refusal {
 
   claim spilled_no_other(old self, self, partition)
 
-  number = @unfinished(partition)
-  if not @pager.usage(number).is_pinned { fail :not_pinned(number) }
-  @pager.unpin(number)
+  @check_open(partition)
+  if not @pager.usage(partition).is_pinned { fail :not_pinned(partition) }
+  @pager.unpin(partition)
 }
 
 // Reads a record in place. It's refused if the record is another pool's, its batch is finished, or
@@ -353,7 +358,8 @@ pub fn Pool.get(self, ref: Ref) -> Record fails Refusal {
 
 fn Pool.frame_of(self, ref: Ref) -> Size fails Refusal {
   if ref.pool != @id { fail :other_pool(ref.pool) }
-  partition = @unfinished(ref.partition)
+  partition = ref.partition
+  @check_open(partition)
   if ref.batch != @batches.of(partition) { fail :earlier_batch(partition) }
   @pager.frame_of(partition, ref.page) else fail :spilled(partition)
 }
@@ -434,9 +440,8 @@ pub fn Pool.reopen(edit self, partition: Int) fails Refusal {
   @appended = proof_only(@appended.with_item_at(partition, no_entries()))
 }
 
-// Checks a caller's number for a partition.
-fn Pool.unfinished(self, partition: Int) -> Size fails Refusal {
+// Refuses a partition that's missing or finished.
+fn Pool.check_open(self, partition: Int) fails Refusal {
   if not 0 <= partition < @partitions.size { fail :no_such_partition(partition) }
   if @partitions[partition].is_finished { fail :finished(partition) }
-  partition
 }

@@ -40,19 +40,19 @@ pub fn Pool.finish<E>(edit self, partition: Int, visit: fn(Record, Pool) fails E
   )
   claim (old @pager).held(partition).on_disk > 0 or spilled_no_other(old self, self, partition)
 
-  number = @unfinished(partition)
-  @pager.pin(number)
+  @check_open(partition)
+  @pager.pin(partition)
 
-  batch_id = @batch_to_visit(number)
-  contents: ProofOnly<Contents> = proof_only(@contents(number))
-  var unread = @partitions[number].unread
+  batch_id = @batch_to_visit(partition)
+  contents: ProofOnly<Contents> = proof_only(@contents(partition))
+  var unread = @partitions[partition].unread
   spec loaded = self
-  for at in unread.page..@pager.page_count(number) {
+  for at in unread.page..@pager.page_count(partition) {
     invariant identical(self, loaded)
     invariant unread.page == at and unread.is_next_in(contents)
-    invariant unread.returned.size >= @partitions[number].unread.returned.size
+    invariant unread.returned.size >= @partitions[partition].unread.returned.size
 
-    (bytes, upcoming) = (@pager.page_bytes(number, at), @pager.page_bytes(number, at + 1))
+    (bytes, upcoming) = (@pager.page_bytes(partition, at), @pager.page_bytes(partition, at + 1))
     visit_page(
       bytes,
       upcoming,
@@ -61,13 +61,13 @@ pub fn Pool.finish<E>(edit self, partition: Int, visit: fn(Record, Pool) fails E
       contents,
       record => visit(record, self),
     ) catch e {
-      @partitions[number].unread = unread
-      @pager.unpin(number)
+      @partitions[partition].unread = unread
+      @pager.unpin(partition)
       fail e
     }
   }
 
-  @close(number, unread)
+  @close(partition, unread)
 }
 
 // Finishes a partition a page at a time, so it works for one of any size and spills no other. But
@@ -79,25 +79,25 @@ pub fn Pool.drain<E>(edit self, partition: Int, visit: fn(Record) fails E) fails
   claim if fails Refusal(_) { identical(self, old self) }
   claim spilled_no_other(old self, self, partition)
 
-  number = @unfinished(partition)
+  @check_open(partition)
 
-  batch_id = @batch_to_visit(number)
-  contents: ProofOnly<Contents> = proof_only(@contents(number))
-  var unread = @partitions[number].unread
-  @pager.scan(number, unread.page, (at, bytes, upcoming) => {
+  batch_id = @batch_to_visit(partition)
+  contents: ProofOnly<Contents> = proof_only(@contents(partition))
+  var unread = @partitions[partition].unread
+  @pager.scan(partition, unread.page, (at, bytes, upcoming) => {
     invariant unread.page == at and unread.is_next_in(contents)
-    invariant unread.returned.size >= @partitions[number].unread.returned.size
+    invariant unread.returned.size >= @partitions[partition].unread.returned.size
 
     prove bytes == contents.pages[at]
     visit_page(bytes, upcoming, batch_id, edit unread, contents, visit)
   }) catch e {
     proof pager.all_stay_intact(old @pager, @pager)
-    @partitions[number].unread = unread
+    @partitions[partition].unread = unread
     fail e
   }
 
   proof pager.all_stay_intact(old @pager, @pager)
-  @close(number, unread)
+  @close(partition, unread)
 }
 
 // This reads `latest` itself, since the one cache miss that `Batches.of` might save is nothing to a

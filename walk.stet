@@ -18,8 +18,8 @@ pub unique type Walk {
   claim @pool.is_open(@partition) and @copies.slot_count <= @pool.pager.slots().size
   claim @batch == @pool.batch(@partition)
   // No copy is stale.
-  claim every slot, number in @copies.pages {
-    @pool.pager.has_page(@pool.pager.slots()[slot], @partition, number)
+  claim every slot, page_number in @copies.pages {
+    @pool.pager.has_page(@pool.pager.slots()[slot], @partition, page_number)
   }
   // Whatever a visitor calls, no page moves, and it's still at the same record.
   claim every pub method { is_same_walk(old self, self) and @visited == old @visited }
@@ -67,19 +67,19 @@ pub fn Pool.walk<E>(edit self, partition: Int, pages: WalkPages, visit: fn(edit 
   )
   claim is_spilled or spilled_no_other(old self, self, partition)
 
-  number = @unfinished(partition)
-  if @pager.usage(number).on_disk > 0 { @pager.free_up(needed: min_walk_pages, wanted: pages) }
+  @check_open(partition)
+  if @pager.usage(partition).on_disk > 0 { @pager.free_up(needed: min_walk_pages, wanted: pages) }
 
-  var unread = @partitions[number].unread
-  var walk = Walk.new(replace(edit self, stand_in(@id)), number, pages)
+  var unread = @partitions[partition].unread
+  var walk = Walk.new(replace(edit self, stand_in(@id)), partition, pages)
   walk.visit_rest(edit unread, visit) catch e {
     self = take walk.pool
-    @partitions[number].unread = unread
+    @partitions[partition].unread = unread
     fail e
   }
 
   self = take walk.pool
-  @close(number, unread)
+  @close(partition, unread)
 }
 
 // The record that's being visited.
@@ -197,20 +197,20 @@ inline fn Walk.check_still_at(self, ref: Ref) {
 }
 
 // Returns a frame that has the page, and keeps it there until the next is turned to.
-fn Walk.turn_to(edit self, number: Size) -> Size {
+fn Walk.turn_to(edit self, page_number: Size) -> Size {
   claim is_same_walk(old self, self)
-  claim @pool.pager.has_page(result, @partition, number) and @keeps(result)
+  claim @pool.pager.has_page(result, @partition, page_number) and @keeps(result)
 
   @copies.let_go()
-  frame = @load(number)
-  @copies.hold(number)
+  frame = @load(page_number)
+  @copies.hold(page_number)
   frame
 }
 
 // Returns a frame that has one of the partition's pages, and only reads the disk if none had.
-inline fn Walk.load(edit self, number: Size) -> Size {
+inline fn Walk.load(edit self, page_number: Size) -> Size {
   claim is_same_walk(old self, self) and @copies.held_slot() == (old @copies).held_slot()
-  claim @pool.pager.has_page(result, @partition, number)
+  claim @pool.pager.has_page(result, @partition, page_number)
   claim every frame: Size {
     if (old self).keeps(frame) {
       @pool.pager.contents(frame) == (old @pool.pager).contents(frame)
@@ -218,14 +218,16 @@ inline fn Walk.load(edit self, number: Size) -> Size {
   }
 
   claim if @copies.held_slot() is none {
-    every slot, frame in @pool.pager.slots() { frame != result or @copies.slot_of(number) == slot }
+    every slot, frame in @pool.pager.slots() {
+      frame != result or @copies.slot_of(page_number) == slot
+    }
   }
 
-  if @pool.pager.frame_of(@partition, number) is some(frame) { return frame }
-  if @copies.find(number) is some(slot) { return @pool.pager.free_frame(slot) }
+  if @pool.pager.frame_of(@partition, page_number) is some(frame) { return frame }
+  if @copies.find(page_number) is some(slot) { return @pool.pager.free_frame(slot) }
 
-  slot = @copies.add(number)
-  @pool.pager.copy_page(@partition, number, slot)
+  slot = @copies.add(page_number)
+  @pool.pager.copy_page(@partition, page_number, slot)
   @pool.pager.free_frame(slot)
 }
 
