@@ -58,12 +58,12 @@ pub type Disk {
   pub readonly traffic: Traffic,
 }
   // Only space that exists is vacant, and none of it is listed twice.
-  claim every place: Place { @owners(place) >= 0 }
+  claim every place: Place { @allowed_uses(place) >= 0 }
 
 pub fn Disk.new(page_size: Size) -> Disk {
   require page_size > 0
   claim result.page_size == page_size and result.pages_stored == 0
-  claim every place: Place { result.owners(place) == 0 }
+  claim every place: Place { result.allowed_uses(place) == 0 }
 
   block_pages = min_block_size.ceil_div(page_size)
   Disk { page_size, block_pages, slabs: [], vacant: [], pages_stored: 0, traffic: Traffic {} }
@@ -248,7 +248,7 @@ fn Disk.block_size(self) -> Int { @block_pages * @page_size }
 inline fn Disk.allocate(edit self) -> Place {
   claim pages_kept(old self, self) and @pages_stored == old @pages_stored
   claim every place: Place {
-    @owners(place) == (old self).owners(place) + Int(place == result)
+    @allowed_uses(place) == (old self).allowed_uses(place) + Int(place == result)
   }
 
   if @vacant.is_empty() { @add_slab() }
@@ -272,14 +272,15 @@ fn Disk.add_slab(edit self) {
     })
   }
 
-  number = u32(@slabs.size)
+  new_slab = u32(@slabs.size)
   for block in reverse 0..count {
     invariant every place: Place {
       uses_in(@vacant, place)
-        == uses_in(old @vacant, place) + Int(place.slab == number and block <= place.block < count)
+        == uses_in(old @vacant, place)
+          + Int(place.slab == new_slab and block <= place.block < count)
     }
 
-    @vacant.push(Place { slab: number, block: u32(block) })
+    @vacant.push(Place { slab: new_slab, block: u32(block) })
   }
 
   @slabs.push(slab)
@@ -303,7 +304,7 @@ pub spec fn File.uses(self, place: Place) -> Int {
 }
 
 // How often files may list a place: 1 if it exists, less 1 for each time that it's vacant.
-pub spec fn Disk.owners(self, place: Place) -> Int {
+pub spec fn Disk.allowed_uses(self, place: Place) -> Int {
   Int(exists(@slabs, place, @block_pages, @page_size)) - vacancies(@vacant, place)
 }
 
@@ -358,7 +359,7 @@ pub spec fn Disk.page(self, file: File, number: Int) -> [u8] {
 
 // The file's blocks exist, are all different, and aren't vacant.
 pub spec fn Disk.holds(self, file: File) -> Bool {
-  every place: Place { file.uses(place) <= @owners(place) }
+  every place: Place { file.uses(place) <= @allowed_uses(place) }
 }
 
 spec fn has_same_sizes(before: Disk, after: Disk) -> Bool {
@@ -374,34 +375,34 @@ spec fn block_kept(before: Disk, after: Disk, place: Place) -> Bool {
 // No block that was in use has changed.
 pub spec fn pages_kept(before: Disk, after: Disk) -> Bool {
   has_same_sizes(before, after) and every place: Place {
-    if before.owners(place) > 0 { block_kept(before, after, place) }
+    if before.allowed_uses(place) > 0 { block_kept(before, after, place) }
   }
 }
 
 // The same, apart from this file's blocks.
 pub spec fn others_kept(before: Disk, after: Disk, file: File) -> Bool {
   has_same_sizes(before, after) and every place: Place {
-    if before.owners(place) > file.uses(place) { block_kept(before, after, place) }
+    if before.allowed_uses(place) > file.uses(place) { block_kept(before, after, place) }
   }
 }
 
 pub spec fn files_kept(before: Disk, after: Disk) -> Bool {
-  pages_kept(before, after) and has_same_owners(before, after)
+  pages_kept(before, after) and has_same_blocks_in_use(before, after)
 }
 
 spec fn only_wrote_to(before: Disk, after: Disk, file: File) -> Bool {
-  others_kept(before, after, file) and has_same_owners(before, after)
+  others_kept(before, after, file) and has_same_blocks_in_use(before, after)
 }
 
-spec fn has_same_owners(before: Disk, after: Disk) -> Bool {
+spec fn has_same_blocks_in_use(before: Disk, after: Disk) -> Bool {
   after.pages_stored == before.pages_stored
-    and every place: Place { after.owners(place) == before.owners(place) }
+    and every place: Place { after.allowed_uses(place) == before.allowed_uses(place) }
 }
 
 // Any blocks that the file has gained are ones that no file had.
 spec fn took_blocks(before: Disk, shorter: File, after: Disk, file: File) -> Bool {
   every place: Place {
-    after.owners(place) - before.owners(place) == file.uses(place) - shorter.uses(place)
+    after.allowed_uses(place) - before.allowed_uses(place) == file.uses(place) - shorter.uses(place)
       and file.uses(place) >= shorter.uses(place)
   }
 }
@@ -449,7 +450,7 @@ pub spec fn was_deleted(before: Disk, after: Disk, file: File) -> Bool {
   pages_kept(before, after)
     and after.pages_stored == before.pages_stored - file.pages
     and every place: Place {
-      after.owners(place) == before.owners(place) - file.uses(place)
+      after.allowed_uses(place) == before.allowed_uses(place) - file.uses(place)
     }
 }
 

@@ -1,4 +1,4 @@
-fn Disk.take_contents(edit self, take file: File) -> List<u8> {
+fn Disk.take_bytes(edit self, take file: File) -> List<u8> {
   var region = List.filled(file.pages * @page_size, u8(0))
   @move_to(file, edit region, List.filled_by(file.pages, frame => frame))
   region
@@ -14,8 +14,8 @@ test "a deleted file's space is reused, and the others keep their pages" {
   disk.append(edit third, "six", [0])
   expect third.blocks == [place]
 
-  expect disk.take_contents(third) == "six"
-  expect disk.take_contents(second) == "twoten"
+  expect disk.take_bytes(third) == "six"
+  expect disk.take_bytes(second) == "twoten"
   expect disk.traffic == Traffic { pages_written: 4, pages_read: 3 }
 }
 
@@ -55,7 +55,7 @@ test "files hold what was appended, however their space is reused" (changes: Lis
       expect frames == concat([".".repeat(size), plain[name].chunk(number, size), ".".repeat(size)])
     }
 
-    expect disk.take_contents(file) == plain[name]
+    expect disk.take_bytes(file) == plain[name]
   }
 }
 
@@ -63,5 +63,5 @@ test "one write can be longer than the largest slab" {
   region = List.filled_by(200_000, at => u8(at % 251))
   var disk = Disk(1), file = File {}
   disk.append(edit file, region, List.filled_by(region.size, frame => frame))
-  expect disk.take_contents(file) == region
+  expect disk.take_bytes(file) == region
 }

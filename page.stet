@@ -156,31 +156,31 @@ pub spec fn Record.entry(self) -> Entry {
   Entry { ref: @ref, payload: @payload, links }
 }
 
-spec fn number_at(bytes: [u8], at: Int) -> u32 {
+spec fn u32_at(bytes: [u8], at: Int) -> u32 {
   if 0 <= at <= bytes.size - 4 { bytes.load_le32(at) } else { 0 }
 }
 
 spec fn link_at(bytes: [u8], at: Int, from: Ref) -> Ref {
-  Ref { ..from, page: number_at(bytes, at), offset: number_at(bytes, at + 4) }
+  Ref { ..from, page: u32_at(bytes, at), offset: u32_at(bytes, at + 4) }
 }
 
 pub spec fn is_stored(page: [u8], entry: Entry) -> Bool {
   opaque
 
   claim if result {
-    entry.end() + 4 <= page.size and number_at(page, entry.ref.offset) == entry.end()
+    entry.end() + 4 <= page.size and u32_at(page, entry.ref.offset) == entry.end()
   }
 
   (start, end) = (Int(entry.ref.offset), entry.end())
   end + 4 <= page.size
-    and number_at(page, start) == end
-    and number_at(page, start + 4) == entry.links.size
+    and u32_at(page, start) == end
+    and u32_at(page, start + 4) == entry.links.size
     and page[end - entry.payload.size..end] == entry.payload
     and every index, link in entry.links { link_at(page, start + 8 + 8 * index, entry.ref) == link }
 }
 
 pub spec fn has_end_mark(page: [u8], at: Int) -> Bool {
-  0 <= at <= page.size - 4 and number_at(page, at) == 0
+  0 <= at <= page.size - 4 and u32_at(page, at) == 0
 }
 
 // The page now ends with this record, whatever it held there, and is the same up to it.

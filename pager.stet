@@ -28,7 +28,7 @@ pub type Pager {
   claim every frame: Size { @owners(frame) <= 1 }
   // Each place on the disk is either vacant, or listed exactly once in one partition's file.
   claim every place: Place {
-    @arenas.sum(arena => arena.file.uses(place)) == @disk.owners(place)
+    @arenas.sum(arena => arena.file.uses(place)) == @disk.allowed_uses(place)
   }
   claim @disk.pages_stored == @arenas.sum(arena => arena.file.pages)
   claim @disk.page_size == @page_size
@@ -112,7 +112,7 @@ pub fn Pager.traffic(self) -> Traffic { @disk.traffic }
 pub fn Pager.pages_on_disk(self) -> Int { @disk.pages_stored }
 
 pub fn Pager.usage(self, partition: Size) -> Usage {
-  claim result == @held(partition)
+  claim result == @usage_of(partition)
 
   arena = @arenas[partition]
   Usage { in_memory: arena.frames.size(), on_disk: arena.file.pages, is_pinned: arena.pins > 0 }
@@ -137,7 +137,7 @@ pub fn Pager.bytes(self, frame: Size) -> [u8] { @region.chunk(frame, @page_size)
 
 // The bytes of a page if it exists and is in memory, or else no bytes.
 pub fn Pager.page_bytes(self, partition: Size, page: Size) -> [u8] {
-  claim if @held(partition).on_disk <= page < @pages(partition).size {
+  claim if @usage_of(partition).on_disk <= page < @pages(partition).size {
     result == @pages(partition)[page]
   }
 
@@ -189,7 +189,7 @@ pub fn Pager.victim(self) -> Size? {
   }
 
   heaviest = try @ranking.heaviest()
-  if heaviest.weight > 0 { heaviest.number } else { none }
+  if heaviest.weight > 0 { heaviest.player } else { none }
 }
 
 // Adds a page to the end of a partition, and returns its frame. The page isn't cleared. The one
@@ -367,7 +367,7 @@ pub fn Pager.copy_page(edit self, partition: Size, page: Size, slot: Size) {
   claim moved_nothing(old self, self)
   claim @has_page(@free_frames[slot], partition, page)
   claim every frame: Size {
-    frame == @free_frames[slot] or @contents(frame) == (old self).contents(frame)
+    frame == @free_frames[slot] or @frame_bytes(frame) == (old self).frame_bytes(frame)
   }
 
   @disk.copy_to(@arenas[partition].file, page, edit @region, @free_frames[slot])
@@ -446,11 +446,11 @@ fn Pager.spill(edit self, partition: Size, keep: Size) {
 
   @ranking.set(partition, 0)
   edit arena = @arenas[partition]
-  held = replace(edit arena.frames, Frames.empty())
-  count = held.size() - keep
-  @disk.append(edit arena.file, @region, held.items()[..count])
-  @free_frames.extend(held.items()[..count])
-  if keep == 1 { arena.frames.push(held.items()[count]) }
+  in_memory = replace(edit arena.frames, Frames.empty())
+  count = in_memory.size() - keep
+  @disk.append(edit arena.file, @region, in_memory.items()[..count])
+  @free_frames.extend(in_memory.items()[..count])
+  if keep == 1 { arena.frames.push(in_memory.items()[count]) }
   proof {
     owns_its_pages(old self, partition)
     pages_agree(old self, self, partition)
@@ -504,7 +504,7 @@ pub spec fn Pager.frame_count(self) -> Int {
   @free_frames.size + @arenas.sum(arena => arena.frames.size())
 }
 
-pub spec fn Pager.held(self, partition: Int) -> Usage {
+pub spec fn Pager.usage_of(self, partition: Int) -> Usage {
   arena = @arenas.get(partition) else return Usage { in_memory: 0, on_disk: 0 }
   Usage { in_memory: arena.frames.size(), on_disk: arena.file.pages, is_pinned: arena.pins > 0 }
 }
@@ -550,11 +550,11 @@ pub spec fn moved_nothing(before: Pager, after: Pager) -> Bool {
     and all_are_intact(before, after)
 }
 
-pub spec fn Pager.contents(self, frame: Int) -> [u8] { page_at(@region, frame, @page_size) }
+pub spec fn Pager.frame_bytes(self, frame: Int) -> [u8] { page_at(@region, frame, @page_size) }
 
 // A frame has one of a partition's pages, or a copy of it.
 pub spec fn Pager.has_page(self, frame: Int, partition: Int, page: Int) -> Bool {
-  0 <= page < @pages(partition).size and @contents(frame) == @pages(partition)[page]
+  0 <= page < @pages(partition).size and @frame_bytes(frame) == @pages(partition)[page]
 }
 
 // The frame of each slot.
@@ -607,7 +607,7 @@ pub spec fn gained_page(before: Pager, after: Pager, partition: Int, frame: Size
 pub spec fn was_released(before: Pager, after: Pager, partition: Size) -> Bool {
   after.arenas.get(partition) == Arena {}
     and others_unchanged(before.arenas, after.arenas, partition)
-    and after.free_frames.size == before.free_frames.size + before.held(partition).in_memory
+    and after.free_frames.size == before.free_frames.size + before.usage_of(partition).in_memory
 }
 
 spec fn has_same_shape(before: Pager, after: Pager) -> Bool {

@@ -3,9 +3,9 @@ test "pages that hold no records at all come back byte for byte, in other frames
   second: [u8; 5],
 ) {
   var pager = Pager(5, 3, 2)
-  for contents in [first, second] {
+  for written in [first, second] {
     frame = pager.add_page(0)
-    pager.edit_last_page(0, frame, (edit bytes) => bytes.copy_from(contents))
+    pager.edit_last_page(0, frame, (edit bytes) => bytes.copy_from(written))
   }
 
   before = pager.frame_of(0, 0)
@@ -24,9 +24,9 @@ test "pages that hold no records at all come back byte for byte, in other frames
 
 test "pages on disk can be copied to the frames that their spill freed, and stay on disk" {
   var pager = Pager(3, 3, 1)
-  for contents in ["one", "two", "six"] {
+  for written in ["one", "two", "six"] {
     frame = pager.add_page(0)
-    pager.edit_last_page(0, frame, (edit bytes) => bytes.copy_from(contents))
+    pager.edit_last_page(0, frame, (edit bytes) => bytes.copy_from(written))
   }
 
   expect pager.free_up(needed: 3, wanted: 3) fails NoRoom { needed: 3, available: 2 }

@@ -86,11 +86,11 @@ fn reload_order(reloadable: [Unfinished], page_count: Size) -> List<Unfinished> 
   cheapest_first = reloadable.sorted_by(each => each.usage.on_disk)
   for at, each in cheapest_first {
     invariant is_permutation(roomy + crowded, cheapest_first[..at])
-    invariant roomy.size + crowded.size == at and held(crowded) >= crowded.size
-    invariant free == page_count - held(crowded) - held(cheapest_first[at..])
+    invariant roomy.size + crowded.size == at and pages_in_memory(crowded) >= crowded.size
+    invariant free == page_count - pages_in_memory(crowded) - pages_in_memory(cheapest_first[at..])
     invariant fit_in_turn(roomy, reloadable.size, page_count)
 
-    prove held(cheapest_first[at + 1..]) >= cheapest_first.size - at - 1
+    prove pages_in_memory(cheapest_first[at + 1..]) >= cheapest_first.size - at - 1
     if each.usage.on_disk <= free {
       roomy.push(each)
       free += each.usage.in_memory
@@ -164,7 +164,9 @@ spec fn no_smaller(partitions: [Unfinished], pages: Int) -> Int {
   partitions.count(each => each.pages() >= pages)
 }
 
-spec fn held(partitions: [Unfinished]) -> Int { partitions.sum(each => each.usage.in_memory) }
+spec fn pages_in_memory(partitions: [Unfinished]) -> Int {
+  partitions.sum(each => each.usage.in_memory)
+}
 
 proof fn fits_at_turn(
   all: [Unfinished],

@@ -50,7 +50,7 @@ fn outcome(steps: [Step], pages: [(Size, Size)], page_count: Size) -> Outcome? {
         expect left.swap_remove(partition)
         others = left.map(other => pages[other].0)
         size = pages[partition].0 + pages[partition].1
-        if size + others.count(held => held > 0) > page_count { return none }
+        if size + others.count(in_memory => in_memory > 0) > page_count { return none }
         if size + others.sum() > page_count { result.spills = true }
       }
     }
@@ -103,7 +103,8 @@ test "no order walks and drains fewer, or avoids spills where this one doesn't" 
 // A partition of some size can only be reloaded in the last `page_count - size + 1` turns, and so
 // can any that's larger. Whatever the order, those that don't get one of them can't be reloaded.
 fn unavoidably_too_large(pages: [(Size, Size)], page_count: Size) -> Int {
-  sizes = pages.filter(((_, on_disk)) => on_disk > 0).map(((held, on_disk)) => held + on_disk)
+  sizes =
+    pages.filter(((_, on_disk)) => on_disk > 0).map(((in_memory, on_disk)) => in_memory + on_disk)
   var most = 0
   for size in sizes {
     most = max(most, sizes.count(other => other >= size) - max(page_count - size + 1, 0))

@@ -1,8 +1,8 @@
-// Keeps track of which of some numbered weights is the heaviest. Finding it takes constant time,
-// and changing a weight takes logarithmic time. A scan wouldn't do: with nearly as many partitions
-// as pages, almost every new page needs a victim.
+// Keeps track of which of some players, numbered from 0, weighs the most. Finding it takes constant
+// time, and changing a weight takes logarithmic time. A scan wouldn't do: with nearly as many
+// partitions as pages, almost every new page needs a victim.
 
-pub data Entry { number: Size, weight: Size }
+pub data Winner { player: Size, weight: Size }
 
 // A match has eight players, whose scores fill one cache line. The root comes last in the first
 // line, so that every node's children start a line.
@@ -10,8 +10,8 @@ const root = 7
 
 fn parent(node: Size) -> Size { node / 8 + 6 }
 
-// A tournament. Entry 0's score is at `first_leaf`, and the others follow. Every node from the root
-// up to there has the best score of its eight children. Spare leaves at the end score 0.
+// A tournament. Player 0's score is at `first_leaf`, and the others follow. Every node from the
+// root up to there has the best score of its eight children. Spare leaves at the end score 0.
 pub type Ranking {
   pub readonly size: Size,
   first_leaf: Size,
@@ -20,40 +20,40 @@ pub type Ranking {
 }
   claim is_tournament(@scores, @first_leaf, @size)
 
-// A greater weight has a greater score, and so does a lower number with the same weight. It
-// only overflows if there are billions of both entries and pages.
-fn score(number: Size, weight: Size, size: Size) -> Int { weight * size + (size - 1 - number) }
+// A greater weight has a greater score, and so does a lower player with the same weight. It
+// only overflows if there are billions of both players and pages.
+fn score(player: Size, weight: Size, size: Size) -> Int { weight * size + (size - 1 - player) }
 
 // Every weight starts at 0.
 pub fn Ranking.new(size: Size) -> Ranking {
-  claim result.size == size and every number in 0..size { result.weight(number) == 0 }
+  claim result.size == size and every player in 0..size { result.weight(player) == 0 }
   claim result.total == 0
 
   matches = (size + 5) / 7
   first_leaf = root + matches
   var scores = List.filled(8 * (matches + 1), 0)
-  for number in 0..size { scores[first_leaf + number] = score(number, 0, size) }
+  for player in 0..size { scores[first_leaf + player] = score(player, 0, size) }
   for node in reverse root..first_leaf { scores[node] = best_child(scores, node) }
   Ranking { size, first_leaf, scores, total: 0 }
 }
 
-pub fn Ranking.weight(self, number: Size) -> Int {
-  require number < @size
+pub fn Ranking.weight(self, player: Size) -> Int {
+  require player < @size
 
-  @scores[@first_leaf + number] / @size
+  @scores[@first_leaf + player] / @size
 }
 
-pub fn Ranking.set(edit self, number: Size, weight: Size) {
-  require number < @size
-  claim @size == old @size and @weight(number) == weight
-  claim @total == old @total + weight - (old self).weight(number)
+pub fn Ranking.set(edit self, player: Size, weight: Size) {
+  require player < @size
+  claim @size == old @size and @weight(player) == weight
+  claim @total == old @total + weight - (old self).weight(player)
   claim every other in 0..@size {
-    other == number or @weight(other) == (old self).weight(other)
+    other == player or @weight(other) == (old self).weight(other)
   }
 
-  @total += weight - @weight(number)
-  var node = @first_leaf + number
-  @scores[node] = score(number, weight, @size)
+  @total += weight - @weight(player)
+  var node = @first_leaf + player
+  @scores[node] = score(player, weight, @size)
   while node > root {
     invariant every other in root..@first_leaf {
       other == parent(node) or is_decided(@scores, other)
@@ -65,16 +65,16 @@ pub fn Ranking.set(edit self, number: Size, weight: Size) {
 }
 
 // Adds 1 to a weight. That's quicker than `set`, since no other score has to be read.
-pub fn Ranking.increment(edit self, number: Size) {
-  require number < @size
-  claim @size == old @size and @weight(number) == (old self).weight(number) + 1
+pub fn Ranking.increment(edit self, player: Size) {
+  require player < @size
+  claim @size == old @size and @weight(player) == (old self).weight(player) + 1
   claim @total == old @total + 1
   claim every other in 0..@size {
-    other == number or @weight(other) == (old self).weight(other)
+    other == player or @weight(other) == (old self).weight(other)
   }
 
   @total += 1
-  var node = @first_leaf + number
+  var node = @first_leaf + player
   raised = @scores[node] + @size
   @scores[node] = raised
   while node > root {
@@ -91,14 +91,14 @@ pub fn Ranking.increment(edit self, number: Size) {
   }
 }
 
-pub fn Ranking.prefetch(self, number: Size) { @scores.prefetch(@first_leaf + number) }
+pub fn Ranking.prefetch(self, player: Size) { @scores.prefetch(@first_leaf + player) }
 
-// Returns the entry with the greatest weight, and of those the one with the lowest number.
-pub fn Ranking.heaviest(self) -> Entry? {
+// Returns the player with the greatest weight, and of those the lowest.
+pub fn Ranking.heaviest(self) -> Winner? {
   claim (result is none) == (@size == 0)
   claim if result is some(best) {
-    best.number < @size and best.weight == @weight(best.number) and every other in 0..@size {
-      @weight(other) < best.weight or (@weight(other) == best.weight and best.number <= other)
+    best.player < @size and best.weight == @weight(best.player) and every other in 0..@size {
+      @weight(other) < best.weight or (@weight(other) == best.weight and best.player <= other)
     }
   }
 
@@ -110,7 +110,7 @@ pub fn Ranking.heaviest(self) -> Entry? {
 
   proof holds_a_leaf(@scores, @first_leaf, @size, root)
 
-  Entry { number: @size - 1 - @scores[root] % @size, weight: @scores[root] / @size }
+  Winner { player: @size - 1 - @scores[root] % @size, weight: @scores[root] / @size }
 }
 
 fn best_child(scores: [Int], node: Size) -> Int {
@@ -134,14 +134,14 @@ spec fn greatest_child(scores: [Int], node: Int) -> Int {
 spec fn is_tournament(scores: [Int], first_leaf: Size, size: Size) -> Bool {
   first_leaf == root + (size + 5) / 7
     and scores.size == 8 * (first_leaf - 6)
-    and (every number in 0..size {
-      scores[first_leaf + number] >= 0 and scores[first_leaf + number] % size == size - 1 - number
+    and (every player in 0..size {
+      scores[first_leaf + player] >= 0 and scores[first_leaf + player] % size == size - 1 - player
     })
     and (every spare in first_leaf + size..scores.size { scores[spare] == 0 })
     and (every node in root..first_leaf { is_decided(scores, node) })
 }
 
-// A node holds the score of the entry that it names, or else that of a spare leaf.
+// A node holds the score of the player that it names, or else that of a spare leaf.
 spec fn is_from_leaf(scores: [Int], first_leaf: Size, size: Size, node: Int) -> Bool {
   size > 0
     and 0 <= node < scores.size

@@ -7,7 +7,7 @@ test "a tie goes to the lowest number, wherever the two are in the tree" {
         var ranking = Ranking(size)
         ranking.set(high, 5)
         ranking.set(low, 5)
-        expect ranking.heaviest() == Entry { number: low, weight: 5 }
+        expect ranking.heaviest() == Winner { player: low, weight: 5 }
       }
     }
   }
@@ -19,13 +19,13 @@ type SmallWeight = Int where 0 <= it <= 3
 test "it agrees with a scan" (size: SmallSize, changes: List<(u8, SmallWeight?)>) {
   var ranking = Ranking(size), weights = List.filled(size, 0)
   for (pick, change) in changes {
-    number = Int(pick) % size
-    weight = change else (weights[number] + 1)
-    if change is none { ranking.increment(number) } else { ranking.set(number, weight) }
-    weights[number] = weight
+    player = Int(pick) % size
+    weight = change else (weights[player] + 1)
+    if change is none { ranking.increment(player) } else { ranking.set(player, weight) }
+    weights[player] = weight
 
     most = try weights.max()
-    expect ranking.heaviest() == Entry { number: try weights.find(most), weight: most }
-    expect ranking.weight(number) == weight and ranking.total == weights.sum()
+    expect ranking.heaviest() == Winner { player: try weights.find(most), weight: most }
+    expect ranking.weight(player) == weight and ranking.total == weights.sum()
   }
 }

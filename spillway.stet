@@ -214,7 +214,7 @@ pub inline fn Pool.append(edit self, partition: Int, payload: [u8], links: [Ref]
 
   claim (fails Refusal) == not is_allowed
   claim if is_allowed {
-    can_spill = (old @pager).held(spilling).in_memory > 0 and (old @pager).pins(spilling) == 0
+    can_spill = (old @pager).usage_of(spilling).in_memory > 0 and (old @pager).pins(spilling) == 0
     (fails NoRoom) == (must_spill and not can_spill)
   }
 
@@ -225,9 +225,9 @@ pub inline fn Pool.append(edit self, partition: Int, payload: [u8], links: [Ref]
   claim if succeeds {
     every each in 0..@tails.size {
       if must_spill and each == spilling {
-        @pager.held(each).in_memory == 1
+        @pager.usage_of(each).in_memory == 1
       } else {
-        @pager.held(each).on_disk == (old @pager).held(each).on_disk
+        @pager.usage_of(each).on_disk == (old @pager).usage_of(each).on_disk
       }
     }
   }
@@ -416,7 +416,7 @@ pub fn Pool.reopen(edit self, partition: Int) fails Refusal {
     @is_open(partition)
       and @records(partition).size == 0
       and @returned(partition).size == 0
-      and @held(partition) == Usage { in_memory: 0, on_disk: 0, is_pinned: false }
+      and @usage_of(partition) == Usage { in_memory: 0, on_disk: 0, is_pinned: false }
       and @batch(partition) == (old self).batch(partition) + 1
   }
 

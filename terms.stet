@@ -52,7 +52,7 @@ spec fn Pool.can_get(self, ref: Ref) -> Bool {
   ref.pool == @id
     and @is_open(ref.partition)
     and ref.batch == @batch(ref.partition)
-    and ref.page >= @held(ref.partition).on_disk
+    and ref.page >= @usage_of(ref.partition).on_disk
 }
 
 // It has the payload and the links of the record that `ref` was made for.
@@ -61,19 +61,19 @@ spec fn Pool.is_record_of(self, record: Record, ref: Ref) -> Bool {
     and every entry in @records(ref.partition) { entry.ref != ref or record.entry() == entry }
 }
 
-internal spec fn Pool.held(self, partition: Int) -> Usage { @pager.held(partition) }
+internal spec fn Pool.usage_of(self, partition: Int) -> Usage { @pager.usage_of(partition) }
 
 internal spec fn Pool.has_no_pins(self) -> Bool {
   every partition in 0..@partitions.size { @pager.pins(partition) == 0 }
 }
 
 internal spec fn Pool.is_too_crowded_for(self, partition: Int) -> Bool {
-  @is_open(partition) and @held(partition).on_disk > @pager.obtainable(partition)
+  @is_open(partition) and @usage_of(partition).on_disk > @pager.obtainable(partition)
 }
 
 spec fn spilled_no_other(before: Pool, after: Pool, partition: Int) -> Bool {
   every other in 0..before.partitions.size {
-    other == partition or after.held(other) == before.held(other)
+    other == partition or after.usage_of(other) == before.usage_of(other)
   }
 }
 
@@ -88,11 +88,11 @@ internal spec fn Pool.can_follow(self, steps: [Step]) -> Bool {
       if @is_open(partition) { steps.any(step => step.partition() == partition) }
     })
     and every turn, step in steps {
-      usage = @held(step.partition())
+      usage = @usage_of(step.partition())
       @is_open(step.partition())
         and (every earlier in 0..turn { steps[earlier].partition() != step.partition() })
         and if usage.on_disk > 0 {
-          (every later in turn..steps.size { @held(steps[later].partition()).on_disk > 0 })
+          (every later in turn..steps.size { @usage_of(steps[later].partition()).on_disk > 0 })
             and match step {
               :finish(_) => usage.in_memory + usage.on_disk + (steps.size - turn - 1) <= @page_count
               :walk(_) => 2 + (steps.size - turn) <= @page_count
@@ -107,7 +107,7 @@ internal spec fn Pool.can_follow(self, steps: [Step]) -> Bool {
 spec fn Pool.falls_back_only_if_crowded(self, steps: [Step]) -> Bool {
   every turn, step in steps {
     if step is not :finish(_) {
-      usage = @held(step.partition())
+      usage = @usage_of(step.partition())
       usage.on_disk > 0
         and usage.in_memory + usage.on_disk + (steps.size - turn - 1) > @page_count
         and (step is :walk(_) or 2 + (steps.size - turn) > @page_count)

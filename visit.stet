@@ -38,7 +38,7 @@ pub fn Pool.finish<E>(edit self, partition: Int, visit: fn(Record, Pool) fails E
     partition,
     @pager.free_pages() - if succeeds { freed } else { 0 },
   )
-  claim (old @pager).held(partition).on_disk > 0 or spilled_no_other(old self, self, partition)
+  claim (old @pager).usage_of(partition).on_disk > 0 or spilled_no_other(old self, self, partition)
 
   @check_open(partition)
   @pager.pin(partition)

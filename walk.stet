@@ -39,7 +39,7 @@ type Located { ref: Ref, frame: Size }
 // If `visit` fails, the partition stays unfinished, and the next try starts with that record.
 pub fn Pool.walk<E>(edit self, partition: Int, pages: WalkPages, visit: fn(edit Walk) fails E)
     fails Refusal | NoRoom | E {
-  spec is_spilled = (old self).is_open(partition) and (old self).held(partition).on_disk > 0
+  spec is_spilled = (old self).is_open(partition) and (old self).usage_of(partition).on_disk > 0
 
   claim if succeeds { @returned(partition) == @appended[partition] }
   claim was_visited(old self, self, partition, succeeds)
@@ -63,7 +63,9 @@ pub fn Pool.walk<E>(edit self, partition: Int, pages: WalkPages, visit: fn(edit 
     old @pager,
     @pager,
     partition,
-    @pager.free_pages() - pages - if succeeds { (old self).held(partition).in_memory } else { 0 },
+    @pager.free_pages()
+      - pages
+      - if succeeds { (old self).usage_of(partition).in_memory } else { 0 },
   )
   claim is_spilled or spilled_no_other(old self, self, partition)
 
@@ -213,7 +215,7 @@ inline fn Walk.load(edit self, page_number: Size) -> Size {
   claim @pool.pager.has_page(result, @partition, page_number)
   claim every frame: Size {
     if (old self).keeps(frame) {
-      @pool.pager.contents(frame) == (old @pool.pager).contents(frame)
+      @pool.pager.frame_bytes(frame) == (old @pool.pager).frame_bytes(frame)
     }
   }
 

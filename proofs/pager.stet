@@ -33,7 +33,7 @@ proof fn shares_no_space(pager: Pager, partition: Int, other: Int) {
 
   claim every place: Place {
     pager.arenas[partition].file.uses(place) + pager.arenas[other].file.uses(place)
-      <= pager.disk.owners(place)
+      <= pager.disk.allowed_uses(place)
   }
 }
 

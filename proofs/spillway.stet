@@ -7,7 +7,7 @@ spec fn Pool.lists_unfinished(self, listed: [plan.Unfinished], end: Int) -> Bool
     and listed.size == @partitions[..end].count(state => not state.is_finished)
     and listed.all_distinct(each => each.partition)
     and (every each in listed {
-      each.partition < end and @is_open(each.partition) and each.usage == @held(each.partition)
+      each.partition < end and @is_open(each.partition) and each.usage == @usage_of(each.partition)
     })
     and (every partition in 0..end {
       if @is_open(partition) { listed.any(each => each.partition == partition) }

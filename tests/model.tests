@@ -30,9 +30,9 @@ fn Model.free(self) -> Int { @page_count - @districts.sum(district => district.i
 
 fn Model.victim(self) -> Int? {
   var victim: Int? = none, most = 0
-  for number, district in @districts {
+  for partition, district in @districts {
     if district.pins == 0 and district.in_memory - 1 > most {
-      victim = number
+      victim = partition
       most = district.in_memory - 1
     }
   }
@@ -40,54 +40,54 @@ fn Model.victim(self) -> Int? {
   victim
 }
 
-fn Model.write_out(edit self, number: Int, pages: Int) {
-  @districts[number].in_memory -= pages
-  @districts[number].on_disk += pages
+fn Model.write_out(edit self, partition: Int, pages: Int) {
+  @districts[partition].in_memory -= pages
+  @districts[partition].on_disk += pages
   @traffic.pages_written += pages
 }
 
-fn Model.add_page(edit self, number: Int) -> Bool {
+fn Model.add_page(edit self, partition: Int) -> Bool {
   if @free() == 0 {
-    district = @districts[number]
+    district = @districts[partition]
     match @victim() {
-      some(victim) if victim != number => @write_out(victim, @districts[victim].in_memory - 1)
+      some(victim) if victim != partition => @write_out(victim, @districts[victim].in_memory - 1)
       else => {
         if district.pins > 0 or district.in_memory == 0 { return false }
-        @write_out(number, district.in_memory)
+        @write_out(partition, district.in_memory)
       }
     }
   }
 
-  @districts[number].in_memory += 1
-  @districts[number].bytes_left = @page_size - 4
+  @districts[partition].in_memory += 1
+  @districts[partition].bytes_left = @page_size - 4
   true
 }
 
 // Tries it on a copy, so that a pin that fails changes nothing.
-fn Model.pin(edit self, number: Int) -> Bool {
+fn Model.pin(edit self, partition: Int) -> Bool {
   var next = copy self
-  needed = next.districts[number].on_disk
-  next.districts[number].pins += 1
+  needed = next.districts[partition].on_disk
+  next.districts[partition].pins += 1
   while next.free() < needed {
     victim = next.victim() else return false
     next.write_out(victim, next.districts[victim].in_memory - 1)
   }
 
-  next.districts[number].in_memory += needed
-  next.districts[number].on_disk = 0
+  next.districts[partition].in_memory += needed
+  next.districts[partition].on_disk = 0
   next.traffic.pages_read += needed
   self = next
   true
 }
 
 // What a pin is told when it doesn't fit.
-fn Model.shortage(self, number: Int) -> NoRoom {
+fn Model.shortage(self, partition: Int) -> NoRoom {
   var available = @free()
   for other, district in @districts {
-    if other != number and district.pins == 0 { available += max(district.in_memory - 1, 0) }
+    if other != partition and district.pins == 0 { available += max(district.in_memory - 1, 0) }
   }
 
-  NoRoom { needed: @districts[number].on_disk, available }
+  NoRoom { needed: @districts[partition].on_disk, available }
 }
 
 // Spills for a walk, and returns how many pages that leaves free. If that's under 2, it's undone.
@@ -118,42 +118,42 @@ fn Borrowed.use(edit self, page: Int, visited: Int) {
 }
 
 // A Ref, with the pool and the district that it was returned for.
-data Issued { ref: Ref, pool: Int, number: Int }
+data Issued { ref: Ref, pool: Int, partition: Int }
 
-fn Model.append_refusal(self, number: Int, payload_size: Int, links: [Issued]) -> Refusal? {
-  district = @districts.get(number) else return Refusal.no_such_partition(number)
-  if district.is_finished { return Refusal.finished(number) }
+fn Model.append_refusal(self, partition: Int, payload_size: Int, links: [Issued]) -> Refusal? {
+  district = @districts.get(partition) else return Refusal.no_such_partition(partition)
+  if district.is_finished { return Refusal.finished(partition) }
 
   (record_size, limit) = (8 + 8 * links.size + payload_size, @page_size - 4)
   if record_size > limit { return Refusal.too_large(TooLarge { record_size, limit }) }
 
   bad = try links.first_where(link => {
-    (link.pool, link.number) != (@id, number) or district.retired.has(link.ref)
+    (link.pool, link.partition) != (@id, partition) or district.retired.has(link.ref)
   })
 
   if bad.pool != @id { return Refusal.other_pool(bad.pool) }
-  if bad.number != number { return Refusal.link_to_other_partition(bad.number) }
-  Refusal.earlier_batch(number)
+  if bad.partition != partition { return Refusal.link_to_other_partition(bad.partition) }
+  Refusal.earlier_batch(partition)
 }
 
-fn District.retired_refusal(self, number: Int) -> Refusal {
-  if @is_finished { Refusal.finished(number) } else { Refusal.earlier_batch(number) }
+fn District.retired_refusal(self, partition: Int) -> Refusal {
+  if @is_finished { Refusal.finished(partition) } else { Refusal.earlier_batch(partition) }
 }
 
-type Number = Int where 0 <= it < 5
+type PartitionIndex = Int where 0 <= it < 5
 type PayloadSize = Int where 0 <= it <= 20
 type LinkCount = Int where 0 <= it <= 2
 type Pages = Int where 2 <= it <= 9
 
 // A finish, a walk or a drain has a visitor that fails after that many records.
 type Action =
-  | append(Number, PayloadSize, LinkCount)
-  | pin(Number)
-  | unpin(Number)
-  | finish(Number, u8)
-  | walk(Number, Pages, u8)
-  | drain(Number, u8)
-  | reopen(Number)
+  | append(PartitionIndex, PayloadSize, LinkCount)
+  | pin(PartitionIndex)
+  | unpin(PartitionIndex)
+  | finish(PartitionIndex, u8)
+  | walk(PartitionIndex, Pages, u8)
+  | drain(PartitionIndex, u8)
+  | reopen(PartitionIndex)
 
 fn expect_entry(record: Record, entry: Entry) {
   expect record.ref == entry.ref and record.payload == entry.payload
@@ -173,16 +173,16 @@ fn District.close(edit self) {
   self = District { is_finished: true, retired: @retired + @entries.map(entry => entry.ref) }
 }
 
-fn append(edit pool: Pool, edit model: Model, number: Int, payload: List<u8>, links: List<Ref>) {
+fn append(edit pool: Pool, edit model: Model, partition: Int, payload: List<u8>, links: List<Ref>) {
   size = 8 + 8 * links.size + payload.size
-  if size > model.districts[number].bytes_left and not model.add_page(number) {
-    expect pool.append(number, payload, links) fails NoRoom { needed: 1, available: 0 }
+  if size > model.districts[partition].bytes_left and not model.add_page(partition) {
+    expect pool.append(partition, payload, links) fails NoRoom { needed: 1, available: 0 }
     return
   }
 
-  edit district = model.districts[number]
+  edit district = model.districts[partition]
   district.bytes_left -= size
-  ref = pool.append(number, payload, links)
+  ref = pool.append(partition, payload, links)
   expect district.entries.all(entry => entry.ref != ref) and not district.retired.has(ref)
   district.entries.push(Entry {
     payload,
@@ -192,15 +192,16 @@ fn append(edit pool: Pool, edit model: Model, number: Int, payload: List<u8>, li
   })
 }
 
-fn finish(edit pool: Pool, edit model: Model, number: Int, limit: Int) {
-  if not model.pin(number) {
-    expect pool.finish(number, (_, _) => {}) fails NoRoom(told) and told == model.shortage(number)
+fn finish(edit pool: Pool, edit model: Model, partition: Int, limit: Int) {
+  if not model.pin(partition) {
+    expect pool.finish(partition, (_, _) => {}) fails NoRoom(told)
+      and told == model.shortage(partition)
     return
   }
 
-  edit district = model.districts[number]
+  edit district = model.districts[partition]
   stop_at = district.returned + limit
-  pool.finish(number, (record, loaded) => {
+  pool.finish(partition, (record, loaded) => {
     district.accept(record, stop_at)
     for at in 0..record.link_count() {
       link = record.link(at) else panic("it has that many links")
@@ -220,24 +221,24 @@ fn walk(
   edit pool: Pool,
   edit model: Model,
   edit rng: random.Rng,
-  number: Int,
+  partition: Int,
   pages: Int,
   limit: Int,
 ) {
-  if model.districts[number].on_disk > 0 {
+  if model.districts[partition].on_disk > 0 {
     available = model.free_up(pages)
     if available < 2 {
-      expect pool.walk(number, pages, (edit _) => {}) fails NoRoom(told)
+      expect pool.walk(partition, pages, (edit _) => {}) fails NoRoom(told)
         and told == NoRoom { needed: 2, available }
       return
     }
   }
 
-  var district = copy model.districts[number]
+  var district = copy model.districts[partition]
   var borrowed = Borrowed { room: min(pages, model.free()), on_disk: district.on_disk }
   stop_at = district.returned + limit
   {
-    pool.walk(number, pages, (edit reader) => {
+    pool.walk(partition, pages, (edit reader) => {
       visited = district.entries[district.returned]
       borrowed.use(visited.page, visited.page)
       for target in targets(district, visited, edit rng) {
@@ -249,7 +250,7 @@ fn walk(
 
       other = rng.below(model.districts.size)
       fetch_retired(edit reader, model.districts[other], other, edit rng)
-      if other != number {
+      if other != partition {
         fetch_elsewhere(edit reader, model.districts[other], other, edit rng)
       }
 
@@ -260,7 +261,7 @@ fn walk(
     district.close()
   } catch Stop {} {}
 
-  model.districts[number] = district
+  model.districts[partition] = district
   model.traffic.pages_read += borrowed.reads
 }
 
@@ -269,23 +270,23 @@ fn targets(district: District, visited: Entry, edit rng: random.Rng) -> List<Ent
   linked + List.filled_by(rng.below(4), _ => district.entries[rng.below(district.entries.size)])
 }
 
-fn fetch_retired(edit reader: Walk, district: District, number: Int, edit rng: random.Rng) {
+fn fetch_retired(edit reader: Walk, district: District, partition: Int, edit rng: random.Rng) {
   ref = rng.choice(district.retired) else return
-  expect reader.fetch(ref) fails Refusal(told) and told == district.retired_refusal(number)
+  expect reader.fetch(ref) fails Refusal(told) and told == district.retired_refusal(partition)
 }
 
-fn fetch_elsewhere(edit reader: Walk, district: District, number: Int, edit rng: random.Rng) {
+fn fetch_elsewhere(edit reader: Walk, district: District, partition: Int, edit rng: random.Rng) {
   entry = rng.choice(district.entries) else return
   if entry.page < district.on_disk {
-    expect reader.fetch(entry.ref) fails Refusal(told) and told == Refusal.spilled(number)
+    expect reader.fetch(entry.ref) fails Refusal(told) and told == Refusal.spilled(partition)
   } else {
     expect reader.fetch(entry.ref) succeeds
     expect_entry(reader.fetched(), entry)
   }
 }
 
-fn drain(edit pool: Pool, edit model: Model, number: Int, limit: Int) {
-  edit district = model.districts[number]
+fn drain(edit pool: Pool, edit model: Model, partition: Int, limit: Int) {
+  edit district = model.districts[partition]
   stop_at = district.returned + limit
 
   // It reads each page that it visits, and writes out and reads back the one that it reads through.
@@ -295,16 +296,16 @@ fn drain(edit pool: Pool, edit model: Model, number: Int, limit: Int) {
     model.traffic.pages_read += min(last_page + 1, district.on_disk) - first.page + 1
   }
 
-  pool.drain(number, record => district.accept(record, stop_at)) catch Stop {} { return }
+  pool.drain(partition, record => district.accept(record, stop_at)) catch Stop {} { return }
   district.close()
 }
 
-fn reopen(edit pool: Pool, edit model: Model, number: Int) {
-  if model.districts[number].is_finished {
-    pool.reopen(number)
-    model.districts[number].is_finished = false
+fn reopen(edit pool: Pool, edit model: Model, partition: Int) {
+  if model.districts[partition].is_finished {
+    pool.reopen(partition)
+    model.districts[partition].is_finished = false
   } else {
-    expect pool.reopen(number) fails Refusal(told) and told == Refusal.not_finished(number)
+    expect pool.reopen(partition) fails Refusal(told) and told == Refusal.not_finished(partition)
   }
 }
 
@@ -313,13 +314,13 @@ fn any_bytes(edit rng: random.Rng, size: Int) -> List<u8> {
 }
 
 fn act(edit pool: Pool, edit model: Model, edit rng: random.Rng, action: Action) {
-  number = match action {
+  partition = match action {
     :append(n, _, _) | :pin(n) | :unpin(n) | :finish(n, _) | :walk(n, _, _) | :drain(n, _) => n
     :reopen(n) => n
   }
 
-  if model.districts[number].is_finished and action is not :reopen(_) {
-    expect pool.append(number, "late") fails Refusal.finished(number)
+  if model.districts[partition].is_finished and action is not :reopen(_) {
+    expect pool.append(partition, "late") fails Refusal.finished(partition)
     return
   }
 
@@ -327,26 +328,26 @@ fn act(edit pool: Pool, edit model: Model, edit rng: random.Rng, action: Action)
     :append(_, size, link_count) => {
       var links = List<Ref>()
       for _ in 0..link_count {
-        if rng.choice(model.districts[number].entries) is some(entry) { links.push(entry.ref) }
+        if rng.choice(model.districts[partition].entries) is some(entry) { links.push(entry.ref) }
       }
 
-      append(edit pool, edit model, number, any_bytes(edit rng, size), links)
+      append(edit pool, edit model, partition, any_bytes(edit rng, size), links)
     }
-    :pin(_) => if model.pin(number) {
-      pool.pin(number)
+    :pin(_) => if model.pin(partition) {
+      pool.pin(partition)
     } else {
-      expect pool.pin(number) fails NoRoom(told) and told == model.shortage(number)
+      expect pool.pin(partition) fails NoRoom(told) and told == model.shortage(partition)
     }
-    :unpin(_) => if model.districts[number].pins == 0 {
-      expect pool.unpin(number) fails Refusal.not_pinned(number)
+    :unpin(_) => if model.districts[partition].pins == 0 {
+      expect pool.unpin(partition) fails Refusal.not_pinned(partition)
     } else {
-      pool.unpin(number)
-      model.districts[number].pins -= 1
+      pool.unpin(partition)
+      model.districts[partition].pins -= 1
     }
-    :finish(_, limit) => finish(edit pool, edit model, number, limit)
-    :walk(_, pages, limit) => walk(edit pool, edit model, edit rng, number, pages, limit)
-    :drain(_, limit) => drain(edit pool, edit model, number, limit)
-    :reopen(_) => reopen(edit pool, edit model, number)
+    :finish(_, limit) => finish(edit pool, edit model, partition, limit)
+    :walk(_, pages, limit) => walk(edit pool, edit model, edit rng, partition, pages, limit)
+    :drain(_, limit) => drain(edit pool, edit model, partition, limit)
+    :reopen(_) => reopen(edit pool, edit model, partition)
   }
 
   expect_agreement(pool, model)
@@ -357,19 +358,19 @@ fn expect_agreement(pool: Pool, model: Model) {
   expect pool.pages_on_disk() == model.districts.sum(district => district.on_disk)
   expect pool.traffic() == model.traffic
 
-  for number, district in model.districts {
+  for partition, district in model.districts {
     for ref in district.retired {
-      expect pool.get(ref) fails Refusal(told) and told == district.retired_refusal(number)
+      expect pool.get(ref) fails Refusal(told) and told == district.retired_refusal(partition)
     }
 
     if district.is_finished { continue }
     District { in_memory, on_disk, pins, .. } = district
-    expect pool.usage(number) == Usage { in_memory, on_disk, is_pinned: pins > 0 }
+    expect pool.usage(partition) == Usage { in_memory, on_disk, is_pinned: pins > 0 }
     if pins > 0 { expect on_disk == 0 }
 
     for entry in district.entries {
       if entry.page < on_disk {
-        expect pool.get(entry.ref) fails Refusal.spilled(number)
+        expect pool.get(entry.ref) fails Refusal.spilled(partition)
       } else {
         expect_entry(pool.get(entry.ref), entry)
       }
@@ -386,12 +387,21 @@ fn start(page_size: Int, page_count: Int, districts: Int, id: Int = 1) -> (Pool,
 fn finish_all(edit pool: Pool, edit model: Model, edit rng: random.Rng) {
   for step in pool.finishing_order() {
     match step {
-      :finish(number) => finish(edit pool, edit model, number, model.districts[number].entries.size)
-      :walk(number) => {
+      :finish(partition) =>
+        finish(edit pool, edit model, partition, model.districts[partition].entries.size)
+      :walk(partition) => {
         pages = 2 + rng.below(model.page_count)
-        walk(edit pool, edit model, edit rng, number, pages, model.districts[number].entries.size)
+        walk(
+          edit pool,
+          edit model,
+          edit rng,
+          partition,
+          pages,
+          model.districts[partition].entries.size,
+        )
       }
-      :drain(number) => drain(edit pool, edit model, number, model.districts[number].entries.size)
+      :drain(partition) =>
+        drain(edit pool, edit model, partition, model.districts[partition].entries.size)
     }
 
     expect_agreement(pool, model)
@@ -416,15 +426,15 @@ test "a pool agrees with the model" (page_count: FewPages, actions: List<Action>
 }
 
 fn usually_an_append(edit rng: random.Rng) -> Action {
-  number = min(rng.below(5), rng.below(5))
+  partition = min(rng.below(5), rng.below(5))
   match rng.below(45) {
-    0 => Action.pin(number)
-    1..=3 => Action.unpin(number)
-    4 => Action.finish(number, u8(rng.below(6)))
-    5 => Action.drain(number, u8(rng.below(6)))
-    6 | 7 => Action.walk(number, 2 + rng.below(8), u8(rng.below(6)))
-    8..=10 => Action.reopen(number)
-    else => Action.append(number, rng.below(21), rng.below(3))
+    0 => Action.pin(partition)
+    1..=3 => Action.unpin(partition)
+    4 => Action.finish(partition, u8(rng.below(6)))
+    5 => Action.drain(partition, u8(rng.below(6)))
+    6 | 7 => Action.walk(partition, 2 + rng.below(8), u8(rng.below(6)))
+    8..=10 => Action.reopen(partition)
+    else => Action.append(partition, rng.below(21), rng.below(3))
   }
 }
 
@@ -442,8 +452,8 @@ test "it agrees on long walks, where many copies give way" (pages: Pages, seed: 
     act(edit pool, edit model, edit rng, :append(rng.below(2), rng.below(21), rng.below(3)))
   }
 
-  for number in 0..2 {
-    act(edit pool, edit model, edit rng, :walk(number, pages, 50))
+  for partition in 0..2 {
+    act(edit pool, edit model, edit rng, :walk(partition, pages, 50))
   }
 
   expect model.districts.all(district => district.is_finished)
@@ -457,14 +467,18 @@ test "it agrees over many batches" (page_count: FewPages, seed: u64) {
       act(edit pool, edit model, edit rng, :append(rng.below(3), rng.below(21), rng.below(3)))
     }
 
-    (number, limit) = (rng.below(3), u8(rng.below(20)))
-    for entry in model.districts[number].entries {
-      issued.push(Issued { ref: entry.ref, pool: model.id, number })
+    (partition, limit) = (rng.below(3), u8(rng.below(20)))
+    for entry in model.districts[partition].entries {
+      issued.push(Issued { ref: entry.ref, pool: model.id, partition })
     }
 
-    endings: List<Action> = [:finish(number, limit), :walk(number, 2, limit), :drain(number, limit)]
+    endings: List<Action> = [
+      :finish(partition, limit),
+      :walk(partition, 2, limit),
+      :drain(partition, limit),
+    ]
     act(edit pool, edit model, edit rng, endings[rng.below(endings.size)])
-    act(edit pool, edit model, edit rng, :reopen(number))
+    act(edit pool, edit model, edit rng, :reopen(partition))
     offer_refs(edit pool, edit model, edit rng, issued)
   }
 
@@ -476,12 +490,12 @@ test "it agrees on a small census" {
   var (pool, model) = start(page_size, page_count, districts)
   var rng = random.new(1)
   for _ in 0..600 {
-    number = min(rng.below(districts), rng.below(districts))
-    append(edit pool, edit model, number, any_bytes(edit rng, 64), [])
-    head = (try model.districts[number].entries.last()).ref
+    partition = min(rng.below(districts), rng.below(districts))
+    append(edit pool, edit model, partition, any_bytes(edit rng, 64), [])
+    head = (try model.districts[partition].entries.last()).ref
     for _ in 0..rng.below(6) {
       size = 20 + rng.below(21)
-      append(edit pool, edit model, number, any_bytes(edit rng, size), [head])
+      append(edit pool, edit model, partition, any_bytes(edit rng, size), [head])
     }
 
     expect pool.victim() == model.victim() and pool.traffic() == model.traffic
@@ -497,8 +511,8 @@ test "it agrees on pages and records of any size" (page_size: AnyPageSize, seed:
   var (pool, model) = start(page_size, 6, 3)
   var rng = random.new(seed)
   for _ in 0..40 {
-    (number, size) = (rng.below(3), rng.below(page_size - 11))
-    append(edit pool, edit model, number, any_bytes(edit rng, size), [])
+    (partition, size) = (rng.below(3), rng.below(page_size - 11))
+    append(edit pool, edit model, partition, any_bytes(edit rng, size), [])
   }
 
   expect_agreement(pool, model)
@@ -514,16 +528,17 @@ fn offer_refs(edit pool: Pool, edit model: Model, edit rng: random.Rng, issued: 
   }
 
   // It's usually the first link's district, and otherwise may not exist.
-  number = if links.first() is some(link) and rng.below(4) > 0 {
-    link.number
+  partition = if links.first() is some(link) and rng.below(4) > 0 {
+    link.partition
   } else {
     rng.below(7) - 1
   }
 
   (payload, refs) = (any_bytes(edit rng, rng.below(21)), links.map(link => link.ref))
-  match model.append_refusal(number, payload.size, links) {
-    some(reason) => expect pool.append(number, payload, refs) fails Refusal(told) and told == reason
-    none => append(edit pool, edit model, number, payload, refs)
+  match model.append_refusal(partition, payload.size, links) {
+    some(reason) =>
+      expect pool.append(partition, payload, refs) fails Refusal(told) and told == reason
+    none => append(edit pool, edit model, partition, payload, refs)
   }
 
   expect_agreement(pool, model)
@@ -540,9 +555,9 @@ test "two pools that are offered each other's Refs agree with their models" (
     edit pool = sides[id].0
     edit model = sides[id].1
     act(edit pool, edit model, edit rng, usually_an_append(edit rng))
-    for number, district in model.districts {
+    for partition, district in model.districts {
       if district.entries.last() is some(entry) {
-        issued.push_unique(Issued { ref: entry.ref, pool: id, number })
+        issued.push_unique(Issued { ref: entry.ref, pool: id, partition })
       }
     }
 
