@@ -4,14 +4,20 @@
 
 pub data Winner { player: Size, weight: Size }
 
-// A match has eight players, whose scores fill one cache line. The root comes last in the first
-// line, so that every node's children start a line.
-const root = 7
+// The tree is laid out in rows of `fan_out` scores, which each fill one cache line. Row 0 has only
+// the root, at its end. The root's children are row 1, the next node's are row 2, and so on.
+const fan_out = 8
+const root = fan_out - 1
 
-fn parent(node: Size) -> Size { node / 8 + 6 }
+fn row_of_children(node: Size) -> Int { node - root + 1 }
+
+fn parent(node: Size) -> Size { root + node / fan_out - 1 }
+
+// Each match knocks out all but one of its players, and all but one of the whole field have to go.
+fn match_count(size: Size) -> Int { (size - 1).ceil_div(fan_out - 1) }
 
 // A tournament. Player 0's score is at `first_leaf`, and the others follow. Every node from the
-// root up to there has the best score of its eight children. Spare leaves at the end score 0.
+// root up to there has the best score of its children. Spare leaves at the end score 0.
 pub type Ranking {
   pub readonly size: Size,
   first_leaf: Size,
@@ -29,9 +35,9 @@ pub fn Ranking.new(size: Size) -> Ranking {
   claim result.size == size and every player in 0..size { result.weight(player) == 0 }
   claim result.total == 0
 
-  matches = (size + 5) / 7
+  matches = match_count(size)
   first_leaf = root + matches
-  var scores = List.filled(8 * (matches + 1), 0)
+  var scores = List.filled(fan_out * (matches + 1), 0)
   for player in 0..size { scores[first_leaf + player] = score(player, 0, size) }
   for node in reverse root..first_leaf { scores[node] = best_child(scores, node) }
   Ranking { size, first_leaf, scores, total: 0 }
@@ -114,26 +120,31 @@ pub fn Ranking.heaviest(self) -> Winner? {
 }
 
 fn best_child(scores: [Int], node: Size) -> Int {
-  row = scores.chunk(node - 6, 8)
+  row = scores.chunk(row_of_children(node), fan_out)
   max(max(max(row[0], row[1]), max(row[2], row[3])), max(max(row[4], row[5]), max(row[6], row[7])))
 }
 
 // The rest is only for the proofs.
 
+// A node's children run from its own first child up to the next node's.
+spec fn first_child(node: Int) -> Int { fan_out * (node - root + 1) }
+
 spec fn is_decided(scores: [Int], node: Int) -> Bool {
-  root <= node and 8 * (node - 5) <= scores.size and scores[node] == greatest_child(scores, node)
+  root <= node
+    and first_child(node + 1) <= scores.size
+    and scores[node] == greatest_child(scores, node)
 }
 
 spec fn greatest_child(scores: [Int], node: Int) -> Int {
-  require root <= node, 8 * (node - 5) <= scores.size
+  require root <= node, first_child(node + 1) <= scores.size
 
-  row = scores[8 * (node - 6)..]
+  row = scores[first_child(node)..]
   max(max(max(row[0], row[1]), max(row[2], row[3])), max(max(row[4], row[5]), max(row[6], row[7])))
 }
 
 spec fn is_tournament(scores: [Int], first_leaf: Size, size: Size) -> Bool {
-  first_leaf == root + (size + 5) / 7
-    and scores.size == 8 * (first_leaf - 6)
+  first_leaf == root + (size - 1).ceil_div(fan_out - 1)
+    and scores.size == first_child(first_leaf)
     and (every player in 0..size {
       scores[first_leaf + player] >= 0 and scores[first_leaf + player] % size == size - 1 - player
     })
@@ -164,7 +175,7 @@ proof fn holds_a_leaf(scores: [Int], first_leaf: Size, size: Size, node: Size) {
   claim is_from_leaf(scores, first_leaf, size, node)
 
   if node < first_leaf {
-    prove every child in 8 * (node - 6)..8 * (node - 5) {
+    prove every child in first_child(node)..first_child(node + 1) {
       is_from_leaf(scores, first_leaf, size, child)
     } by {
       holds_a_leaf(scores, first_leaf, size, child)
