@@ -215,9 +215,8 @@ pub fn Disk.copy_to(edit self, file: File, number: Size, edit region: [u8], fram
   claim page_at(region, frame, @page_size) == (old self).page(file, number)
   claim row.only_changed(old region, region, frame, @page_size)
 
-  (at, within) = (number / @block_pages, number % @block_pages)
-  place = file.blocks[at]
-  row.copy_page(edit region, frame, @slabs[place.slab], @page_in_slab(place, within), @page_size)
+  (slab, in_slab) = @find(file, number)
+  row.copy_page(edit region, frame, @slabs[slab], in_slab, @page_size)
   @traffic.pages_read += 1
 }
 
@@ -234,9 +233,15 @@ pub fn Disk.delete(edit self, take file: File) {
 inline fn Disk.stored(self, file: File, number: Size) -> [u8] {
   claim result == @page(file, number)
 
+  (slab, in_slab) = @find(file, number)
+  @slabs[slab].chunk(in_slab, @page_size)
+}
+
+// Returns the slab that has one of a file's pages, and the page's number in that slab.
+inline fn Disk.find(self, file: File, number: Size) -> (u32, Size) {
   (at, within) = (number / @block_pages, number % @block_pages)
   place = file.blocks[at]
-  @slabs[place.slab].chunk(@page_in_slab(place, within), @page_size)
+  (place.slab, @page_in_slab(place, within))
 }
 
 inline fn Disk.page_in_slab(self, place: Place, within: Size) -> Size {
