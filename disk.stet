@@ -23,7 +23,12 @@ const huge_page_size = 2 << 20
 // A reload or an append fetches this many blocks ahead. Only the start of a large one is fetched,
 // since the processor carries on from there.
 const blocks_ahead = 6
-const bytes_ahead = 1024
+const block_bytes_ahead = 1024
+
+// While it writes a page that's larger than this, the disk fetches the next. A smaller one is only
+// a few cache lines, and fetching it made no clear difference to test/census.stet's times. This
+// doesn't depend on how much the pager has fetched.
+const max_small_page_size = 1024
 
 // The list of vacant blocks is read too slowly for the processor to fetch ahead in it.
 const vacancies_ahead = 16
@@ -115,8 +120,7 @@ inline fn Disk.write(edit self, file: File, first: Size, region: [u8], frames: [
     invariant only_wrote_to(old self, self, file)
     invariant was_written(old self, self, file, first, region, frames, index)
 
-    // The pager has already fetched small pages.
-    if @page_size > bytes_ahead and frames.get(index + 1) is some(next) {
+    if @page_size > max_small_page_size and frames.get(index + 1) is some(next) {
       cache.prefetch(region, next * @page_size, min(@page_size, os_page_size))
     }
 
@@ -292,7 +296,11 @@ fn Disk.add_slab(edit self) {
 }
 
 inline fn Disk.prefetch(self, place: Place) {
-  cache.prefetch(@slabs[place.slab], place.block * @block_size(), min(@block_size(), bytes_ahead))
+  cache.prefetch(
+    @slabs[place.slab],
+    place.block * @block_size(),
+    min(@block_size(), block_bytes_ahead),
+  )
 }
 
 // The rest is only for the proofs.

@@ -11,8 +11,8 @@ import ./frames { Frames }
 import ./ranking { Ranking }
 import ./row { page_at }
 
-// How much of a page is fetched ahead, and how many of a victim's pages.
-const bytes_ahead = 512
+// How much of a frame is fetched ahead of an append or a spill, and how many of a victim's pages.
+const frame_bytes_ahead = 512
 const pages_ahead = 3
 
 pub type Pager {
@@ -178,7 +178,7 @@ pub fn Pager.prefetch_room(self, frame: Size, room: Size) {
   start = (frame + 1) * @page_size - room
 
   // The count is fixed, since a loop that stopped at the page's end would be mispredicted.
-  for at in 0..bytes_ahead by cache.line_size { @region.prefetch(start + min(at, room - 1)) }
+  for at in 0..frame_bytes_ahead by cache.line_size { @region.prefetch(start + min(at, room - 1)) }
 }
 
 // Returns the partition that would be spilled next, or none if no spill would release a page.
@@ -257,7 +257,7 @@ fn Pager.prefetch_victim(self) {
   arena = @arenas[@victim() else return]
   arena.file.prefetch_end()
   for frame in arena.frames.items()[..min(arena.frames.size() - 1, pages_ahead)] {
-    cache.prefetch(@region, frame * @page_size, min(@page_size, bytes_ahead))
+    cache.prefetch(@region, frame * @page_size, min(@page_size, frame_bytes_ahead))
   }
 }
 
