@@ -142,9 +142,11 @@ spec fn greatest_child(scores: [Int], node: Int) -> Int {
   max(max(max(row[0], row[1]), max(row[2], row[3])), max(max(row[4], row[5]), max(row[6], row[7])))
 }
 
+// It has a leaf for each player, and couldn't do with one match fewer.
 spec fn is_tournament(scores: [Int], first_leaf: Size, size: Size) -> Bool {
-  first_leaf == root + (size - 1).ceil_div(fan_out - 1)
-    and scores.size == first_child(first_leaf)
+  spare_leaves = scores.size - first_leaf - size
+  scores.size == first_child(first_leaf)
+    and 0 <= spare_leaves < fan_out - 1
     and (every player in 0..size {
       scores[first_leaf + player] >= 0 and scores[first_leaf + player] % size == size - 1 - player
     })
