@@ -1,6 +1,7 @@
 // Puts batch after batch through one partition of a 64 MiB region, checks every record and link,
 // and prints the times. To run one load, give its rounds and the records in each.
 import spillway { Pool, Ref, Refusal }
+import ./bench
 
 const page_count = 16_384
 
@@ -24,12 +25,11 @@ fn expect_at(payload: [u8], round: Int, position: Int) {
   }
 }
 
-fn check_walk(edit pool: Pool, round: Int, records: Int) {
+fn check_batch(edit pool: Pool, round: Int, records: Int) {
   var position = 0
-  pool.walk(0, pages: 2, (edit walk) => {
-    walk.fetch(walk.record().link(0) else walk.record().ref)
-    expect_at(walk.record().payload, round, position)
-    expect_at(walk.fetched().payload, round, max(position - 1, 0))
+  bench.take_step(edit pool, :walk(0), bench.link_or_self, (record, linked) => {
+    expect_at(record.payload, round, position)
+    expect_at((linked else panic("a walk follows links")).payload, round, max(position - 1, 0))
     position += 1
   })
 
@@ -48,11 +48,11 @@ fn run(rounds: Int, records: Int) {
   for round in 0..rounds {
     first = fill(edit pool, round, records)
     if oldest is some(ref) { expect_refused(pool, ref) } else { oldest = first }
-    check_walk(edit pool, round, records)
+    check_batch(edit pool, round, records)
     pool.reopen(0)
   }
 
-  if pool.free_pages() != page_count or pool.pages_on_disk() != 0 { panic("a page was lost") }
+  bench.expect_empty(pool, page_count)
 
   Console.print(
     "{rounds.with_commas()} batches of {records.with_commas()}: {Clock.monotonic() - start}, "

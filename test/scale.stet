@@ -1,18 +1,9 @@
 // Runs census-sized loads through a pool, checks every record and link, and prints the times. An
 // argument sets the number of records in each load.
-import spillway { Pool, Record, Ref }
+import spillway { Pool, Record, Ref, Step }
+import ./bench { Dice, Load, Mismatch, link_or_self }
 
 const payload_size = 32
-
-data Load { name: Str, page_size: Int, page_count: Int, districts: Int }
-
-const loads = [
-  Load { name: "3,000 districts", page_size: 4096, page_count: 16_384, districts: 3000 },
-  Load { name: "a page each", page_size: 512, page_count: 100_000, districts: 100_000 },
-  Load { name: "one district", page_size: 65_536, page_count: 16, districts: 1 },
-]
-
-data Mismatch { district: Int, position: Int }
 
 // What has been appended to a district.
 data Filed { count: Int = 0, head: Ref? = none }
@@ -20,10 +11,9 @@ data Filed { count: Int = 0, head: Ref? = none }
 // Scatters the records among the districts. Each holds its district and its position there. Every
 // fourth is the head of a household, and the next three link to it.
 fn fill(edit pool: Pool, districts: Int, records: Int) -> List<Filed> {
-  var filed = List.filled(districts, Filed {}), payload = [u8(0); payload_size], state = u64(1)
+  var filed = List.filled(districts, Filed {}), payload = [u8(0); payload_size], dice = Dice {}
   for _ in 0..records {
-    state = state *% 6364136223846793005 +% 1442695040888963407
-    district = Int(state.mul_high(u64(districts)))
+    district = dice.below(districts)
     edit entry = filed[district]
     payload.store_le64(0, u64(district))
     payload.store_le64(payload_size - 8, u64(entry.count))
@@ -46,70 +36,33 @@ fn expect_at(record: Record, district: Int, position: Int) {
 }
 
 // Returns how many records the district had.
-fn check_finish(edit pool: Pool, district: Int) -> Int {
+fn check_district(edit pool: Pool, step: Step, filed: [Filed]) -> Int {
+  district = bench.district_of(step)
   var position = 0
-  pool.finish(district, (record, loaded) => {
+  bench.take_step(edit pool, step, link_or_self, (record, linked) => {
     expect_at(record, district, position)
-    expect_at(loaded.get(record.link(0) else record.ref), district, position - position % 4)
-    position += 1
-  })
-
-  position
-}
-
-fn check_walk(edit pool: Pool, district: Int) -> Int {
-  var position = 0
-  pool.walk(district, pages: 2, (edit walk) => {
-    walk.fetch(walk.record().link(0) else walk.record().ref)
-    expect_at(walk.record(), district, position)
-    expect_at(walk.fetched(), district, position - position % 4)
-    position += 1
-  })
-
-  position
-}
-
-fn check_drain(edit pool: Pool, district: Int) -> Int {
-  var position = 0, head: Ref? = none
-  pool.drain(district, record => {
-    expect_at(record, district, position)
-    if position % 4 == 0 { head = record.ref }
-    if head != (record.link(0) else record.ref) { fail Mismatch { district, position } }
-    position += 1
-  })
-
-  position
-}
-
-fn run(load: Load, records: Int) {
-  var pool = Pool(load.page_size, load.page_count, load.districts, id: 1)
-  var returned = 0, walks = 0, drains = 0
-  start = Clock.monotonic()
-  filed = fill(edit pool, load.districts, records)
-  filled = Clock.monotonic()
-
-  for step in pool.finishing_order() {
-    (district, count) = match step {
-      :finish(district) => (district, check_finish(edit pool, district))
-      :walk(district) => (district, check_walk(edit pool, district))
-      :drain(district) => (district, check_drain(edit pool, district))
+    if linked is some(head) {
+      expect_at(head, district, position - position % 4)
+    } else if (record.link(0) is none) != (position % 4 == 0) {
+      fail Mismatch { district, position }
     }
 
-    if count != filed[district].count { fail Mismatch { district, position: count } }
-    returned += count
-    walks += Int(step is :walk(_))
-    drains += Int(step is :drain(_))
-  }
+    position += 1
+  })
 
-  finished = Clock.monotonic()
-  if returned != records { panic("a district was left out") }
-  if pool.free_pages() != load.page_count or pool.pages_on_disk() != 0 { panic("a page was lost") }
+  if position != filed[district].count { fail Mismatch { district, position } }
+  position
+}
 
-  Console.print(
-    "{load.name}: appended in {filled - start}, finished in {finished - filled}, "
-      + "{pool.traffic().pages_written.with_commas()} pages written, "
-      + "{walks} walked, {drains} drained"
+fn run(load: Load) {
+  var returned = 0
+  _ = bench.run(
+    load,
+    (edit pool) => fill(edit pool, load.districts, load.records),
+    (edit pool, step, filed) => returned += check_district(edit pool, step, filed),
   )
+
+  if returned != load.records { panic("a district was left out") }
 }
 
 fn main() {
@@ -119,5 +72,21 @@ fn main() {
     else => panic("there's at most one argument")
   }
 
-  for load in loads { run(load, records) }
+  run(Load {
+    name: "3,000 districts",
+    records,
+    districts: 3000,
+    page_size: 4096,
+    page_count: 16_384,
+  })
+
+  run(Load {
+    name: "a page each",
+    records,
+    districts: 100_000,
+    page_size: 512,
+    page_count: 100_000,
+  })
+
+  run(Load { name: "one district", records, districts: 1, page_size: 65_536, page_count: 16 })
 }
