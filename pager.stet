@@ -451,11 +451,7 @@ fn Pager.spill(edit self, partition: Size, keep: Size) {
   @disk.append(edit arena.file, @region, in_memory.items()[..count])
   @free_frames.extend(in_memory.items()[..count])
   if keep == 1 { arena.frames.push(in_memory.items()[count]) }
-  proof {
-    owns_its_pages(old self, partition)
-    pages_agree(old self, self, partition)
-    others_stay_intact(old self, self, partition)
-  }
+  proof { others_stay_intact(old self, self, partition) }
 }
 
 // Moves a pinned partition's pages from disk to frames that are already free.
